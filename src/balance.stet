@@ -1,0 +1,87 @@
+// The cash side of one account: what it has been repaid, set against its unpaid bills.
+import ./money { Amount, Usd }
+
+// Bills are offset as soon as there is money to meet them, whichever of the two comes first.
+pub type Balance {
+  pub readonly payable: Usd = 0,  // Repaid, and not yet sent or offset.
+  pub readonly issued: Usd = 0,   // Sent by check.
+  pub readonly offset: Usd = 0,   // Kept to meet unpaid bills.
+  pub readonly owed: Amount = 0,  // Unpaid bills that are still open.
+}
+  claim @payable >= 0 and @issued >= 0 and @offset >= 0
+
+  // Nothing is payable to someone who has unpaid bills.
+  claim @payable == 0 or @owed == 0
+
+pub type Refusal =
+  | debt_too_large
+  | more_than_owed(owed: Usd)
+  | bills_unpaid(owed: Usd)
+  | more_than_payable(payable: Usd)
+
+Refusal is Shown {
+  fn text(self) -> Text {
+    match self {
+      :debt_too_large => "the member would owe more than a trillion dollars"
+      :more_than_owed(owed) => "the member owes only {owed}"
+      :bills_unpaid(owed) => "no check can be issued while the member owes {owed}"
+      :more_than_payable(payable) => "only {payable} is payable to the member"
+    }
+  }
+}
+
+pub fn Balance.new() -> Balance { Balance {} }
+
+// All the money that the account has had from its credits.
+pub spec fn Balance.received(self) -> Usd { @payable + @offset + @issued }
+
+pub fn Balance.receive(edit self, amount: Usd) {
+  require amount >= 0
+
+  claim @received() == (old self).received() + amount and @issued == old @issued
+  claim @offset == old @offset + min(amount, old @owed)
+  claim @owed + @offset == old @owed + old @offset
+
+  offset = min(amount, @owed)
+  @owed -= offset
+  @offset += offset
+  @payable += amount - offset
+}
+
+pub fn Balance.add_bill(edit self, amount: Amount) {
+  claim if fails { self == old self }
+  claim if old @owed + amount <= 1_000_000_000_000 { succeeds }
+  claim @received() == (old self).received() and @issued == old @issued
+  claim if succeeds { @owed + @offset == old @owed + old @offset + amount }
+
+  offset = min(Usd(amount), @payable)
+  @owed = Amount.of(@owed + amount - offset) else fail Refusal.debt_too_large
+  @offset += offset
+  @payable -= offset
+}
+
+// Records that the member paid some of their unpaid bills themselves.
+pub fn Balance.pay_bill(edit self, amount: Amount) {
+  claim fails == (amount > old @owed)
+  claim self == if fails { old self } else { Balance { ..old self, owed: old @owed - amount } }
+
+  if amount > @owed { fail Refusal.more_than_owed(@owed) }
+  @owed -= amount
+}
+
+pub fn Balance.issue_check(edit self, amount: Usd) {
+  require amount > 0
+
+  claim succeeds == (old @owed == 0 and amount <= old @payable)
+  claim if fails { self == old self }
+  claim if succeeds {
+    @issued == old @issued + amount and @payable == old @payable - amount
+  }
+
+  claim @offset == old @offset and @owed == old @owed
+
+  if @owed > 0 { fail Refusal.bills_unpaid(@owed) }
+  if amount > @payable { fail Refusal.more_than_payable(@payable) }
+  @payable -= amount
+  @issued += amount
+}
