@@ -1,4 +1,5 @@
 // The cash side of one account: what it has been repaid, set against its unpaid bills.
+import ./events { Refusal }
 import ./money { Amount, Usd }
 
 // Bills are offset as soon as there is money to meet them, whichever of the two comes first.
@@ -12,23 +13,6 @@ pub type Balance {
 
   // Nothing is payable to someone who has unpaid bills.
   claim @payable == 0 or @owed == 0
-
-pub type Refusal =
-  | debt_too_large
-  | more_than_owed(owed: Usd)
-  | bills_unpaid(owed: Usd)
-  | more_than_payable(payable: Usd)
-
-Refusal is Shown {
-  fn text(self) -> Text {
-    match self {
-      :debt_too_large => "the member would owe more than a trillion dollars"
-      :more_than_owed(owed) => "the member owes only {owed}"
-      :bills_unpaid(owed) => "no check can be issued while the member owes {owed}"
-      :more_than_payable(payable) => "only {payable} is payable to the member"
-    }
-  }
-}
 
 pub fn Balance.new() -> Balance { Balance {} }
 
@@ -69,9 +53,7 @@ pub fn Balance.pay_bill(edit self, amount: Amount) {
   @owed -= amount
 }
 
-pub fn Balance.issue_check(edit self, amount: Usd) {
-  require amount > 0
-
+pub fn Balance.issue_check(edit self, amount: Amount) {
   claim succeeds == (old @owed == 0 and amount <= old @payable)
   claim if fails { self == old self }
   claim if succeeds {

@@ -1,0 +1,56 @@
+// What the office tells a ledger, and the reasons for which it can be refused.
+import time { Date, Year }
+import ./money { Amount, Percent, Usd }
+
+// Text, since leading zeros and letters are common in member numbers.
+pub type MemberNumber = Text where not it.is_empty(), "can't be blank"
+
+// A member may have several of these for one year, as for several meters.
+pub data Billing { member: MemberNumber, billed: Amount }
+
+pub type Event =
+  // The board shares a year's surplus among those who were billed in that year.
+  | allocate(year: Year, surplus: Amount, billing: List<Billing>)
+  // The board repays a year, until this much of it has been repaid in all.
+  | repay(year: Year, percent: Percent)
+  | unpaid_bill(member: MemberNumber, amount: Amount)
+  // The member pays some of their unpaid bills.
+  | bill_payment(member: MemberNumber, amount: Amount)
+  // The office has issued a check.
+  | check(member: MemberNumber, amount: Amount)
+
+pub type Refusal =
+  | out_of_order(latest: Date)
+  | unknown_member(MemberNumber)
+  | number_in_use(MemberNumber)
+  | year_not_over(Year)
+  | already_allocated(Year)
+  | nobody_billed(Year)
+  | billed_too_much(MemberNumber)
+  | not_allocated(Year)
+  | already_repaid(year: Year, percent: Percent)
+  | debt_too_large
+  | more_than_owed(owed: Usd)
+  | bills_unpaid(owed: Usd)
+  | more_than_payable(payable: Usd)
+
+Refusal is Shown {
+  fn text(self) -> Text {
+    match self {
+      :out_of_order(latest) => "the ledger already has events up to {latest}"
+      :unknown_member(member) => "there is no member {member}"
+      :number_in_use(member) => "member number {member} is already in use"
+      :year_not_over(year) => "{year} can't be allocated before its last day"
+      :already_allocated(year) => "{year} has already been allocated"
+      :nobody_billed(year) => "nobody was billed in {year}"
+      :billed_too_much(member) => "member {member} was billed more than a trillion dollars"
+      :not_allocated(year) => "{year} hasn't been allocated"
+      :already_repaid(year, percent) =>
+        "{year} is already {percent}% repaid, and the percent is the total so far"
+      :debt_too_large => "the member would owe more than a trillion dollars"
+      :more_than_owed(owed) => "the member owes only {owed}"
+      :bills_unpaid(owed) => "no check can be issued while the member owes {owed}"
+      :more_than_payable(payable) => "only {payable} is payable to the member"
+    }
+  }
+}

@@ -1,0 +1,96 @@
+// A cooperative's capital credits. Add its members, record its events in order of date, and then
+// read what is held and what is payable.
+import time { Date, Year }
+import ./balance { Balance }
+import ./credit_year { AccountId, CreditYear, Payout }
+import ./events { Billing, Event, MemberNumber, Refusal }
+import ./money { Amount, Percent, Usd }
+
+pub data Account {
+  number: MemberNumber,
+  name: Text,
+  address: Text,  // Blank if the office doesn't know where the member lives.
+  balance: Balance = Balance.new(),
+}
+
+pub type Ledger {
+  pub readonly accounts: List<Account> = [],
+  pub readonly years: List<CreditYear> = [],  // Oldest first.
+  ids: Map<Text, AccountId> = Map(),
+  latest: Date? = none,
+}
+  // Every cent that has been paid out of a year's credits is payable, was offset or was sent.
+  claim paid_out(@years) == received(@accounts)
+
+spec fn paid_out(years: [CreditYear]) -> Usd { years.sum(credits => credits.repaid) }
+
+spec fn received(accounts: [Account]) -> Usd { accounts.sum(account => account.balance.received()) }
+
+pub fn Ledger.new() -> Ledger { Ledger {} }
+
+pub fn Ledger.add_member(edit self, number: MemberNumber, name: Str, address: Str) fails Refusal {
+  claim if fails { identical(self, old self) }
+
+  if @ids.has(number) { fail :number_in_use(number) }
+  @ids[number] = @accounts.size
+  @accounts.push(Account { number, name, address })
+}
+
+pub fn Ledger.record(edit self, date: Date, event: Event) fails Refusal {
+  claim if fails { identical(self, old self) }
+
+  if @latest is some(latest) and date < latest { fail :out_of_order(latest) }
+  match event {
+    :allocate(year, surplus, billing) => @allocate(date, year, surplus, billing)
+    :repay(year, percent) => @repay(year, percent)
+    :unpaid_bill(member, amount) => @accounts[@id(member)].balance.add_bill(amount)
+    :bill_payment(member, amount) => @accounts[@id(member)].balance.pay_bill(amount)
+    :check(member, amount) => @accounts[@id(member)].balance.issue_check(amount)
+  }
+
+  @latest = date
+}
+
+// Returns the member's position in `accounts`, which is also their key in each year's holdings.
+pub fn Ledger.id(self, member: MemberNumber) -> AccountId fails Refusal {
+  @ids.get(member) else fail :unknown_member(member)
+}
+
+fn Ledger.allocate(edit self, date: Date, year: Year, surplus: Amount, billing: [Billing]) {
+  claim if fails { identical(self, old self) }
+
+  if (date.year, date.month, date.day) < (year, 12, 31) { fail Refusal.year_not_over(year) }
+  if @years.any(credits => credits.year == year) { fail Refusal.already_allocated(year) }
+  credits = CreditYear.allocate(year, surplus, @billing_by_account(billing))
+    else fail Refusal.nobody_billed(year)
+
+  @years.insert(@years.count(other => other.year < year), credits)
+}
+
+// The totals are sorted by member number, so that the order of the office's records never decides
+// who gets a spare cent.
+fn Ledger.billing_by_account(self, billing: [Billing]) -> List<(AccountId, Amount)> {
+  var totals = Map<AccountId, Amount>()
+  for entry in billing {
+    edit total = totals.get_or_insert(@id(entry.member), 0)
+    total = Amount.of(total + entry.billed) else fail Refusal.billed_too_much(entry.member)
+  }
+
+  totals.into_list().sorted_by(((id, _)) => @accounts[id].number[..])
+}
+
+fn Ledger.repay(edit self, year: Year, percent: Percent) {
+  claim if fails { identical(self, old self) }
+
+  at = @years.find_where(credits => credits.year == year) else fail Refusal.not_allocated(year)
+  so_far = @years[at].repaid_percent
+  if percent <= so_far { fail Refusal.already_repaid(year, so_far) }
+
+  pay(edit @accounts, @years[at].repay(percent))
+}
+
+fn pay(edit accounts: List<Account>, payouts: [Payout]) {
+  claim received(accounts) == received(old accounts) + payouts.sum(payout => payout.amount)
+
+  for payout in payouts { accounts[payout.account].balance.receive(payout.amount) }
+}

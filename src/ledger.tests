@@ -1,0 +1,76 @@
+fn day(text: Str) -> Date { Date.read(text) else panic("a test's dates are valid") }
+
+fn Ledger.on(edit self, date: Str, event: Event) { @record(day(date), event) }
+
+fn Ledger.balance(self, member: MemberNumber) -> Balance { @accounts[@id(member)].balance }
+
+// Returns what the member holds of each year, oldest first.
+fn Ledger.held(self, member: MemberNumber) -> List<Usd> {
+  id = @id(member)
+  @years.map(credits => credits.held_by(id))
+}
+
+fn allocation(year: Year, surplus: Amount, billing: [(MemberNumber, Amount)]) -> Event {
+  :allocate(year, surplus, billing.map(((member, billed)) => Billing { member, billed }))
+}
+
+// Ann holds 60.00 of 2000 and 120.00 of 2001, and Bo holds 40.00 and 80.00. Cy and Di hold nothing.
+fn cooperative() -> Ledger {
+  var ledger = Ledger.new()
+  for name in ["ann", "bo", "cy", "di"] { ledger.add_member(name, name, "1 Main St") }
+  ledger.on("2001-04-01", allocation(2000, 100, [("ann", 600), ("bo", 400)]))
+  ledger.on("2002-04-01", allocation(2001, 200, [("ann", 600), ("bo", 400)]))
+  ledger
+}
+
+test "a repaid year becomes payable, less unpaid bills" {
+  var ledger = cooperative()
+  ledger.on("2010-01-01", :unpaid_bill("bo", 55))
+  ledger.on("2010-02-01", :bill_payment("bo", 5))
+  ledger.on("2020-01-01", :repay(2000, 100))
+  expect ledger.held("ann") == [0, 120] and ledger.balance("ann").payable == 60
+  expect ledger.balance("bo").offset == 40
+  expect ledger.on("2020-01-02", :check("bo", 40)) fails :bills_unpaid(10)
+
+  ledger.on("2020-01-02", :check("ann", 60))
+  expect ledger.on("2020-01-02", :check("ann", 60)) fails :more_than_payable(0)
+}
+
+test "a member's meters are added up, and a tie goes to the lower number in any order" {
+  var ledger = cooperative()
+  ledger.on("2003-04-01", allocation(2002, 0.03, [("di", 1), ("cy", 2), ("di", 1)]))
+  expect ledger.held("cy") == [0, 0, 0.02] and ledger.held("di") == [0, 0, 0.01]
+}
+
+test "years are kept oldest first, however late one is allocated" {
+  var ledger = cooperative()
+  ledger.on("2003-04-01", allocation(1999, 5, [("ann", 1)]))
+  expect ledger.held("ann") == [5, 60, 120]
+}
+
+test "a year is allocated once, when it is over, among known members" {
+  var ledger = cooperative()
+  expect ledger.on("2002-12-30", allocation(2002, 1, [("ann", 1)])) fails :year_not_over(2002)
+  expect ledger.on("2002-12-31", allocation(2001, 1, [("ann", 1)])) fails :already_allocated(2001)
+  expect ledger.on("2002-12-31", allocation(2002, 1, [("ann", 0)])) fails :nobody_billed(2002)
+  expect ledger.on("2002-12-31", allocation(2002, 1, [("ed", 1)])) fails :unknown_member("ed")
+  expect ledger.on("2002-12-31", allocation(2002, 1, [
+    ("ann", 1_000_000_000_000),
+    ("ann", 1),
+  ])) fails :billed_too_much("ann")
+
+  ledger.on("2002-12-31", allocation(2002, 1, [("ann", 1)]))
+}
+
+test "a decision to repay can't be applied twice" {
+  var ledger = cooperative()
+  expect ledger.on("2020-01-01", :repay(1999, 50)) fails :not_allocated(1999)
+  ledger.on("2020-01-01", :repay(2000, 50))
+  expect ledger.on("2020-01-01", :repay(2000, 50)) fails :already_repaid(2000, 50)
+}
+
+test "events come in order of date, and a number is used once" {
+  var ledger = cooperative()
+  expect ledger.on("2002-03-31", :repay(2000, 100)) fails :out_of_order(day("2002-04-01"))
+  expect ledger.add_member("ann", "Another Ann", "") fails :number_in_use("ann")
+}
