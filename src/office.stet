@@ -1,0 +1,161 @@
+// Reads the office's CSV files, and records what they say in a ledger.
+import csv
+import time { Date, Year }
+import ./events { Billing, Event, MemberNumber }
+import ./ledger { Ledger }
+import ./money { Amount, Percent }
+
+// The text of each file.
+pub data Files { members: Text, billing: Text, board: Text, history: Text, checks: Text }
+
+pub data Problem { file: Text, line: Int, message: Text }
+
+Problem is Shown {
+  fn text(self) -> Text { "{@file}, line {@line}: {@message}" }
+}
+
+data MemberRow is csv.Csv { member: MemberNumber, name: Text, address: Text }
+data BillingRow is csv.Csv { year: Year, member: MemberNumber, billed: Amount }
+data CheckRow is csv.Csv { date: Date, member: MemberNumber, amount: Amount }
+
+// A row of board.csv or history.csv says what kind it is, and the kind says which other cells it
+// has.
+type Decision = allocate | repay
+data BoardRow is csv.Csv { date: Date, decision: Decision }
+const board_details: List<Text> = ["year", "surplus", "percent"]
+data Allocation is csv.Csv { year: Year, surplus: Amount }
+data Repayment is csv.Csv { year: Year, percent: Percent }
+
+type Change = unpaid_bill | bill_payment
+data HistoryRow is csv.Csv { date: Date, member: MemberNumber, event: Change }
+const history_details: List<Text> = ["amount"]
+data Bill is csv.Csv { amount: Amount }
+
+// An event, and the row that it came from.
+data Entry { date: Date, event: Event, file: Str, line: Int }
+
+data StrayCell { column: Text }
+
+const cell_options = csv.RecordOptions { trim_cells: true, unescape_formulas: true }
+
+// Returns the ledger as it stood at the end of the day `as_of`. Within a day, the board's decisions
+// come first, then the history and then the checks, each in the order of its file.
+pub fn load(files: Files, as_of: Date) -> Ledger fails Problem {
+  var ledger = Ledger.new()
+  each_row<MemberRow>("members.csv", files.members, (row, _) => {
+    ledger.add_member(row.member, row.name, row.address)
+  })
+
+  var entries = read_board(files.board, read_billing(files.billing))
+  entries.append(read_history(files.history))
+  entries.append(read_checks(files.checks))
+  entries.sort_by_int(entry => entry.date.day_number())
+  for entry in entries {
+    if entry.date > as_of { break }
+    ledger.record(entry.date, entry.event) catch refusal {
+      fail Problem { file: entry.file, line: entry.line, message: "{refusal}" }
+    }
+  }
+
+  ledger
+}
+
+fn read_billing(text: Str) -> Map<Year, List<Billing>> {
+  var by_year = Map<Year, List<Billing>>()
+  each_row<BillingRow>("billing.csv", text, (row, _) => {
+    by_year.get_or_insert(row.year, []).push(Billing { member: row.member, billed: row.billed })
+  })
+
+  by_year
+}
+
+fn read_board(text: Str, take billing: Map<Year, List<Billing>>) -> List<Entry> {
+  var entries = List<Entry>()
+  each_row<BoardRow>("board.csv", text, (row, cells) => {
+    event: Event = match row.decision {
+      :allocate => {
+        Allocation { year, surplus } = details<Allocation>(cells, board_details)
+        :allocate(year, surplus, billing.get(year) else [])
+      }
+      :repay => {
+        Repayment { year, percent } = details<Repayment>(cells, board_details)
+        :repay(year, percent)
+      }
+    }
+
+    entries.push(Entry { date: row.date, event, file: "board.csv", line: cells.line })
+  })
+
+  entries
+}
+
+fn read_history(text: Str) -> List<Entry> {
+  var entries = List<Entry>()
+  each_row<HistoryRow>("history.csv", text, (row, cells) => {
+    member = row.member
+    event: Event = match row.event {
+      :unpaid_bill => :unpaid_bill(member, details<Bill>(cells, history_details).amount)
+      :bill_payment => :bill_payment(member, details<Bill>(cells, history_details).amount)
+    }
+
+    entries.push(Entry { date: row.date, event, file: "history.csv", line: cells.line })
+  })
+
+  entries
+}
+
+fn read_checks(text: Str) -> List<Entry> {
+  var entries = List<Entry>()
+  each_row<CheckRow>("checks.csv", text, (row, cells) => {
+    event = Event.check(row.member, row.amount)
+    entries.push(Entry { date: row.date, event, file: "checks.csv", line: cells.line })
+  })
+
+  entries
+}
+
+// Reads the cells that belong to one kind of row. The rest of `columns` have to be blank, since a
+// value there means that the office expects something that wouldn't happen.
+fn details<T: csv.Csv + Owned>(cells: csv.Reader, columns: [Text]) -> T {
+  used = csv.column_names<T>()
+  for column in columns {
+    if cells.get(column) is some(cell) and not cell.is_blank() and not used.has(column) {
+      fail StrayCell { column }
+    }
+  }
+
+  cells.decode<T>(cell_options)
+}
+
+fn each_row<Row: csv.Csv + Owned>(
+  file: Str,
+  text: Str,
+  read_row: fn(Row, csv.Reader) fails csv.RecordError | StrayCell | events.Refusal,
+) fails Problem {
+  var rows = csv.named_reader(text, ',') catch e { fail malformed(file, e) }
+  rows.rename_columns(name => name.trim()) catch e { fail malformed(file, e) }
+
+  // Otherwise an emptied checks.csv would have no rows, and everyone would be paid again.
+  for column in csv.column_names<Row>() {
+    if not rows.names.has(column) {
+      fail Problem { file, line: 1, message: "the header has no column called {column}" }
+    }
+  }
+
+  while (rows.next() catch e { fail malformed(file, e) }) {
+    read_row(rows.decode<Row>(cell_options), rows) catch failure {
+      message = match failure {
+        csv.RecordError(e) if e.hint.is_empty() => "{e.column}: {e.message}"
+        csv.RecordError(e) => "{e.column}: {e.message} ({e.hint})"
+        StrayCell(stray) => "{stray.column}: must be blank in this kind of row"
+        events.Refusal(refusal) => "{refusal}"
+      }
+
+      fail Problem { file, line: rows.line, message }
+    }
+  }
+}
+
+fn malformed(file: Str, error: csv.ParseError) -> Problem {
+  Problem { file, line: error.line, message: "{error.kind.message()}" }
+}

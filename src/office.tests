@@ -1,0 +1,66 @@
+const sample = Files {
+  members: "member,name,address\n007,Ann,1 Main St\n8,Bo,\n",
+  billing: "year,member,billed\n2000,007,600\n2000,8,400\n",
+  board: "date,decision,year,surplus,percent\n2020-06-01,repay,2000,,100\n2001-04-01,allocate,2000,100,\n",
+  history: "date,member,event,amount,note\n2020-06-01,007,unpaid_bill,10,final bill\n",
+  checks: "date,member,amount\n2020-06-01,007,50\n",
+}
+
+fn load_on(date: Str, files: Files) -> Ledger {
+  load(files, Date.read(date) else panic("a test's dates are valid"))
+}
+
+fn problem(files: Files) -> Text {
+  _ = load_on("2027-01-01", files) catch e { return "{e}" }
+  "no problem"
+}
+
+fn board_problem(row: Str) -> Text { problem(Files { ..sample, board: "{sample.board}{row}\n" }) }
+
+test "rows are recorded by date, with a day's checks last" {
+  ann = load_on("2020-06-01", sample).accounts[0]
+  expect ann.number == "007" and ann.balance.offset == 10 and ann.balance.issued == 50
+}
+
+test "rows after the day asked for are left out" {
+  expect load_on("2020-05-31", sample).years[0].held() == 100
+}
+
+test "a byte-order mark, CR LF and spaces around cells are accepted" {
+  expect problem(Files {
+    ..sample,
+    checks: "\u{feff}date, member, amount\r\n2020-06-01, 007, 50\r\n",
+  }) == "no problem"
+}
+
+test "a bad row is reported with its file and line" {
+  expect board_problem("2021-01-01,repay,2000,,")
+    == "board.csv, line 4: percent: is empty, but must be a number with at most 2 decimal places"
+  expect board_problem("2021-01-01,repay,2000,500,100")
+    == "board.csv, line 4: surplus: must be blank in this kind of row"
+  expect board_problem("2021-01-01,allocate,2001,-1,")
+    == "board.csv, line 4: surplus: must be 0 to 1000000000000"
+  expect board_problem("2021-01-01,allocate,2001,1.005,")
+    == "board.csv, line 4: surplus: must be a number with at most 2 decimal places"
+  expect board_problem("2021-02-30,allocate,2001,1,")
+    == "board.csv, line 4: date: must be a date, such as 2026-01-02"
+  expect board_problem("2021-01-01,forgive,2001,1,")
+    == "board.csv, line 4: decision: must be one of the allowed values (allocate, repay)"
+  expect board_problem("2021-01-01,allocate,2001,1,000,")
+    == "board.csv, line 4: a row has a different number of cells than the header"
+  expect board_problem("2021-01-01,allocate,2000,1,")
+    == "board.csv, line 4: 2000 has already been allocated"
+  expect problem(Files { ..sample, members: "{sample.members}8,Cy,\n" })
+    == "members.csv, line 4: member number 8 is already in use"
+  expect problem(Files { ..sample, members: "{sample.members} ,Cy,\n" })
+    == "members.csv, line 4: member: can't be blank"
+  expect problem(Files { ..sample, billing: "year,member,total\n2000,8,1\n" })
+    == "billing.csv, line 1: the header has no column called billed"
+  expect problem(Files { ..sample, checks: "" })
+    == "checks.csv, line 1: the header has no column called date"
+}
+
+test "a check that ignored an unpaid bill is caught" {
+  expect problem(Files { ..sample, checks: "date,member,amount\n2020-06-01,007,60\n" })
+    == "checks.csv, line 2: only 50.00 is payable to the member"
+}
