@@ -13,6 +13,8 @@ pub data Account {
   balance: Balance = Balance.new(),
 }
 
+pub data Check { member: MemberNumber, payee: Text, address: Text, amount: Usd }
+
 pub type Ledger {
   pub readonly accounts: List<Account> = [],
   pub readonly years: List<CreditYear> = [],  // Oldest first.
@@ -50,6 +52,25 @@ pub fn Ledger.record(edit self, date: Date, event: Event) fails Refusal {
 
   @latest = date
 }
+
+// Returns the check that the account is due, if any. Money waits while there is no address to send
+// it to.
+pub fn Account.check_due(self) -> Check? {
+  claim (result is not none) == (@balance.payable > 0 and not @address.is_blank())
+  claim if result is some(due) {
+    @balance.owed == 0 and due.amount == @balance.payable and due.member == @number
+  }
+
+  if @balance.payable == 0 or @address.is_blank() { return none }
+  Check { member: @number, payee: @name, address: @address, amount: @balance.payable }
+}
+
+pub fn Ledger.checks_due(self) -> List<Check> {
+  @accounts.filter_map(account => account.check_due())
+}
+
+// Returns the face value of the account's credits, over all years.
+pub fn Ledger.held_by(self, id: AccountId) -> Usd { @years.sum(credits => credits.held_by(id)) }
 
 // Returns the member's position in `accounts`, which is also their key in each year's holdings.
 pub fn Ledger.id(self, member: MemberNumber) -> AccountId fails Refusal {

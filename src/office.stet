@@ -60,6 +60,11 @@ pub fn load(files: Files, as_of: Date) -> Ledger fails Problem {
   ledger
 }
 
+// Returns the date of the latest check that the office has issued.
+pub fn last_check_date(files: Files) -> Date? fails Problem {
+  read_checks(files.checks).map(entry => entry.date).max()
+}
+
 fn read_billing(text: Str) -> Map<Year, List<Billing>> {
   var by_year = Map<Year, List<Billing>>()
   each_row<BillingRow>("billing.csv", text, (row, _) => {

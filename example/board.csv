@@ -1,0 +1,5 @@
+date,decision,year,surplus,percent
+2005-04-15,allocate,2004,400.00,
+2006-04-14,allocate,2005,360.00,
+2024-11-01,repay,2004,,100
+2025-11-03,repay,2005,,50

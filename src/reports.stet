@@ -1,0 +1,55 @@
+// A ledger's reports, as CSV. Accounts are listed in the order that they were added.
+import csv
+import time { Date }
+import ./ledger { Ledger }
+
+pub fn holdings(ledger: Ledger) -> Text {
+  var sheet = new_sheet(["member", "name", "year", "held"])
+  for id, account in ledger.accounts {
+    for credits in ledger.years {
+      held = credits.held_by(id)
+      if held > 0 {
+        sheet.write_row([account.number, account.name, "{credits.year}", "{held}"])
+      }
+    }
+  }
+
+  sheet.take_text()
+}
+
+pub fn accounts(ledger: Ledger) -> Text {
+  var sheet = new_sheet(["member", "name", "held", "payable", "issued", "offset", "owed"])
+  for id, account in ledger.accounts {
+    balance = account.balance
+    amounts = [ledger.held_by(id), balance.payable, balance.issued, balance.offset, balance.owed]
+    sheet.write_row([account.number, account.name] + amounts.map(amount => "{amount}"))
+  }
+
+  sheet.take_text()
+}
+
+pub fn years(ledger: Ledger) -> Text {
+  var sheet = new_sheet(["year", "surplus", "held", "repaid"])
+  for credits in ledger.years {
+    amounts = [credits.surplus, credits.held(), credits.repaid]
+    sheet.write_row(["{credits.year}"] + amounts.map(amount => "{amount}"))
+  }
+
+  sheet.take_text()
+}
+
+// The rows can be added to checks.csv as they are, once the checks have been issued.
+pub fn checks(ledger: Ledger, date: Date) -> Text {
+  var sheet = new_sheet(["date", "member", "payee", "address", "amount"])
+  for due in ledger.checks_due() {
+    sheet.write_row(["{date}", due.member, due.payee, due.address, "{due.amount}"])
+  }
+
+  sheet.take_text()
+}
+
+fn new_sheet(header: [Text]) -> csv.Writer {
+  var sheet = csv.Writer.for_people(',', line_ending: :lf)
+  sheet.write_row(header)
+  sheet
+}
