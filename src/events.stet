@@ -13,6 +13,8 @@ pub type Event =
   | allocate(year: Year, surplus: Amount, billing: List<Billing>)
   // The board repays a year, until this much of it has been repaid in all.
   | repay(year: Year, percent: Percent)
+  // The member has a new address, which is blank if it's unknown, and perhaps a new number.
+  | move(member: MemberNumber, address: Text, new_number: MemberNumber?)
   | unpaid_bill(member: MemberNumber, amount: Amount)
   // The member pays some of their unpaid bills.
   | bill_payment(member: MemberNumber, amount: Amount)

@@ -45,6 +45,7 @@ pub fn Ledger.record(edit self, date: Date, event: Event) fails Refusal {
   match event {
     :allocate(year, surplus, billing) => @allocate(date, year, surplus, billing)
     :repay(year, percent) => @repay(year, percent)
+    :move(member, address, new_number) => @move(@id(member), address, new_number)
     :unpaid_bill(member, amount) => @accounts[@id(member)].balance.add_bill(amount)
     :bill_payment(member, amount) => @accounts[@id(member)].balance.pay_bill(amount)
     :check(member, amount) => @accounts[@id(member)].balance.issue_check(amount)
@@ -108,6 +109,20 @@ fn Ledger.repay(edit self, year: Year, percent: Percent) {
   if percent <= so_far { fail Refusal.already_repaid(year, so_far) }
 
   pay(edit @accounts, @years[at].repay(percent))
+}
+
+// The old number goes on naming the account, since billing and a final bill may still come under
+// it.
+fn Ledger.move(edit self, id: AccountId, address: Str, new_number: MemberNumber?) {
+  claim if fails { identical(self, old self) }
+
+  if new_number is some(number) {
+    if @ids.get(number) is some(owner) and owner != id { fail Refusal.number_in_use(number) }
+    @ids[number] = id
+    @accounts[id].number = number
+  }
+
+  @accounts[id].address = address
 }
 
 fn pay(edit accounts: List<Account>, payouts: [Payout]) {

@@ -74,3 +74,27 @@ test "events come in order of date, and a number is used once" {
   expect ledger.on("2002-03-31", :repay(2000, 100)) fails :out_of_order(day("2002-04-01"))
   expect ledger.add_member("ann", "Another Ann", "") fails :number_in_use("ann")
 }
+
+test "credits, billing and bills follow a member to a new number" {
+  var ledger = cooperative()
+  ledger.on("2002-07-01", :move("ann", "7 Hill Rd", "ann-2"))
+  ledger.on("2002-08-01", :unpaid_bill("ann", 15))
+  ledger.on("2003-04-01", allocation(2002, 10, [("ann", 300), ("ann-2", 200), ("bo", 500)]))
+  ledger.on("2020-01-01", :repay(2000, 100))
+  expect ledger.held("ann-2") == [0, 120, 5]
+  expect ledger.checks_due()[0]
+    == Check { member: "ann-2", payee: "ann", address: "7 Hill Rd", amount: 45 }
+
+  expect ledger.on("2020-01-02", :move("bo", "", "ann")) fails :number_in_use("ann")
+}
+
+test "a check waits while the member's address is unknown" {
+  var ledger = cooperative()
+  ledger.on("2002-07-01", :move("bo", "", none))
+  ledger.on("2020-01-01", :repay(2000, 100))
+  expect ledger.checks_due().map(due => due.member) == ["ann"]
+
+  ledger.on("2021-01-01", :move("bo", "3 Bay St", none))
+  expect ledger.checks_due()[1]
+    == Check { member: "bo", payee: "bo", address: "3 Bay St", amount: 40 }
+}

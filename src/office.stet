@@ -26,9 +26,10 @@ const board_details: List<Text> = ["year", "surplus", "percent"]
 data Allocation is csv.Csv { year: Year, surplus: Amount }
 data Repayment is csv.Csv { year: Year, percent: Percent }
 
-type Change = unpaid_bill | bill_payment
+type Change = move | unpaid_bill | bill_payment
 data HistoryRow is csv.Csv { date: Date, member: MemberNumber, event: Change }
-const history_details: List<Text> = ["amount"]
+const history_details: List<Text> = ["amount", "to", "address"]
+data Move is csv.Csv { address: Text, to: MemberNumber? }
 data Bill is csv.Csv { amount: Amount }
 
 // An event, and the row that it came from.
@@ -99,6 +100,10 @@ fn read_history(text: Str) -> List<Entry> {
   each_row<HistoryRow>("history.csv", text, (row, cells) => {
     member = row.member
     event: Event = match row.event {
+      :move => {
+        Move { address, to } = details<Move>(cells, history_details)
+        :move(member, address, to)
+      }
       :unpaid_bill => :unpaid_bill(member, details<Bill>(cells, history_details).amount)
       :bill_payment => :bill_payment(member, details<Bill>(cells, history_details).amount)
     }

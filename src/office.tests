@@ -64,3 +64,10 @@ test "a check that ignored an unpaid bill is caught" {
   expect problem(Files { ..sample, checks: "date,member,amount\n2020-06-01,007,60\n" })
     == "checks.csv, line 2: only 50.00 is payable to the member"
 }
+
+test "a move gives an address, and may give a new number" {
+  history = "date,member,event,to,address\n2010-01-01,007,move,,\n2010-01-01,8,move,9,2 Elm St\n"
+  ledger = load_on("2010-01-01", Files { ..sample, history })
+  expect ledger.accounts.map(account => "{account.number}: {account.address}")
+    == ["007: ", "9: 2 Elm St"]
+}
