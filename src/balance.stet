@@ -67,3 +67,10 @@ pub fn Balance.issue_check(edit self, amount: Amount) {
   @payable -= amount
   @issued += amount
 }
+
+// Gives up all that is payable, for it to be passed to successors.
+pub fn Balance.release_payable(edit self) -> Usd {
+  claim result == old @payable and self == Balance { ..old self, payable: 0 }
+
+  replace(edit @payable, 0)
+}

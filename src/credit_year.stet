@@ -7,17 +7,36 @@ pub type AccountId = Size
 
 pub data Payout { account: AccountId, amount: Usd }
 
+// An account's part of something, in proportion to the other weights in its list.
+pub data Share { account: AccountId, weight: Int } where weight >= 0
+pub type Shares = List<Share> where it.any(share => share.weight > 0)
+
+// Spare cents go to the largest remainders, and on a tie to the earlier share.
+pub fn divide(amount: Usd, shares: Shares) -> List<Payout> {
+  require amount >= 0
+
+  claim result.sum(payout => payout.amount) == amount and result.size == shares.size
+  claim every at in 0..result.size {
+    result[at].account == shares[at].account and result[at].amount >= 0
+  }
+
+  amounts =
+    amount.split_by_weights(shares.map(share => share.weight)) else panic("some share has a weight")
+  List.filled_by(shares.size, at => Payout { account: shares[at].account, amount: amounts[at] })
+}
+
 pub type CreditYear {
   pub readonly year: Year,
   pub readonly surplus: Amount,
   pub readonly holdings: Map<AccountId, Usd>,
   pub readonly repaid_percent: Percent = 0,
   pub readonly repaid: Usd = 0,
+  pub readonly taken_for_bills: Usd = 0,  // Ahead of repayment, as the credits changed hands.
 }
   // The year's credits add up to its surplus, and no part of them is negative.
-  claim @holdings.values().sum() + @repaid == @surplus
+  claim @holdings.values().sum() + @repaid + @taken_for_bills == @surplus
   claim every _, held in @holdings { held >= 0 }
-  claim @repaid >= 0
+  claim @repaid >= 0 and @taken_for_bills >= 0
 
 // Shares the surplus in proportion to what each account was billed. Spare cents go to the largest
 // remainders, and on a tie to the earlier entry. Returns none if nobody was billed anything.
@@ -41,6 +60,9 @@ pub fn CreditYear.allocate(
 
   CreditYear { year, surplus, holdings }
 }
+
+// All the money that accounts have had from this year.
+pub spec fn CreditYear.paid_out(self) -> Usd { @repaid + @taken_for_bills }
 
 pub fn CreditYear.held(self) -> Usd { @holdings.values().sum() }
 
@@ -70,4 +92,39 @@ pub fn CreditYear.repay(edit self, percent: Percent) -> List<Payout> {
 
   @repaid_percent = percent
   payouts
+}
+
+// Takes as much of `owed` as it can out of the account's credits, and returns what it took.
+pub fn CreditYear.take_for_bills(edit self, account: AccountId, owed: Amount) -> Usd {
+  claim result == min(Usd(owed), (old self).held_by(account))
+  claim @held_by(account) == (old self).held_by(account) - result
+  claim @paid_out() == (old self).paid_out() + result
+
+  edit held = @holdings.get(account) else return 0
+  taken = min(Usd(owed), held)
+  held -= taken
+  @taken_for_bills += taken
+  taken
+}
+
+// Divides all that `giver` holds among `shares`, one of which may be the giver's own.
+pub fn CreditYear.pass_on(edit self, giver: AccountId, shares: Shares) {
+  claim @held() == (old self).held() and @paid_out() == (old self).paid_out()
+
+  // Only the successors gain, and only the giver loses.
+  claim every account: AccountId {
+    if shares.all(share => share.account != account) {
+      @held_by(account) == if account == giver { 0 } else { (old self).held_by(account) }
+    }
+  }
+
+  held = @holdings.swap_remove(giver) else return
+  spec before = @holdings
+  for part in divide(held, shares) {
+    invariant every account: AccountId {
+      shares.any(share => share.account == account) or @holdings.get(account) == before.get(account)
+    }
+
+    @holdings.get_or_insert(part.account, 0) += part.amount
+  }
 }

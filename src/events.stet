@@ -8,6 +8,11 @@ pub type MemberNumber = Text where not it.is_empty(), "can't be blank"
 // A member may have several of these for one year, as for several meters.
 pub data Billing { member: MemberNumber, billed: Amount }
 
+// Successors share in proportion to their weights, so that three equal heirs each have 1.
+pub data Successor { member: MemberNumber, weight: Weight = 1 }
+pub type Weight = Int where it >= 1
+pub type Successors = List<Successor> where it.size > 0
+
 pub type Event =
   // The board shares a year's surplus among those who were billed in that year.
   | allocate(year: Year, surplus: Amount, billing: List<Billing>)
@@ -15,6 +20,10 @@ pub type Event =
   | repay(year: Year, percent: Percent)
   // The member has a new address, which is blank if it's unknown, and perhaps a new number.
   | move(member: MemberNumber, address: Text, new_number: MemberNumber?)
+  // The account now belongs to the member's estate.
+  | death(member: MemberNumber)
+  // The account closes, and all that it has or is later allocated goes to its successors.
+  | transfer(member: MemberNumber, successors: Successors)
   | unpaid_bill(member: MemberNumber, amount: Amount)
   // The member pays some of their unpaid bills.
   | bill_payment(member: MemberNumber, amount: Amount)
@@ -31,6 +40,9 @@ pub type Refusal =
   | billed_too_much(MemberNumber)
   | not_allocated(Year)
   | already_repaid(year: Year, percent: Percent)
+  | has_died(MemberNumber)
+  | closed(MemberNumber)
+  | own_successor(MemberNumber)
   | debt_too_large
   | more_than_owed(owed: Usd)
   | bills_unpaid(owed: Usd)
@@ -49,6 +61,9 @@ Refusal is Shown {
       :not_allocated(year) => "{year} hasn't been allocated"
       :already_repaid(year, percent) =>
         "{year} is already {percent}% repaid, and the percent is the total so far"
+      :has_died(member) => "member {member} has died"
+      :closed(member) => "member {member}'s account has been transferred and closed"
+      :own_successor(member) => "member {member} can't be their own successor"
       :debt_too_large => "the member would owe more than a trillion dollars"
       :more_than_owed(owed) => "the member owes only {owed}"
       :bills_unpaid(owed) => "no check can be issued while the member owes {owed}"

@@ -2,29 +2,37 @@
 // read what is held and what is payable.
 import time { Date, Year }
 import ./balance { Balance }
-import ./credit_year { AccountId, CreditYear, Payout }
-import ./events { Billing, Event, MemberNumber, Refusal }
+import ./credit_year { AccountId, CreditYear, Payout, Share, Shares, divide }
+import ./events { Billing, Event, MemberNumber, Refusal, Successors }
 import ./money { Amount, Percent, Usd }
+
+pub type Status = active | estate | closed
 
 pub data Account {
   number: MemberNumber,
   name: Text,
   address: Text,  // Blank if the office doesn't know where the member lives.
+  status: Status = :active,
   balance: Balance = Balance.new(),
 }
 
 pub data Check { member: MemberNumber, payee: Text, address: Text, amount: Usd }
 
+// A surplus is allocated after its year has ended, when some of those who earned it have already
+// passed their credits on. So each succession is kept, and applied to later allocations too.
+type Succession = transfer(giver: AccountId, shares: Shares)
+
 pub type Ledger {
   pub readonly accounts: List<Account> = [],
   pub readonly years: List<CreditYear> = [],  // Oldest first.
   ids: Map<Text, AccountId> = Map(),
+  successions: List<Succession> = [],  // Oldest first.
   latest: Date? = none,
 }
   // Every cent that has been paid out of a year's credits is payable, was offset or was sent.
   claim paid_out(@years) == received(@accounts)
 
-spec fn paid_out(years: [CreditYear]) -> Usd { years.sum(credits => credits.repaid) }
+spec fn paid_out(years: [CreditYear]) -> Usd { years.sum(credits => credits.paid_out()) }
 
 spec fn received(accounts: [Account]) -> Usd { accounts.sum(account => account.balance.received()) }
 
@@ -46,6 +54,8 @@ pub fn Ledger.record(edit self, date: Date, event: Event) fails Refusal {
     :allocate(year, surplus, billing) => @allocate(date, year, surplus, billing)
     :repay(year, percent) => @repay(year, percent)
     :move(member, address, new_number) => @move(@id(member), address, new_number)
+    :death(member) => @accounts[@active_id(member)].status = :estate
+    :transfer(member, successors) => @transfer(@open_id(member), successors)
     :unpaid_bill(member, amount) => @accounts[@id(member)].balance.add_bill(amount)
     :bill_payment(member, amount) => @accounts[@id(member)].balance.pay_bill(amount)
     :check(member, amount) => @accounts[@id(member)].balance.issue_check(amount)
@@ -63,7 +73,8 @@ pub fn Account.check_due(self) -> Check? {
   }
 
   if @balance.payable == 0 or @address.is_blank() { return none }
-  Check { member: @number, payee: @name, address: @address, amount: @balance.payable }
+  payee = if @status is :estate { "Estate of {@name}" } else { @name }
+  Check { member: @number, payee, address: @address, amount: @balance.payable }
 }
 
 pub fn Ledger.checks_due(self) -> List<Check> {
@@ -78,14 +89,33 @@ pub fn Ledger.id(self, member: MemberNumber) -> AccountId fails Refusal {
   @ids.get(member) else fail :unknown_member(member)
 }
 
+fn Ledger.open_id(self, member: MemberNumber) -> AccountId {
+  id = @id(member)
+  if @accounts[id].status is :closed { fail Refusal.closed(member) }
+  id
+}
+
+fn Ledger.active_id(self, member: MemberNumber) -> AccountId {
+  id = @open_id(member)
+  if @accounts[id].status is :estate { fail Refusal.has_died(member) }
+  id
+}
+
+fn Ledger.successor_id(self, member: MemberNumber, giver: AccountId) -> AccountId {
+  id = @open_id(member)
+  if id == giver { fail Refusal.own_successor(member) }
+  id
+}
+
 fn Ledger.allocate(edit self, date: Date, year: Year, surplus: Amount, billing: [Billing]) {
   claim if fails { identical(self, old self) }
 
   if (date.year, date.month, date.day) < (year, 12, 31) { fail Refusal.year_not_over(year) }
   if @years.any(credits => credits.year == year) { fail Refusal.already_allocated(year) }
-  credits = CreditYear.allocate(year, surplus, @billing_by_account(billing))
+  var credits = CreditYear.allocate(year, surplus, @billing_by_account(billing))
     else fail Refusal.nobody_billed(year)
 
+  for succession in @successions { follow(succession, edit credits, edit @accounts) }
   @years.insert(@years.count(other => other.year < year), credits)
 }
 
@@ -123,6 +153,49 @@ fn Ledger.move(edit self, id: AccountId, address: Str, new_number: MemberNumber?
   }
 
   @accounts[id].address = address
+}
+
+fn Ledger.transfer(edit self, giver: AccountId, successors: Successors) {
+  claim if fails { identical(self, old self) }
+
+  shares: Shares = successors.map(successor => {
+    Share { account: @successor_id(successor.member, giver), weight: successor.weight }
+  })
+
+  @pass_on(giver, shares)
+  @accounts[giver].status = :closed
+  @successions.push(:transfer(giver, shares))
+}
+
+// Divides the giver's credits, and any money that is waiting for a check.
+fn Ledger.pass_on(edit self, giver: AccountId, shares: Shares) {
+  for edit credits in @years { pass_on_year(edit credits, edit @accounts, giver, shares) }
+
+  payable = @accounts[giver].balance.release_payable()
+  pay(edit @accounts, divide(payable, shares))
+}
+
+// Applies an earlier succession to a year that has just been allocated.
+fn follow(succession: Succession, edit credits: CreditYear, edit accounts: List<Account>) {
+  claim received(accounts) - credits.paid_out() == received(old accounts) - (old credits).paid_out()
+
+  match succession {
+    :transfer(giver, shares) => pass_on_year(edit credits, edit accounts, giver, shares)
+  }
+}
+
+// The giver's unpaid bills come out first, or passing credits on would be a way to escape them.
+fn pass_on_year(
+  edit credits: CreditYear,
+  edit accounts: List<Account>,
+  giver: AccountId,
+  shares: Shares,
+) {
+  claim received(accounts) - credits.paid_out() == received(old accounts) - (old credits).paid_out()
+
+  edit balance = accounts[giver].balance
+  balance.receive(credits.take_for_bills(giver, balance.owed))
+  credits.pass_on(giver, shares)
 }
 
 fn pay(edit accounts: List<Account>, payouts: [Payout]) {

@@ -1,3 +1,5 @@
+import ./events { Successor }
+
 fn day(text: Str) -> Date { Date.read(text) else panic("a test's dates are valid") }
 
 fn Ledger.on(edit self, date: Str, event: Event) { @record(day(date), event) }
@@ -12,6 +14,10 @@ fn Ledger.held(self, member: MemberNumber) -> List<Usd> {
 
 fn allocation(year: Year, surplus: Amount, billing: [(MemberNumber, Amount)]) -> Event {
   :allocate(year, surplus, billing.map(((member, billed)) => Billing { member, billed }))
+}
+
+fn transfer(member: MemberNumber, heirs: [MemberNumber]) -> Event {
+  :transfer(member, heirs.map(heir => Successor { member: heir }))
 }
 
 // Ann holds 60.00 of 2000 and 120.00 of 2001, and Bo holds 40.00 and 80.00. Cy and Di hold nothing.
@@ -97,4 +103,62 @@ test "a check waits while the member's address is unknown" {
   ledger.on("2021-01-01", :move("bo", "3 Bay St", none))
   expect ledger.checks_due()[1]
     == Check { member: "bo", payee: "bo", address: "3 Bay St", amount: 40 }
+}
+
+test "an estate is repaid like any member, under its own name" {
+  var ledger = cooperative()
+  ledger.on("2010-01-01", :death("ann"))
+  expect ledger.on("2010-01-02", :death("ann")) fails :has_died("ann")
+
+  ledger.on("2020-01-01", :repay(2000, 100))
+  expect ledger.checks_due()[0].payee == "Estate of ann"
+}
+
+test "heirs divide each year's credits, and the money that was waiting for a check" {
+  var ledger = cooperative()
+  ledger.on("2020-01-01", :repay(2000, 50))
+  ledger.on("2020-01-01", :unpaid_bill("di", 4))
+  ledger.on("2020-01-02", :death("ann"))
+  heirs: Successors = [Successor { member: "cy", weight: 2 }, Successor { member: "di" }]
+  ledger.on("2020-01-03", :transfer("ann", heirs))
+  expect ledger.held("ann") == [0, 0] and ledger.balance("ann").payable == 0
+  expect ledger.held("cy") == [20, 80] and ledger.balance("cy").payable == 20
+  expect ledger.held("di") == [10, 40] and ledger.balance("di").payable == 6
+}
+
+test "unpaid bills come out of the oldest credits before heirs get any" {
+  var ledger = cooperative()
+  ledger.on("2010-01-01", :unpaid_bill("ann", 70))
+  ledger.on("2010-01-02", transfer("ann", ["cy"]))
+  expect ledger.held("cy") == [0, 110]
+  expect ledger.balance("ann").offset == 70 and ledger.balance("ann").owed == 0
+  expect ledger.years.map(credits => credits.taken_for_bills) == [60, 10]
+}
+
+test "an heir never pays a bill out of their own credits" {
+  var ledger = cooperative()
+  ledger.on("2010-01-01", :unpaid_bill("ann", 500))
+  ledger.on("2010-01-02", transfer("ann", ["bo"]))
+  expect ledger.held("bo") == [40, 80] and ledger.balance("bo").owed == 0
+  expect ledger.balance("ann").owed == 320
+}
+
+test "a later allocation meets the final bill, and follows a chain of heirs" {
+  var ledger = cooperative()
+  ledger.on("2002-09-01", transfer("ann", ["bo", "cy"]))
+  ledger.on("2002-10-01", :unpaid_bill("ann", 10))
+  ledger.on("2003-01-01", transfer("cy", ["di"]))
+  ledger.on("2003-04-01", allocation(2002, 100, [("ann", 1), ("bo", 1)]))
+  expect ["ann", "bo", "cy", "di"].map(member => ledger.held(member)[2]) == [0, 70, 0, 20]
+  expect ledger.balance("ann").offset == 10
+}
+
+test "credits can't pass to or from a closed account, or back to the giver" {
+  var ledger = cooperative()
+  ledger.on("2010-01-01", :move("ann", "", "ann-2"))
+  expect ledger.on("2010-01-01", transfer("ann", ["bo", "ann-2"])) fails :own_successor("ann-2")
+
+  ledger.on("2010-01-01", transfer("ann", ["bo"]))
+  expect ledger.on("2010-01-01", transfer("ann", ["cy"])) fails :closed("ann")
+  expect ledger.on("2010-01-01", transfer("bo", ["ann"])) fails :closed("ann")
 }

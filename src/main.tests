@@ -26,17 +26,17 @@ test "the example's reports" with scenarios {
 
       """
     expect report("accounts") == """
-      member,name,held,payable,issued,offset,owed
-      101,Ann Alder,75.00,75.00,160.00,0.00,0.00
-      102,Bo Birch,60.00,50.00,0.00,130.00,0.00
-      103,Cy Cole,45.00,45.00,80.00,0.00,0.00
-      104,Di Dunn,0.00,40.00,0.00,0.00,0.00
+      member,name,status,held,payable,issued,offset,owed
+      101,Ann Alder,active,75.00,75.00,160.00,0.00,0.00
+      102,Bo Birch,active,60.00,50.00,0.00,130.00,0.00
+      103,Cy Cole,active,45.00,45.00,80.00,0.00,0.00
+      104,Di Dunn,active,0.00,40.00,0.00,0.00,0.00
 
       """
     expect report("years") == """
-      year,surplus,held,repaid
-      2004,400.00,0.00,400.00
-      2005,360.00,180.00,180.00
+      year,surplus,held,repaid,taken_for_bills
+      2004,400.00,0.00,400.00,0.00
+      2005,360.00,180.00,180.00,0.00
 
       """
     expect report("checks") == """

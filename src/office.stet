@@ -1,7 +1,7 @@
 // Reads the office's CSV files, and records what they say in a ledger.
 import csv
 import time { Date, Year }
-import ./events { Billing, Event, MemberNumber }
+import ./events { Billing, Event, MemberNumber, Successor, Successors, Weight }
 import ./ledger { Ledger }
 import ./money { Amount, Percent }
 
@@ -26,16 +26,17 @@ const board_details: List<Text> = ["year", "surplus", "percent"]
 data Allocation is csv.Csv { year: Year, surplus: Amount }
 data Repayment is csv.Csv { year: Year, percent: Percent }
 
-type Change = move | unpaid_bill | bill_payment
+type Change = move | death | transfer | unpaid_bill | bill_payment
 data HistoryRow is csv.Csv { date: Date, member: MemberNumber, event: Change }
-const history_details: List<Text> = ["amount", "to", "address"]
+const history_details: List<Text> = ["amount", "to", "shares", "address"]
 data Move is csv.Csv { address: Text, to: MemberNumber? }
+data Transfer is csv.Csv { to: Text, shares: Text? }
 data Bill is csv.Csv { amount: Amount }
 
 // An event, and the row that it came from.
 data Entry { date: Date, event: Event, file: Str, line: Int }
 
-data StrayCell { column: Text }
+data BadCell { column: Text, message: Text }
 
 const cell_options = csv.RecordOptions { trim_cells: true, unescape_formulas: true }
 
@@ -104,6 +105,11 @@ fn read_history(text: Str) -> List<Entry> {
         Move { address, to } = details<Move>(cells, history_details)
         :move(member, address, to)
       }
+      :death => {
+        require_blank(cells, history_details)
+        :death(member)
+      }
+      :transfer => :transfer(member, successors(details<Transfer>(cells, history_details)))
       :unpaid_bill => :unpaid_bill(member, details<Bill>(cells, history_details).amount)
       :bill_payment => :bill_payment(member, details<Bill>(cells, history_details).amount)
     }
@@ -112,6 +118,31 @@ fn read_history(text: Str) -> List<Entry> {
   })
 
   entries
+}
+
+// Reads a list such as "201;202", with shares such as "2;1". Without shares, they are equal.
+fn successors(transfer: Transfer) -> Successors {
+  var found = List<Successor>()
+  for number in transfer.to.split(';') {
+    member = MemberNumber.of(number.trim())
+      else fail BadCell { column: "to", message: "must be member numbers, such as 201;202" }
+    found.push(Successor { member })
+  }
+
+  if transfer.shares is some(text) {
+    bad_shares = BadCell {
+      column: "shares",
+      message: "must be a whole number above 0 for each successor, such as 2;1",
+    }
+
+    weights = text.split(';').list()
+    if weights.size != found.size { fail bad_shares }
+    for at, weight in weights {
+      found[at].weight = Weight.of(weight.trim().to_int() else fail bad_shares) else fail bad_shares
+    }
+  }
+
+  found
 }
 
 fn read_checks(text: Str) -> List<Entry> {
@@ -124,23 +155,27 @@ fn read_checks(text: Str) -> List<Entry> {
   entries
 }
 
-// Reads the cells that belong to one kind of row. The rest of `columns` have to be blank, since a
-// value there means that the office expects something that wouldn't happen.
+// Reads the cells that belong to one kind of row. The rest of `columns` have to be blank.
 fn details<T: csv.Csv + Owned>(cells: csv.Reader, columns: [Text]) -> T {
   used = csv.column_names<T>()
+  require_blank(cells, columns.filter(column => not used.has(column)))
+  cells.decode<T>(cell_options)
+}
+
+// A value in a cell that the row doesn't use means that the office expects something that wouldn't
+// happen.
+fn require_blank(cells: csv.Reader, columns: [Text]) {
   for column in columns {
-    if cells.get(column) is some(cell) and not cell.is_blank() and not used.has(column) {
-      fail StrayCell { column }
+    if cells.get(column) is some(cell) and not cell.is_blank() {
+      fail BadCell { column, message: "must be blank in this kind of row" }
     }
   }
-
-  cells.decode<T>(cell_options)
 }
 
 fn each_row<Row: csv.Csv + Owned>(
   file: Str,
   text: Str,
-  read_row: fn(Row, csv.Reader) fails csv.RecordError | StrayCell | events.Refusal,
+  read_row: fn(Row, csv.Reader) fails csv.RecordError | BadCell | events.Refusal,
 ) fails Problem {
   var rows = csv.named_reader(text, ',') catch e { fail malformed(file, e) }
   rows.rename_columns(name => name.trim()) catch e { fail malformed(file, e) }
@@ -157,7 +192,7 @@ fn each_row<Row: csv.Csv + Owned>(
       message = match failure {
         csv.RecordError(e) if e.hint.is_empty() => "{e.column}: {e.message}"
         csv.RecordError(e) => "{e.column}: {e.message} ({e.hint})"
-        StrayCell(stray) => "{stray.column}: must be blank in this kind of row"
+        BadCell(bad) => "{bad.column}: {bad.message}"
         events.Refusal(refusal) => "{refusal}"
       }
 

@@ -71,3 +71,27 @@ test "a move gives an address, and may give a new number" {
   expect ledger.accounts.map(account => "{account.number}: {account.address}")
     == ["007: ", "9: 2 Elm St"]
 }
+
+fn with_history(row: Str) -> Files {
+  Files {
+    ..sample,
+    members: "{sample.members}9,Cy,\n",
+    history: "date,member,event,to,shares,percent\n{row}\n",
+  }
+}
+
+test "successors share equally unless the row gives their shares" {
+  equal = load_on("2010-01-01", with_history("2010-01-01,8,transfer,007; 9,,"))
+  expect equal.held_by(0) == 80 and equal.held_by(2) == 20
+  unequal = load_on("2010-01-01", with_history("2010-01-01,8,transfer,007;9,1; 3,"))
+  expect unequal.held_by(0) == 70 and unequal.held_by(2) == 30
+}
+
+test "a bad list of successors is refused" {
+  expect problem(with_history("2010-01-01,8,transfer,{each("", "9;")},,"))
+    == "history.csv, line 2: to: must be member numbers, such as 201;202"
+  expect problem(with_history("2010-01-01,8,transfer,007;9,{each("1", "1;0", "1;x", "1;1;1")},"))
+    == "history.csv, line 2: shares: must be a whole number above 0 for each successor, such as 2;1"
+  expect problem(with_history("2010-01-01,8,death,9,,"))
+    == "history.csv, line 2: to: must be blank in this kind of row"
+}

@@ -18,20 +18,22 @@ pub fn holdings(ledger: Ledger) -> Text {
 }
 
 pub fn accounts(ledger: Ledger) -> Text {
-  var sheet = new_sheet(["member", "name", "held", "payable", "issued", "offset", "owed"])
+  var sheet = new_sheet(["member", "name", "status", "held", "payable", "issued", "offset", "owed"])
   for id, account in ledger.accounts {
     balance = account.balance
     amounts = [ledger.held_by(id), balance.payable, balance.issued, balance.offset, balance.owed]
-    sheet.write_row([account.number, account.name] + amounts.map(amount => "{amount}"))
+    sheet.write_row(
+      [account.number, account.name, account.status.name] + amounts.map(amount => "{amount}")
+    )
   }
 
   sheet.take_text()
 }
 
 pub fn years(ledger: Ledger) -> Text {
-  var sheet = new_sheet(["year", "surplus", "held", "repaid"])
+  var sheet = new_sheet(["year", "surplus", "held", "repaid", "taken_for_bills"])
   for credits in ledger.years {
-    amounts = [credits.surplus, credits.held(), credits.repaid]
+    amounts = [credits.surplus, credits.held(), credits.repaid, credits.taken_for_bills]
     sheet.write_row(["{credits.year}"] + amounts.map(amount => "{amount}"))
   }
 
