@@ -20,6 +20,8 @@ pub type Event =
   | repay(year: Year, percent: Percent)
   // The member has a new address, which is blank if it's unknown, and perhaps a new number.
   | move(member: MemberNumber, address: Text, new_number: MemberNumber?)
+  // The member keeps the account, and the spouse gets this much of what it has earned so far.
+  | divorce(member: MemberNumber, spouse: MemberNumber, percent: Percent)
   // The account now belongs to the member's estate.
   | death(member: MemberNumber)
   // The account closes, and all that it has or is later allocated goes to its successors.

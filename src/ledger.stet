@@ -3,6 +3,7 @@
 import time { Date, Year }
 import ./balance { Balance }
 import ./credit_year { AccountId, CreditYear, Payout, Share, Shares, divide }
+import ./divorce { Divorce }
 import ./events { Billing, Event, MemberNumber, Refusal, Successors }
 import ./money { Amount, Percent, Usd }
 
@@ -20,7 +21,7 @@ pub data Check { member: MemberNumber, payee: Text, address: Text, amount: Usd }
 
 // A surplus is allocated after its year has ended, when some of those who earned it have already
 // passed their credits on. So each succession is kept, and applied to later allocations too.
-type Succession = transfer(giver: AccountId, shares: Shares)
+type Succession = divorce(Divorce) | transfer(giver: AccountId, shares: Shares)
 
 pub type Ledger {
   pub readonly accounts: List<Account> = [],
@@ -54,6 +55,7 @@ pub fn Ledger.record(edit self, date: Date, event: Event) fails Refusal {
     :allocate(year, surplus, billing) => @allocate(date, year, surplus, billing)
     :repay(year, percent) => @repay(year, percent)
     :move(member, address, new_number) => @move(@id(member), address, new_number)
+    :divorce(member, spouse, percent) => @divorce(date, @active_id(member), spouse, percent)
     :death(member) => @accounts[@active_id(member)].status = :estate
     :transfer(member, successors) => @transfer(@open_id(member), successors)
     :unpaid_bill(member, amount) => @accounts[@id(member)].balance.add_bill(amount)
@@ -155,6 +157,20 @@ fn Ledger.move(edit self, id: AccountId, address: Str, new_number: MemberNumber?
   @accounts[id].address = address
 }
 
+fn Ledger.divorce(
+  edit self,
+  date: Date,
+  member: AccountId,
+  spouse: MemberNumber,
+  percent: Percent,
+) {
+  claim if fails { identical(self, old self) }
+
+  divorce = Divorce { date, member, spouse: @successor_id(spouse, member), percent }
+  @pass_on(member, divorce.shares())
+  @successions.push(:divorce(divorce))
+}
+
 fn Ledger.transfer(edit self, giver: AccountId, successors: Successors) {
   claim if fails { identical(self, old self) }
 
@@ -180,6 +196,11 @@ fn follow(succession: Succession, edit credits: CreditYear, edit accounts: List<
   claim received(accounts) - credits.paid_out() == received(old accounts) - (old credits).paid_out()
 
   match succession {
+    // By now the member's bills may be from after the divorce, so the spouse's part doesn't meet
+    // them.
+    :divorce(divorce) => if divorce.shares_of_year(credits.year) is some(shares) {
+      credits.pass_on(divorce.member, shares)
+    }
     :transfer(giver, shares) => pass_on_year(edit credits, edit accounts, giver, shares)
   }
 }

@@ -162,3 +162,38 @@ test "credits can't pass to or from a closed account, or back to the giver" {
   expect ledger.on("2010-01-01", transfer("ann", ["cy"])) fails :closed("ann")
   expect ledger.on("2010-01-01", transfer("bo", ["ann"])) fails :closed("ann")
 }
+
+test "a divorce divides each year, after the account's unpaid bills" {
+  var ledger = cooperative()
+  ledger.on("2010-01-01", :unpaid_bill("ann", 20))
+  ledger.on("2010-01-02", :divorce("ann", "cy", 25))
+  expect ledger.held("ann") == [30, 90] and ledger.held("cy") == [10, 30]
+  expect ledger.balance("ann").offset == 20
+}
+
+test "a spouse shares in later allocations for the days before the divorce" {
+  var ledger = cooperative()
+
+  // This day has 183 of the leap year's 366 before it.
+  ledger.on("2004-07-02", :divorce("ann", "cy", 50))
+  ledger.on("2004-08-01", :unpaid_bill("ann", 500))
+  for year in 2003..=2005 { ledger.on("2006-04-01", allocation(year, 100, [("ann", 1)])) }
+  expect ledger.held("ann") == [30, 60, 50, 75, 100]
+  expect ledger.held("cy") == [30, 60, 50, 25, 0]
+}
+
+test "a later allocation follows a divorce and a death in the order that they happened" {
+  var ledger = cooperative()
+  ledger.on("2003-01-10", :divorce("ann", "cy", 50))
+  ledger.on("2003-02-01", :death("bo"))
+  ledger.on("2003-03-01", transfer("bo", ["ann"]))
+  ledger.on("2003-04-01", allocation(2002, 100, [("ann", 6), ("bo", 4)]))
+  expect ledger.held("ann")[2] == 70 and ledger.held("cy")[2] == 30
+}
+
+test "an estate can't divorce, and nobody can divorce themselves" {
+  var ledger = cooperative()
+  ledger.on("2010-01-01", :death("ann"))
+  expect ledger.on("2010-01-01", :divorce("ann", "cy", 50)) fails :has_died("ann")
+  expect ledger.on("2010-01-01", :divorce("bo", "bo", 50)) fails :own_successor("bo")
+}

@@ -26,10 +26,11 @@ const board_details: List<Text> = ["year", "surplus", "percent"]
 data Allocation is csv.Csv { year: Year, surplus: Amount }
 data Repayment is csv.Csv { year: Year, percent: Percent }
 
-type Change = move | death | transfer | unpaid_bill | bill_payment
+type Change = move | divorce | death | transfer | unpaid_bill | bill_payment
 data HistoryRow is csv.Csv { date: Date, member: MemberNumber, event: Change }
-const history_details: List<Text> = ["amount", "to", "shares", "address"]
+const history_details: List<Text> = ["amount", "to", "shares", "percent", "address"]
 data Move is csv.Csv { address: Text, to: MemberNumber? }
+data Divorce is csv.Csv { to: MemberNumber, percent: Percent }
 data Transfer is csv.Csv { to: Text, shares: Text? }
 data Bill is csv.Csv { amount: Amount }
 
@@ -104,6 +105,10 @@ fn read_history(text: Str) -> List<Entry> {
       :move => {
         Move { address, to } = details<Move>(cells, history_details)
         :move(member, address, to)
+      }
+      :divorce => {
+        Divorce { to, percent } = details<Divorce>(cells, history_details)
+        :divorce(member, to, percent)
       }
       :death => {
         require_blank(cells, history_details)

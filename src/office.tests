@@ -95,3 +95,10 @@ test "a bad list of successors is refused" {
   expect problem(with_history("2010-01-01,8,death,9,,"))
     == "history.csv, line 2: to: must be blank in this kind of row"
 }
+
+test "a divorce names the spouse and their percent" {
+  ledger = load_on("2010-01-01", with_history("2010-01-01,8,divorce,9,,12.5"))
+  expect ledger.held_by(1) == 35 and ledger.held_by(2) == 5
+  expect problem(with_history("2010-01-01,8,divorce,9,,101"))
+    == "history.csv, line 2: percent: must be 0 to 100"
+}
