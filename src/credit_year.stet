@@ -32,11 +32,22 @@ pub type CreditYear {
   pub readonly repaid_percent: Percent = 0,
   pub readonly repaid: Usd = 0,
   pub readonly taken_for_bills: Usd = 0,  // Ahead of repayment, as the credits changed hands.
+  pub readonly paid_early: Usd = 0,
+  // What estates gave up to be paid early. The cooperative keeps it.
+  pub readonly discounts: Usd = 0,
+  pub readonly settled: Set<AccountId> = Set(),  // The estates that were paid early.
 }
   // The year's credits add up to its surplus, and no part of them is negative.
-  claim @holdings.values().sum() + @repaid + @taken_for_bills == @surplus
+  claim @holdings.values().sum() + @repaid + @taken_for_bills + @paid_early + @discounts == @surplus
   claim every _, held in @holdings { held >= 0 }
-  claim @repaid >= 0 and @taken_for_bills >= 0
+  claim @repaid >= 0 and @taken_for_bills >= 0 and @paid_early >= 0 and @discounts >= 0
+
+  // An estate that was paid early never holds any of this year again.
+  claim every estate in @settled { not @holdings.has(estate) }
+  claim every method { @year == old @year and @surplus == old @surplus }
+  claim every method {
+    every estate in old @settled { @settled.has(estate) }
+  }
 
 // Shares the surplus in proportion to what each account was billed. Spare cents go to the largest
 // remainders, and on a tie to the earlier entry. Returns none if nobody was billed anything.
@@ -46,6 +57,7 @@ pub fn CreditYear.allocate(
   billing: [(AccountId, Amount)],
 ) -> CreditYear? {
   claim (result is none) == billing.all(((_, billed)) => billed == 0)
+  claim if result is some(credits) { credits.settled.is_empty() }
   claim if result is some(credits) {
     credits.year == year and credits.surplus == surplus and credits.held() == surplus
   }
@@ -62,7 +74,7 @@ pub fn CreditYear.allocate(
 }
 
 // All the money that accounts have had from this year.
-pub spec fn CreditYear.paid_out(self) -> Usd { @repaid + @taken_for_bills }
+pub spec fn CreditYear.paid_out(self) -> Usd { @repaid + @taken_for_bills + @paid_early }
 
 pub fn CreditYear.held(self) -> Usd { @holdings.values().sum() }
 
@@ -109,6 +121,8 @@ pub fn CreditYear.take_for_bills(edit self, account: AccountId, owed: Amount) ->
 
 // Divides all that `giver` holds among `shares`, one of which may be the giver's own.
 pub fn CreditYear.pass_on(edit self, giver: AccountId, shares: Shares) {
+  proved require every share in shares { not @settled.has(share.account) }
+
   claim @held() == (old self).held() and @paid_out() == (old self).paid_out()
 
   // Only the successors gain, and only the giver loses.
@@ -127,4 +141,17 @@ pub fn CreditYear.pass_on(edit self, giver: AccountId, shares: Shares) {
 
     @holdings.get_or_insert(part.account, 0) += part.amount
   }
+}
+
+// Pays an estate `payment` in place of all that it holds of this year.
+pub fn CreditYear.settle(edit self, estate: AccountId, payment: Usd) {
+  require 0 <= payment <= @held_by(estate)
+
+  claim @settled.has(estate) and @paid_out() == (old self).paid_out() + payment
+  claim @discounts == old @discounts + (old self).held_by(estate) - payment
+
+  face = @holdings.swap_remove(estate) else 0
+  @paid_early += payment
+  @discounts += face - payment
+  @settled.add(estate)
 }

@@ -1,5 +1,6 @@
 // What the office tells a ledger, and the reasons for which it can be refused.
 import time { Date, Year }
+import ./discount { Terms }
 import ./money { Amount, Percent, Usd }
 
 // Text, since leading zeros and letters are common in member numbers.
@@ -18,12 +19,16 @@ pub type Event =
   | allocate(year: Year, surplus: Amount, billing: List<Billing>)
   // The board repays a year, until this much of it has been repaid in all.
   | repay(year: Year, percent: Percent)
+  // The board sets the terms of early payments from now on.
+  | early_terms(terms: Terms)
   // The member has a new address, which is blank if it's unknown, and perhaps a new number.
   | move(member: MemberNumber, address: Text, new_number: MemberNumber?)
   // The member keeps the account, and the spouse gets this much of what it has earned so far.
   | divorce(member: MemberNumber, spouse: MemberNumber, percent: Percent)
   // The account now belongs to the member's estate.
   | death(member: MemberNumber)
+  // The estate takes the early payment that it's offered, for every year that it holds.
+  | early_payment(member: MemberNumber)
   // The account closes, and all that it has or is later allocated goes to its successors.
   | transfer(member: MemberNumber, successors: Successors)
   | unpaid_bill(member: MemberNumber, amount: Amount)
@@ -45,6 +50,10 @@ pub type Refusal =
   | has_died(MemberNumber)
   | closed(MemberNumber)
   | own_successor(MemberNumber)
+  | not_an_estate(MemberNumber)
+  | no_early_terms
+  | nothing_held(MemberNumber)
+  | took_early_payment(MemberNumber)
   | debt_too_large
   | more_than_owed(owed: Usd)
   | bills_unpaid(owed: Usd)
@@ -66,6 +75,11 @@ Refusal is Shown {
       :has_died(member) => "member {member} has died"
       :closed(member) => "member {member}'s account has been transferred and closed"
       :own_successor(member) => "member {member} can't be their own successor"
+      :not_an_estate(member) => "member {member} isn't an open estate"
+      :no_early_terms => "the board hasn't set terms for early payment"
+      :nothing_held(member) => "member {member} holds no credits"
+      :took_early_payment(member) =>
+        "member {member}'s estate took early payment, so name its heirs in its place"
       :debt_too_large => "the member would owe more than a trillion dollars"
       :more_than_owed(owed) => "the member owes only {owed}"
       :bills_unpaid(owed) => "no check can be issued while the member owes {owed}"

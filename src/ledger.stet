@@ -3,6 +3,7 @@
 import time { Date, Year }
 import ./balance { Balance }
 import ./credit_year { AccountId, CreditYear, Payout, Share, Shares, divide }
+import ./discount { Terms, present_value }
 import ./divorce { Divorce }
 import ./events { Billing, Event, MemberNumber, Refusal, Successors }
 import ./money { Amount, Percent, Usd }
@@ -19,6 +20,9 @@ pub data Account {
 
 pub data Check { member: MemberNumber, payee: Text, address: Text, amount: Usd }
 
+// What an estate would be paid for its credits, before its unpaid bills are offset.
+pub data Offer { face: Usd, payment: Usd }
+
 // A surplus is allocated after its year has ended, when some of those who earned it have already
 // passed their credits on. So each succession is kept, and applied to later allocations too.
 type Succession = divorce(Divorce) | transfer(giver: AccountId, shares: Shares)
@@ -28,6 +32,7 @@ pub type Ledger {
   pub readonly years: List<CreditYear> = [],  // Oldest first.
   ids: Map<Text, AccountId> = Map(),
   successions: List<Succession> = [],  // Oldest first.
+  terms: Terms? = none,
   latest: Date? = none,
 }
   // Every cent that has been paid out of a year's credits is payable, was offset or was sent.
@@ -54,9 +59,11 @@ pub fn Ledger.record(edit self, date: Date, event: Event) fails Refusal {
   match event {
     :allocate(year, surplus, billing) => @allocate(date, year, surplus, billing)
     :repay(year, percent) => @repay(year, percent)
+    :early_terms(terms) => @terms = terms
     :move(member, address, new_number) => @move(@id(member), address, new_number)
     :divorce(member, spouse, percent) => @divorce(date, @active_id(member), spouse, percent)
     :death(member) => @accounts[@active_id(member)].status = :estate
+    :early_payment(member) => @pay_early(date, member)
     :transfer(member, successors) => @transfer(@open_id(member), successors)
     :unpaid_bill(member, amount) => @accounts[@id(member)].balance.add_bill(amount)
     :bill_payment(member, amount) => @accounts[@id(member)].balance.pay_bill(amount)
@@ -81,6 +88,17 @@ pub fn Account.check_due(self) -> Check? {
 
 pub fn Ledger.checks_due(self) -> List<Check> {
   @accounts.filter_map(account => account.check_due())
+}
+
+// Returns what `early_payment` would pay the estate on that date.
+pub fn Ledger.offer(self, member: MemberNumber, date: Date) -> Offer fails Refusal {
+  claim if succeeds { 0 <= result.payment <= result.face }
+
+  (estate, terms) = @early_payment_terms(member)
+  Offer {
+    face: @held_by(estate),
+    payment: @years.sum(credits => early_value(credits, estate, terms, date)),
+  }
 }
 
 // Returns the face value of the account's credits, over all years.
@@ -185,6 +203,15 @@ fn Ledger.transfer(edit self, giver: AccountId, successors: Successors) {
 
 // Divides the giver's credits, and any money that is waiting for a check.
 fn Ledger.pass_on(edit self, giver: AccountId, shares: Shares) {
+  claim if fails { identical(self, old self) }
+
+  // Even money that is waiting for a check may be from a year that such an estate has settled.
+  for share in shares {
+    if @years.any(credits => credits.settled.has(share.account)) {
+      fail Refusal.took_early_payment(@accounts[share.account].number)
+    }
+  }
+
   for edit credits in @years { pass_on_year(edit credits, edit @accounts, giver, shares) }
 
   payable = @accounts[giver].balance.release_payable()
@@ -193,6 +220,8 @@ fn Ledger.pass_on(edit self, giver: AccountId, shares: Shares) {
 
 // Applies an earlier succession to a year that has just been allocated.
 fn follow(succession: Succession, edit credits: CreditYear, edit accounts: List<Account>) {
+  proved require credits.settled.is_empty()
+
   claim received(accounts) - credits.paid_out() == received(old accounts) - (old credits).paid_out()
 
   match succession {
@@ -212,11 +241,38 @@ fn pass_on_year(
   giver: AccountId,
   shares: Shares,
 ) {
+  proved require every share in shares { not credits.settled.has(share.account) }
+
   claim received(accounts) - credits.paid_out() == received(old accounts) - (old credits).paid_out()
 
   edit balance = accounts[giver].balance
   balance.receive(credits.take_for_bills(giver, balance.owed))
   credits.pass_on(giver, shares)
+}
+
+// Returns the estate and the terms that apply to it, if it can take early payment.
+fn Ledger.early_payment_terms(self, member: MemberNumber) -> (AccountId, Terms) {
+  estate = @id(member)
+  if @accounts[estate].status is not :estate { fail Refusal.not_an_estate(member) }
+  terms = @terms else fail Refusal.no_early_terms
+  if @held_by(estate) == 0 { fail Refusal.nothing_held(member) }
+  (estate, terms)
+}
+
+fn early_value(credits: CreditYear, estate: AccountId, terms: Terms, date: Date) -> Usd {
+  present_value(credits.held_by(estate), terms.rate, terms.years_early(credits.year, date.year))
+}
+
+fn Ledger.pay_early(edit self, date: Date, member: MemberNumber) {
+  claim if fails { identical(self, old self) }
+
+  (estate, terms) = @early_payment_terms(member)
+  for edit credits in @years {
+    if credits.held_by(estate) == 0 { continue }
+    payment = early_value(credits, estate, terms, date)
+    credits.settle(estate, payment)
+    @accounts[estate].balance.receive(payment)
+  }
 }
 
 fn pay(edit accounts: List<Account>, payouts: [Payout]) {

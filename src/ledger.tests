@@ -197,3 +197,53 @@ test "an estate can't divorce, and nobody can divorce themselves" {
   expect ledger.on("2010-01-01", :divorce("ann", "cy", 50)) fails :has_died("ann")
   expect ledger.on("2010-01-01", :divorce("bo", "bo", 50)) fails :own_successor("bo")
 }
+
+// Ann has died. In 2019 her 60.00 is worth 50.00, and her 120.00 is worth 83.33.
+fn with_estate() -> Ledger {
+  var ledger = cooperative()
+  ledger.on("2010-01-01", :early_terms(Terms { rate: 20, cycle: 20 }))
+  ledger.on("2019-01-01", :death("ann"))
+  ledger
+}
+
+test "an estate is paid its offer, less its unpaid bills, and the discount is accounted for" {
+  var ledger = with_estate()
+  ledger.on("2019-02-01", :unpaid_bill("ann", 33))
+  expect ledger.offer("ann", day("2019-03-01")) == Offer { face: 180, payment: 133.33 }
+
+  ledger.on("2019-03-01", :early_payment("ann"))
+  expect ledger.balance("ann").offset == 33 and ledger.balance("ann").payable == 100.33
+  expect ledger.years.map(credits => credits.discounts) == [10, 36.67]
+}
+
+test "an estate that took early payment gets nothing more from those years" {
+  var ledger = with_estate()
+  ledger.on("2019-03-01", :early_payment("ann"))
+  expect ledger.on("2019-03-02", :early_payment("ann")) fails :nothing_held("ann")
+  expect ledger.on("2019-03-02", :divorce("bo", "ann", 50)) fails :took_early_payment("ann")
+
+  for year in 2000..=2001 { ledger.on("2021-01-01", :repay(year, 100)) }
+  expect ledger.on("2021-01-02", transfer("bo", ["ann"])) fails :took_early_payment("ann")
+  expect ledger.balance("ann").payable == 133.33 and ledger.balance("bo").payable == 120
+}
+
+test "an estate still gets the year of the death, which is allocated later" {
+  var ledger = with_estate()
+  ledger.on("2019-03-01", :early_payment("ann"))
+  ledger.on("2020-04-01", allocation(2019, 10, [("ann", 1)]))
+  expect ledger.offer("ann", day("2039-01-01")) == Offer { face: 10, payment: 10 }
+}
+
+test "only what is left of a year that is partly repaid is discounted" {
+  var ledger = with_estate()
+  ledger.on("2019-02-01", :repay(2000, 100))
+  ledger.on("2019-02-01", :repay(2001, 40))
+  expect ledger.offer("ann", day("2019-03-01")) == Offer { face: 72, payment: 50 }
+}
+
+test "early payment is only for an estate, on terms that the board has set" {
+  var ledger = cooperative()
+  expect ledger.on("2019-01-01", :early_payment("ann")) fails :not_an_estate("ann")
+  ledger.on("2019-01-01", :death("ann"))
+  expect ledger.on("2019-01-01", :early_payment("ann")) fails :no_early_terms
+}
