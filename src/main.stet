@@ -4,6 +4,7 @@ import io
 import system
 import time { Date }
 import zone
+import ./events
 import ./office
 import ./reports
 
@@ -18,6 +19,7 @@ type Report =
   | holdings(folder: cli.File)  // each member's credits, by year
   | accounts(folder: cli.File)  // each member's totals, with debts offset and still owed
   | years(folder: cli.File)     // what became of each year's surplus
+  | offers(folder: cli.File)    // what each estate would be paid early
   | checks(folder: cli.File)    // the checks now due
 
 Options is cli.Cli { as_of as "--as-of DATE", report as "COMMAND" }
@@ -43,6 +45,7 @@ fn run(options: Options) -> Text {
     :holdings(folder) => reports.holdings(office.load(read_files(folder), date))
     :accounts(folder) => reports.accounts(office.load(read_files(folder), date))
     :years(folder) => reports.years(office.load(read_files(folder), date))
+    :offers(folder) => reports.offers(office.load(read_files(folder), date), date)
     :checks(folder) => checks_report(read_files(folder), date)
   }
 }
@@ -66,6 +69,7 @@ fn main() -> u8 {
   report = run(options) catch failure {
     return match failure {
       office.Problem(problem) => complain(1, "{problem}")
+      events.Refusal(refusal) => complain(1, "{refusal}")
       AlreadyIssued(last) =>
         complain(1, "checks were issued on {last.date}, so none can be listed for an earlier day")
       io.Error(e) => complain(2, "{e}")

@@ -20,30 +20,48 @@ test "the example's reports" with scenarios {
   with_example(() => {
     expect report("holdings") == """
       member,name,year,held
-      101,Ann Alder,2005,75.00
+      111,Ann Alder,2005,37.50
+      111,Ann Alder,2024,187.50
       102,Bo Birch,2005,60.00
-      103,Cy Cole,2005,45.00
+      102,Bo Birch,2024,137.50
+      201,Flo Alder,2005,37.50
+      202,Gus Cole,2005,30.00
+      202,Gus Cole,2024,33.33
+      203,Hal Cole,2005,15.00
+      203,Hal Cole,2024,16.67
 
       """
     expect report("accounts") == """
       member,name,status,held,payable,issued,offset,owed
-      101,Ann Alder,active,75.00,75.00,160.00,0.00,0.00
-      102,Bo Birch,active,60.00,50.00,0.00,130.00,0.00
-      103,Cy Cole,active,45.00,45.00,80.00,0.00,0.00
+      111,Ann Alder,active,225.00,37.50,80.00,0.00,0.00
+      102,Bo Birch,estate,197.50,0.00,0.00,180.00,20.00
+      103,Cy Cole,closed,0.00,0.00,0.00,0.00,0.00
       104,Di Dunn,active,0.00,40.00,0.00,0.00,0.00
+      105,Ed Eads,estate,0.00,49.47,0.00,0.00,0.00
+      201,Flo Alder,active,37.50,37.50,80.00,0.00,0.00
+      202,Gus Cole,active,63.33,30.00,53.33,0.00,0.00
+      203,Hal Cole,active,31.67,15.00,26.67,0.00,0.00
 
       """
     expect report("years") == """
-      year,surplus,held,repaid,taken_for_bills
-      2004,400.00,0.00,400.00,0.00
-      2005,360.00,180.00,180.00,0.00
+      year,surplus,held,repaid,taken_for_bills,paid_early,discounts
+      2004,400.00,0.00,400.00,0.00,0.00,0.00
+      2005,360.00,180.00,180.00,0.00,0.00,0.00
+      2024,500.00,375.00,0.00,0.00,49.47,75.53
+
+      """
+    expect report("offers") == """
+      member,name,held,payment,offset,net
+      102,Bo Birch,197.50,117.13,20.00,97.13
 
       """
     expect report("checks") == """
       date,member,payee,address,amount
-      2026-01-15,101,Ann Alder,"4 Mill Rd, Elkton",75.00
-      2026-01-15,102,Bo Birch,"9 Pond Ln, Elkton",50.00
-      2026-01-15,103,Cy Cole,"2 Oak St, Elkton",45.00
+      2026-01-15,111,Ann Alder,"7 Hill Rd, Elkton",37.50
+      2026-01-15,105,Estate of Ed Eads,"6 Elm St, Elkton",49.47
+      2026-01-15,201,Flo Alder,"1 Bay St, Dover",37.50
+      2026-01-15,202,Gus Cole,"8 Ash Ct, Salem",30.00
+      2026-01-15,203,Hal Cole,"5 Fir Way, Salem",15.00
 
       """
   })
@@ -63,7 +81,17 @@ test "checks that are added to checks.csv aren't due again, and can't be added t
     append("checks.csv", rows)
     expect run_command("checks . --as-of 2026-01-15") == CommandResult {
       exit_code: 1,
-      stderr: "credits: checks.csv, line 7: only 0.00 is payable to the member\n",
+      stderr: "credits: checks.csv, line 11: only 0.00 is payable to the member\n",
+    }
+  })
+}
+
+test "an estate can't be made an offer until the board has set terms" with scenarios {
+  with_example(() => {
+    write_file("board.csv", "date,decision,year,surplus\n2005-04-15,allocate,2004,400\n")
+    expect run_command("offers . --as-of 2024-05-02") == CommandResult {
+      exit_code: 1,
+      stderr: "credits: the board hasn't set terms for early payment\n",
     }
   })
 }

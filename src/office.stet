@@ -1,6 +1,7 @@
 // Reads the office's CSV files, and records what they say in a ledger.
 import csv
 import time { Date, Year }
+import ./discount { Cycle, Terms }
 import ./events { Billing, Event, MemberNumber, Successor, Successors, Weight }
 import ./ledger { Ledger }
 import ./money { Amount, Percent }
@@ -20,13 +21,14 @@ data CheckRow is csv.Csv { date: Date, member: MemberNumber, amount: Amount }
 
 // A row of board.csv or history.csv says what kind it is, and the kind says which other cells it
 // has.
-type Decision = allocate | repay
+type Decision = allocate | repay | early_terms
 data BoardRow is csv.Csv { date: Date, decision: Decision }
-const board_details: List<Text> = ["year", "surplus", "percent"]
+const board_details: List<Text> = ["year", "surplus", "percent", "rate", "cycle"]
 data Allocation is csv.Csv { year: Year, surplus: Amount }
 data Repayment is csv.Csv { year: Year, percent: Percent }
+data EarlyTerms is csv.Csv { rate: Percent, cycle: Cycle }
 
-type Change = move | divorce | death | transfer | unpaid_bill | bill_payment
+type Change = move | divorce | death | early_payment | transfer | unpaid_bill | bill_payment
 data HistoryRow is csv.Csv { date: Date, member: MemberNumber, event: Change }
 const history_details: List<Text> = ["amount", "to", "shares", "percent", "address"]
 data Move is csv.Csv { address: Text, to: MemberNumber? }
@@ -89,6 +91,10 @@ fn read_board(text: Str, take billing: Map<Year, List<Billing>>) -> List<Entry> 
         Repayment { year, percent } = details<Repayment>(cells, board_details)
         :repay(year, percent)
       }
+      :early_terms => {
+        EarlyTerms { rate, cycle } = details<EarlyTerms>(cells, board_details)
+        :early_terms(Terms { rate, cycle })
+      }
     }
 
     entries.push(Entry { date: row.date, event, file: "board.csv", line: cells.line })
@@ -113,6 +119,10 @@ fn read_history(text: Str) -> List<Entry> {
       :death => {
         require_blank(cells, history_details)
         :death(member)
+      }
+      :early_payment => {
+        require_blank(cells, history_details)
+        :early_payment(member)
       }
       :transfer => :transfer(member, successors(details<Transfer>(cells, history_details)))
       :unpaid_bill => :unpaid_bill(member, details<Bill>(cells, history_details).amount)

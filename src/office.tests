@@ -45,7 +45,7 @@ test "a bad row is reported with its file and line" {
   expect board_problem("2021-02-30,allocate,2001,1,")
     == "board.csv, line 4: date: must be a date, such as 2026-01-02"
   expect board_problem("2021-01-01,forgive,2001,1,")
-    == "board.csv, line 4: decision: must be one of the allowed values (allocate, repay)"
+    == "board.csv, line 4: decision: must be one of the allowed values (allocate, repay, early_terms)"
   expect board_problem("2021-01-01,allocate,2001,1,000,")
     == "board.csv, line 4: a row has a different number of cells than the header"
   expect board_problem("2021-01-01,allocate,2000,1,")

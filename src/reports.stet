@@ -2,6 +2,7 @@
 import csv
 import time { Date }
 import ./ledger { Ledger }
+import ./money { Usd }
 
 pub fn holdings(ledger: Ledger) -> Text {
   var sheet = new_sheet(["member", "name", "year", "held"])
@@ -31,10 +32,36 @@ pub fn accounts(ledger: Ledger) -> Text {
 }
 
 pub fn years(ledger: Ledger) -> Text {
-  var sheet = new_sheet(["year", "surplus", "held", "repaid", "taken_for_bills"])
+  var sheet =
+    new_sheet(["year", "surplus", "held", "repaid", "taken_for_bills", "paid_early", "discounts"])
   for credits in ledger.years {
-    amounts = [credits.surplus, credits.held(), credits.repaid, credits.taken_for_bills]
+    amounts = [
+      credits.surplus,
+      credits.held(),
+      credits.repaid,
+      credits.taken_for_bills,
+      credits.paid_early,
+      credits.discounts,
+    ]
     sheet.write_row(["{credits.year}"] + amounts.map(amount => "{amount}"))
+  }
+
+  sheet.take_text()
+}
+
+// Lists the estates that can take early payment, with what each would get once its bills are
+// offset.
+pub fn offers(ledger: Ledger, date: Date) -> Text {
+  var sheet = new_sheet(["member", "name", "held", "payment", "offset", "net"])
+  for account in ledger.accounts {
+    offer = ledger.offer(account.number, date) catch refusal {
+      if refusal is :not_an_estate(_) | :nothing_held(_) { continue }
+      fail refusal
+    }
+
+    offset = min(offer.payment, Usd(account.balance.owed))
+    amounts = [offer.face, offer.payment, offset, offer.payment - offset]
+    sheet.write_row([account.number, account.name] + amounts.map(amount => "{amount}"))
   }
 
   sheet.take_text()
