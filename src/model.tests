@@ -1,0 +1,233 @@
+// Compares a ledger with a plain model, over generated histories. The model follows README.md and
+// NOTES.md, counts in cents, and calls none of the ledger's code.
+import time { Date }
+import ./discount { Terms }
+import ./events { Billing, Event, Successor }
+import ./ledger { Ledger }
+import ./money { Percent, Usd }
+
+const people = 5
+const first_year = 2000
+const year_count = 4
+
+type Person = Int where 0 <= it < people
+type YearIndex = Int where 0 <= it < year_count
+type Cents = Int where 0 <= it <= 20_000
+type WholePercent = Int where 0 <= it <= 100
+type Weight = Int where 1 <= it <= 3
+
+type Step =
+  | allocate(YearIndex, Cents, [Cents; people])
+  | repay(YearIndex, WholePercent)
+  | terms(WholePercent, YearIndex)
+  | divorce(Person, Person, WholePercent)
+  | death(Person)
+  | early_payment(Person)
+  | transfer(Person, [(Person, Weight); 2])
+  | bill(Person, Cents)
+  | bill_payment(Person, Cents)
+  | check(Person, Cents)
+
+data Model {
+  held: [[Int; people]; year_count] = [[0; people]; year_count],
+  is_allocated: [Bool; year_count] = [false; year_count],
+  repaid_percent: [Int; year_count] = [0; year_count],
+  discounts: Int = 0,
+
+  // What is payable, or if it's negative, what is owed.
+  net: [Int; people] = [0; people],
+  net_bills: [Int; people] = [0; people],
+  issued: [Int; people] = [0; people],
+  is_dead: [Bool; people] = [false; people],
+  is_closed: [Bool; people] = [false; people],
+  was_paid_early: [Bool; people] = [false; people],
+  terms: (Int, Int)? = none,
+  past: List<(Date, Step)> = [],
+}
+
+// Rounds each part down, and hands out the spare cents one at a time.
+fn split(cents: Int, weights: [Int]) -> List<Int> {
+  whole = weights.sum()
+  var parts = weights.map(weight => cents * weight / whole)
+  var remainders = weights.map(weight => cents * weight % whole)
+  while parts.sum() < cents {
+    var best = 0
+    for at, remainder in remainders {
+      if remainder > remainders[best] { best = at }
+    }
+
+    parts[best] += 1
+    remainders[best] = -1
+  }
+
+  parts
+}
+
+fn spread(edit amounts: [Int], giver: Int, shares: [(Int, Int)]) {
+  if amounts[giver] <= 0 { return }
+  parts = split(replace(edit amounts[giver], 0), shares.map(share => share.1))
+  for at, part in parts { amounts[shares[at].0] += part }
+}
+
+fn Model.meet_bills(edit self, year: Int, person: Int) {
+  taken = min(max(-@net[person], 0), @held[year][person])
+  @held[year][person] -= taken
+  @net[person] += taken
+}
+
+fn Model.pass_on(edit self, giver: Int, shares: [(Int, Int)]) {
+  for year in 0..year_count {
+    @meet_bills(year, giver)
+    spread(edit @held[year], giver, shares)
+  }
+
+  spread(edit @net, giver, shares)
+}
+
+fn Model.can_succeed(self, person: Int, giver: Int) -> Bool {
+  person != giver and not @is_closed[person] and not @was_paid_early[person]
+}
+
+fn Model.follow_past(edit self, year: Int) {
+  for (date, step) in copy @past {
+    if step is :transfer(giver, heirs) {
+      @meet_bills(year, giver)
+      spread(edit @held[year], giver, heirs.map(((heir, weight)) => (Int(heir), Int(weight))))
+    }
+
+    if step is :divorce(member, spouse, percent) {
+      days = new_year(year).through(new_year(year + 1))
+      whole = days.size - 1
+      spouse_part = percent * days[..whole].count(day => day < date)
+      spread(edit @held[year], member, [(member, 100 * whole - spouse_part), (spouse, spouse_part)])
+    }
+  }
+}
+
+// Returns false if the step should be refused.
+fn Model.take_step(edit self, date: Date, step: Step) -> Bool {
+  match step {
+    :allocate(year, surplus, billed) => {
+      is_over = date.day_number() + 1 >= new_year(year + 1).day_number()
+      if @is_allocated[year] or not is_over or billed.sum() == 0 { return false }
+      @is_allocated[year] = true
+      for person, part in split(surplus, billed.map(cents => Int(cents))) {
+        @held[year][person] = part
+      }
+
+      @follow_past(year)
+    }
+    :repay(year, percent) => {
+      before = @repaid_percent[year]
+      if not @is_allocated[year] or percent <= before { return false }
+      @repaid_percent[year] = percent
+      for person in 0..people {
+        part = @held[year][person] * (percent - before) / (100 - before)
+        @held[year][person] -= part
+        @net[person] += part
+      }
+    }
+    :terms(rate, cycle) => @terms = (rate, cycle)
+    :divorce(member, spouse, percent) => {
+      if @is_dead[member] or @is_closed[member] or not @can_succeed(spouse, member) { return false }
+      @pass_on(member, [(member, 100 - percent), (spouse, percent)])
+    }
+    :death(person) => {
+      if @is_dead[person] or @is_closed[person] { return false }
+      @is_dead[person] = true
+    }
+    :early_payment(person) => {
+      (rate, cycle) = @terms else return false
+      if not @is_dead[person] or @held.all(year => year[person] == 0) { return false }
+      @was_paid_early[person] = true
+      for year in 0..year_count {
+        face = replace(edit @held[year][person], 0)
+        wait = max(first_year + year + cycle - date.year, 0)
+        payment = (2 * face * Int(100).pow(wait) / (100 + rate).pow(wait) + 1) / 2
+        @net[person] += payment
+        @discounts += face - payment
+      }
+    }
+    :transfer(giver, heirs) => {
+      if @is_closed[giver] or heirs.any(heir => not @can_succeed(heir.0, giver)) { return false }
+      @pass_on(giver, heirs.map(((heir, weight)) => (Int(heir), Int(weight))))
+      @is_closed[giver] = true
+    }
+    :bill(person, cents) => {
+      @net[person] -= cents
+      @net_bills[person] += cents
+    }
+    :bill_payment(person, cents) => {
+      if cents > max(-@net[person], 0) { return false }
+      @net[person] += cents
+      @net_bills[person] -= cents
+    }
+    :check(person, cents) => {
+      if cents > @net[person] { return false }
+      @net[person] -= cents
+      @issued[person] += cents
+    }
+  }
+
+  @past.push((date, step))
+  true
+}
+
+fn new_year(index: Int) -> Date { Date { year: first_year + index, month: 1, day: 1 } }
+
+fn event(step: Step) -> Event {
+  match step {
+    :allocate(year, surplus, billed) => :allocate(
+      first_year + year,
+      Usd.units(surplus),
+      List.filled_by(people, at => Billing { member: "{at}", billed: Usd.units(billed[at]) }),
+    )
+    :repay(year, percent) => :repay(first_year + year, Percent(percent))
+    :terms(rate, cycle) => :early_terms(Terms { rate: Percent(rate), cycle })
+    :divorce(member, spouse, percent) => :divorce("{member}", "{spouse}", Percent(percent))
+    :death(person) => :death("{person}")
+    :early_payment(person) => :early_payment("{person}")
+    :transfer(giver, heirs) =>
+      :transfer("{giver}", heirs.map(((heir, weight)) => Successor { member: "{heir}", weight }))
+    :bill(person, cents) => :unpaid_bill("{person}", Usd.units(cents))
+    :bill_payment(person, cents) => :bill_payment("{person}", Usd.units(cents))
+    :check(person, cents) => :check("{person}", Usd.units(cents))
+  }
+}
+
+fn expect_agreement(ledger: Ledger, model: Model) {
+  expect ledger.years.size == model.is_allocated.count(it_is => it_is)
+  expect ledger.years.sum(credits => credits.discounts).units == model.discounts
+  for id, account in ledger.accounts {
+    for credits in ledger.years {
+      expect credits.held_by(id).units == model.held[credits.year - first_year][id]
+    }
+
+    owed = max(-model.net[id], 0)
+    expect account.balance.owed.units == owed
+    expect account.balance.payable.units == max(model.net[id], 0)
+    expect account.balance.offset.units == model.net_bills[id] - owed
+    expect account.balance.issued.units == model.issued[id]
+  }
+}
+
+// Each history starts with one year allocated and terms set, so that its steps have something to
+// act on.
+test "a ledger agrees with a plain model" (history: List<(u8, Step)>) {
+  var ledger = Ledger.new(), model = Model {}, date = new_year(1)
+  for person in 0..people { ledger.add_member("{person}", "", "") }
+
+  opening: List<(u8, Step)> = [(0, :allocate(0, 10_001, [5, 4, 3, 2, 1])), (0, :terms(7, 3))]
+  closing =
+    List<(u8, Step)>.filled_by(year_count, year => (255, :allocate(year, 9_999, [1; people])))
+  for (days_later, step) in opening + history + closing {
+    date = date.plus_days(days_later) else panic("histories are short")
+    if model.take_step(date, step) {
+      ledger.record(date, event(step))
+    } else {
+      expect ledger.record(date, event(step)) fails _
+    }
+
+    expect_agreement(ledger, model)
+  }
+}
