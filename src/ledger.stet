@@ -38,9 +38,20 @@ pub type Ledger {
   // Every cent that has been paid out of a year's credits is payable, was offset or was sent.
   claim paid_out(@years) == received(@accounts)
 
+  // A year that an estate has settled stays settled.
+  claim every pub method {
+    every year: Int, estate: AccountId {
+      if has_settled(old @years, year, estate) { has_settled(@years, year, estate) }
+    }
+  }
+
 spec fn paid_out(years: [CreditYear]) -> Usd { years.sum(credits => credits.paid_out()) }
 
 spec fn received(accounts: [Account]) -> Usd { accounts.sum(account => account.balance.received()) }
+
+spec fn has_settled(years: [CreditYear], year: Int, estate: AccountId) -> Bool {
+  years.any(credits => credits.year == year and credits.settled.has(estate))
+}
 
 pub fn Ledger.new() -> Ledger { Ledger {} }
 
@@ -54,6 +65,13 @@ pub fn Ledger.add_member(edit self, number: MemberNumber, name: Str, address: St
 
 pub fn Ledger.record(edit self, date: Date, event: Event) fails Refusal {
   claim if fails { identical(self, old self) }
+
+  // Money goes out only by a check, and only to a member who has no unpaid bills.
+  claim @accounts.size == old @accounts.size
+  claim every id in 0..@accounts.size {
+    @accounts[id].balance.issued == (old @accounts)[id].balance.issued
+      or (event is :check(_, _) and (old @accounts)[id].balance.owed == 0)
+  }
 
   if @latest is some(latest) and date < latest { fail :out_of_order(latest) }
   match event {
@@ -153,6 +171,13 @@ fn Ledger.billing_by_account(self, billing: [Billing]) -> List<(AccountId, Amoun
 
 fn Ledger.repay(edit self, year: Year, percent: Percent) {
   claim if fails { identical(self, old self) }
+
+  // An estate that was paid early gets none of it.
+  claim every id in 0..@accounts.size {
+    if every credits in old @years { credits.year != year or credits.settled.has(id) } {
+      @accounts[id] == (old @accounts)[id]
+    }
+  }
 
   at = @years.find_where(credits => credits.year == year) else fail Refusal.not_allocated(year)
   so_far = @years[at].repaid_percent
@@ -265,6 +290,13 @@ fn early_value(credits: CreditYear, estate: AccountId, terms: Terms, date: Date)
 
 fn Ledger.pay_early(edit self, date: Date, member: MemberNumber) {
   claim if fails { identical(self, old self) }
+
+  // Every year that the estate held is settled.
+  claim if succeeds and @ids.get(member) is some(id) {
+    @years.size == old @years.size and every at in 0..@years.size {
+      (old @years)[at].held_by(id) == 0 or @years[at].settled.has(id)
+    }
+  }
 
   (estate, terms) = @early_payment_terms(member)
   for edit credits in @years {
