@@ -1,0 +1,96 @@
+#!/usr/bin/env python3
+# Runs every report on a large cooperative, and checks that the reports agree with each other and with
+# the input. MEMBERS sets its size.
+import csv
+import io
+import os
+import random
+import subprocess
+import time
+from collections import Counter
+
+MEMBERS = int(os.environ.get("MEMBERS", 20_000))
+YEARS = range(1985, 2025)
+CYCLE = 20
+rng = random.Random(1)
+
+
+def dollars(amount):
+    return f"{amount // 100}.{amount % 100:02}"
+
+
+def cents(text):
+    return int(text.replace(".", ""))
+
+
+def write(name, header, rows):
+    with open(f"office/{name}.csv", "w") as file:
+        file.write(header + "\n")
+        file.writelines(row + "\n" for row in rows)
+
+
+def report(name):
+    started = time.monotonic()
+    command = [os.environ["PROGRAM"], name, "office", "--as-of", "2026-01-15"]
+    text = subprocess.run(command, check=True, stdout=subprocess.PIPE, text=True).stdout
+    print(f"{name}: {time.monotonic() - started:.1f} s")
+    return csv.DictReader(io.StringIO(text))
+
+
+def total(rows, *columns):
+    return sum(cents(row[column]) for row in rows for column in columns)
+
+
+surpluses = {year: rng.randrange(MEMBERS * 5_000, MEMBERS * 15_000) for year in YEARS}
+board = [f"1985-01-01,early_terms,,,,5.25,{CYCLE}"]
+for year, surplus in surpluses.items():
+    board.append(f"{year + 1}-04-01,allocate,{year},{dollars(surplus)},,,")
+    board.append(f"{year + CYCLE}-11-01,repay,{year},,40,,")
+    board.append(f"{year + CYCLE + 1}-11-01,repay,{year},,100,,")
+
+# Each change is to a member in the first half, and passes credits to members in the second.
+history = []
+bills = 0
+for member in range(MEMBERS // 2):
+    year = rng.choice(YEARS[2:])
+    bill = rng.randrange(30_000)
+    bills += bill
+    first, second = (rng.randrange(MEMBERS // 2, MEMBERS) for _ in range(2))
+    history.append(f"{year}-05-01,{member},unpaid_bill,{dollars(bill)},,,,")
+    death = f"{year}-06-01,{member},death,,,,,"
+    history += rng.choice([
+        [f"{year}-06-01,{member},move,,N{member},,,2 Elm St"],
+        [f"{year}-06-01,{member},divorce,,{first},,50,"],
+        [death, f"{year}-07-01,{member},transfer,,{first};{second},2;1,,"],
+        [death, f"{year}-07-01,{member},early_payment,,,,,"],
+    ])
+
+os.mkdir("office")
+write("members", "member,name,address", (f"{n},Member {n},{n} Main St" for n in range(MEMBERS)))
+write("billing", "year,member,billed", (
+    f"{year},{n},{dollars(rng.randrange(20_000, 400_000))}" for year in YEARS for n in range(MEMBERS)
+))
+write("board", "date,decision,year,surplus,percent,rate,cycle", board)
+write("history", "date,member,event,amount,to,shares,percent,address", history)
+write("checks", "date,member,amount", [])
+
+held = Counter()
+for row in report("holdings"):
+    held[row["year"]] += cents(row["held"])
+
+years = list(report("years"))
+assert len(years) == len(YEARS)
+for row in years:
+    gone = total([row], "repaid", "taken_for_bills", "paid_early", "discounts")
+    assert held[row["year"]] + gone == surpluses[int(row["year"])], row
+
+offers = list(report("offers"))
+assert offers and all(cents(row["payment"]) <= cents(row["held"]) for row in offers)
+
+checks = list(report("checks"))
+write("checks", "date,member,amount", (f"{c['date']},{c['member']},{c['amount']}" for c in checks))
+accounts = list(report("accounts"))
+assert total(accounts, "payable") == 0
+assert total(accounts, "issued") == total(checks, "amount")
+assert total(accounts, "offset", "owed") == bills
+assert total(accounts, "issued", "offset") == total(years, "repaid", "taken_for_bills", "paid_early")
