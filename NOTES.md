@@ -16,3 +16,20 @@ SPEC.md is a short brief. These are the answers that the program goes by until t
 4. Every cent that leaves a year's credits is owed to someone, was offset or was sent, apart from an estate's discount. Nobody is paid twice.
 5. Early payment never pays more than the credits' face value.
 6. An event that is refused changes nothing.
+
+## Other rules
+- Years are calendar years. A year is allocated once, on or after its last day, and only if someone was billed in it. Billing for a year that the board hasn't allocated has no effect.
+- Spare cents go to the largest remainders. A tie goes to the member number that sorts first as text, to the successor who is listed first, or in a divorce to the member.
+- A part repayment is rounded down for each holder, and the last repayment makes that up. A repayment has to raise the year's percent.
+- An early payment is rounded to the nearest cent for each year, with half a cent going to the estate. The wait is counted in calendar years, and credits that are already due aren't discounted.
+- A year that is allocated after an early payment isn't one of "those years". The estate is credited with it, and can take early payment again.
+- A year that is allocated after a divorce or a transfer follows them, in the order that they happened. A closed account's later billing goes to its successors, whatever the year.
+- Money that is waiting for a check is divided along with the credits.
+- A bill that the credits didn't cover, or that is recorded afterward, stays with the account and never passes to a successor. On a closed account it is taken out of later allocations. After a divorce it is offset only against the member's part.
+- Bills are offset as soon as there is money to meet them. A bill payment of more than is still owed is refused, so the office refunds an overpayment through billing.
+- An old member number goes on naming its account, and can't be given to anyone else.
+- A closed account can't give or receive credits, and an estate can't be the member in a divorce.
+- A check to an estate is made out to "Estate of" the member. There is no minimum check. A recorded check may be for less than is payable, and the rest stays due. To void one, delete its row.
+- The checks report is refused for a day before the last recorded check, since it could list that check again. The offers report is refused if an estate holds credits and the board has set no terms.
+- Rows dated after the day of a report have to be well formed, but aren't applied. A value in a cell that its kind of row doesn't use is refused.
+- An amount, a member's billing for a year and a member's debt can each be up to a trillion dollars. A percent or a rate has at most two decimal places, and a cycle is at most 100 years.
