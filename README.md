@@ -83,7 +83,7 @@ fn main() {
 
 These are proved of the library, for every history:
 
-- What is still held of a year, and what was repaid, taken for bills, paid early or kept as a discount, add up to its surplus, to the cent. None of them is negative.
+- No year is allocated twice. What is still held of a year, and what was repaid, taken for bills, paid early or kept as a discount, add up to its surplus, to the cent. None of them is negative.
 - Early payment settles every year that the estate holds. It never holds any of a settled year again, and gets nothing when the board repays one.
 - Nothing is payable to a member who has unpaid bills, and no check is listed or accepted for them. An offset lowers what is owed by exactly its amount.
 - The money that has been paid out of all years equals what is payable, was offset or was sent, over all accounts. A check is never for more than is payable, and lowers that by its amount.

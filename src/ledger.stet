@@ -38,6 +38,9 @@ pub type Ledger {
   // Every cent that has been paid out of a year's credits is payable, was offset or was sent.
   claim paid_out(@years) == received(@accounts)
 
+  // No year is allocated twice.
+  claim every year: Int { @years.count(credits => credits.year == year) <= 1 }
+
   // A year that an estate has settled stays settled.
   claim every pub method {
     every year: Int, estate: AccountId {
@@ -73,6 +76,13 @@ pub fn Ledger.record(edit self, date: Date, event: Event) fails Refusal {
       or (event is :check(_, _) and (old @accounts)[id].balance.owed == 0)
   }
 
+  // A check uses up the money that it's for, so nobody is paid twice.
+  claim if succeeds and event is :check(member, amount) {
+    @ids.get(member) is some(id)
+      and (old @accounts)[id].balance.owed == 0
+      and @accounts[id].balance.payable == (old @accounts)[id].balance.payable - amount
+  }
+
   if @latest is some(latest) and date < latest { fail :out_of_order(latest) }
   match event {
     :allocate(year, surplus, billing) => @allocate(date, year, surplus, billing)
@@ -105,12 +115,21 @@ pub fn Account.check_due(self) -> Check? {
 }
 
 pub fn Ledger.checks_due(self) -> List<Check> {
+  claim every due in result {
+    any account in @accounts {
+      account.number == due.member
+        and account.balance.owed == 0
+        and account.balance.payable == due.amount
+    }
+  }
+
   @accounts.filter_map(account => account.check_due())
 }
 
 // Returns what `early_payment` would pay the estate on that date.
 pub fn Ledger.offer(self, member: MemberNumber, date: Date) -> Offer fails Refusal {
   claim if succeeds { 0 <= result.payment <= result.face }
+  claim if succeeds { @ids.get(member) is some(id) and result.face == @held_by(id) }
 
   (estate, terms) = @early_payment_terms(member)
   Offer {
@@ -298,8 +317,16 @@ fn Ledger.pay_early(edit self, date: Date, member: MemberNumber) {
     }
   }
 
+  // No more is paid than the credits' face value.
+  claim if succeeds and @ids.get(member) is some(id) {
+    received(@accounts) - received(old @accounts) <= (old self).held_by(id)
+  }
+
   (estate, terms) = @early_payment_terms(member)
-  for edit credits in @years {
+  for at, edit credits in @years {
+    invariant received(@accounts) - received(old @accounts)
+      <= (old @years)[..at].sum(before => before.held_by(estate))
+
     if credits.held_by(estate) == 0 { continue }
     payment = early_value(credits, estate, terms, date)
     credits.settle(estate, payment)
