@@ -42,7 +42,7 @@ pub type Ledger {
   claim every year: Int { @years.count(credits => credits.year == year) <= 1 }
 
   // A year that an estate has settled stays settled.
-  claim every pub method {
+  claim every method {
     every year: Int, estate: AccountId {
       if has_settled(old @years, year, estate) { has_settled(@years, year, estate) }
     }
