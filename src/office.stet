@@ -2,7 +2,7 @@
 import csv
 import time { Date, Year }
 import ./discount { Cycle, Terms }
-import ./events { Billing, Event, MemberNumber, Successor, Successors, Weight }
+import ./events { Billing, Event, MemberNumber, Refusal, Successor, Successors, Weight }
 import ./ledger { Ledger }
 import ./money { Amount, Percent }
 
@@ -58,11 +58,22 @@ pub fn load(files: Files, as_of: Date) -> Ledger fails Problem {
   for entry in entries {
     if entry.date > as_of { break }
     ledger.record(entry.date, entry.event) catch refusal {
+      if entry.event is :allocate(year, _, _) { blame_billing(files.billing, year, refusal) }
       fail Problem { file: entry.file, line: entry.line, message: "{refusal}" }
     }
   }
 
   ledger
+}
+
+// If the year's allocation was refused because of a member's billing, fails at that member's first
+// row for the year. The file is read again, which saves keeping a line for millions of good rows.
+fn blame_billing(text: Str, year: Year, refusal: Refusal) fails Problem {
+  if refusal is :unknown_member(member) | :billed_too_much(member) {
+    each_row<BillingRow>("billing.csv", text, (row, _) => {
+      if row.year == year and row.member == member { fail refusal }
+    })
+  }
 }
 
 // Returns the date of the latest check that the office has issued.
@@ -190,7 +201,7 @@ fn require_blank(cells: csv.Reader, columns: [Text]) {
 fn each_row<Row: csv.Csv + Owned>(
   file: Str,
   text: Str,
-  read_row: fn(Row, csv.Reader) fails csv.RecordError | BadCell | events.Refusal,
+  read_row: fn(Row, csv.Reader) fails csv.RecordError | BadCell | Refusal,
 ) fails Problem {
   var rows = csv.named_reader(text, ',') catch e { fail malformed(file, e) }
   rows.rename_columns(name => name.trim()) catch e { fail malformed(file, e) }
@@ -198,7 +209,7 @@ fn each_row<Row: csv.Csv + Owned>(
   // Otherwise an emptied checks.csv would have no rows, and everyone would be paid again.
   for column in csv.column_names<Row>() {
     if not rows.names.has(column) {
-      fail Problem { file, line: 1, message: "the header has no column called {column}" }
+      fail Problem { file, line: rows.line, message: "the header has no column called {column}" }
     }
   }
 
@@ -208,7 +219,7 @@ fn each_row<Row: csv.Csv + Owned>(
         csv.RecordError(e) if e.hint.is_empty() => "{e.column}: {e.message}"
         csv.RecordError(e) => "{e.column}: {e.message} ({e.hint})"
         BadCell(bad) => "{bad.column}: {bad.message}"
-        events.Refusal(refusal) => "{refusal}"
+        Refusal(refusal) => "{refusal}"
       }
 
       fail Problem { file, line: rows.line, message }

@@ -60,6 +60,38 @@ test "a bad row is reported with its file and line" {
     == "checks.csv, line 1: the header has no column called date"
 }
 
+fn billing_problem(rows: Str) -> Text {
+  problem(Files { ..sample, billing: "{sample.billing}{rows}\n" })
+}
+
+test "billing that can't be allocated is reported at the member's first row for that year" {
+  expect billing_problem("1999,9,1\n2000,8,1\n2000,9,1\n2000,10,1\n2000,9,1")
+    == "billing.csv, line 6: there is no member 9"
+  expect billing_problem("2000,8,1000000000000")
+    == "billing.csv, line 3: member 8 was billed more than a trillion dollars"
+
+  // The board hasn't allocated this year, so its billing has no effect.
+  expect billing_problem("2001,9,1") == "no problem"
+}
+
+test "a refusal that isn't about a member's billing is reported at the row that was refused" {
+  expect board_problem("2021-01-01,allocate,2001,1,")
+    == "board.csv, line 4: nobody was billed in 2001"
+  expect board_problem("2021-01-01,allocate,2021,1,")
+    == "board.csv, line 4: 2021 can't be allocated before its last day"
+  expect problem(Files { ..sample, history: "date,member,event\n2010-01-01,9,death\n" })
+    == "history.csv, line 2: there is no member 9"
+}
+
+test "blank lines, and line breaks in a cell, count toward a line's number" {
+  expect problem(Files { ..sample, checks: "\n\ndate,member\n" })
+    == "checks.csv, line 3: the header has no column called amount"
+  expect problem(Files {
+    ..sample,
+    members: "{sample.members}\n9,Cy,\"PO Box 1\nElkton\"\n8,Di,\n",
+  }) == "members.csv, line 7: member number 8 is already in use"
+}
+
 test "a check that ignored an unpaid bill is caught" {
   expect problem(Files { ..sample, checks: "date,member,amount\n2020-06-01,007,60\n" })
     == "checks.csv, line 2: only 50.00 is payable to the member"
