@@ -78,6 +78,14 @@ fn blame_billing(text: Str, year: Year, refusal: Refusal) fails Problem {
 
 // Returns the date of the latest check that the office has issued.
 pub fn last_check_date(files: Files) -> Date? fails Problem {
+  claim if succeeds and read_checks(files.checks) returns checks {
+    match result {
+      some(last) =>
+        checks.any(check => check.date == last) and checks.all(check => check.date <= last)
+      none => checks.is_empty()
+    }
+  }
+
   read_checks(files.checks).map(entry => entry.date).max()
 }
 
