@@ -298,8 +298,8 @@ fn pass_on_year(
 fn Ledger.early_payment_terms(self, member: MemberNumber) -> (AccountId, Terms) {
   estate = @id(member)
   if @accounts[estate].status is not :estate { fail Refusal.not_an_estate(member) }
-  terms = @terms else fail Refusal.no_early_terms
   if @held_by(estate) == 0 { fail Refusal.nothing_held(member) }
+  terms = @terms else fail Refusal.no_early_terms
   (estate, terms)
 }
 

@@ -127,6 +127,15 @@ test "an estate can't be made an offer until the board has set terms" with scena
   })
 }
 
+test "an estate that holds nothing needs no terms" with scenarios {
+  with_example(() => {
+    write_file("board.csv", "date,decision,year,surplus\n2005-04-15,allocate,2004,400\n")
+    write_file("history.csv", "date,member,event\n2020-01-01,105,death\n")
+    expect run_command("offers . --as-of 2020-01-02")
+      == CommandResult { exit_code: 0, stdout: "member,name,held,payment,offset,net\n" }
+  })
+}
+
 test "a spreadsheet won't run a name as a formula" with scenarios {
   with_example(() => {
     append("members.csv", "900,=1+1,\n")
