@@ -20,8 +20,11 @@ pub data Account {
 
 pub data Check { member: MemberNumber, payee: Text, address: Text, amount: Usd }
 
-// What an estate would be paid for its credits, before its unpaid bills are offset.
-pub data Offer { face: Usd, payment: Usd }
+// What an estate would be paid for its credits, and how much of that would go to its unpaid bills.
+pub data Offer { face: Usd, payment: Usd, offset: Usd }
+
+// Returns what would be left for a check.
+pub fn Offer.net(self) -> Usd { @payment - @offset }
 
 // A surplus is allocated after its year has ended, when some of those who earned it have already
 // passed their credits on. So each succession is kept, and applied to later allocations too.
@@ -131,11 +134,16 @@ pub fn Ledger.offer(self, member: MemberNumber, date: Date) -> Offer fails Refus
   claim if succeeds { 0 <= result.payment <= result.face }
   claim if succeeds { @ids.get(member) is some(id) and result.face == @held_by(id) }
 
-  (estate, terms) = @early_payment_terms(member)
-  Offer {
-    face: @held_by(estate),
-    payment: @years.sum(credits => early_value(credits, estate, terms, date)),
+  // An estate is never shown as paying to take its offer, or as paying more than it owes.
+  claim if succeeds { 0 <= result.net() <= result.payment }
+  claim if succeeds {
+    @ids.get(member) is some(id) and result.offset <= @accounts[id].balance.owed
   }
+
+  (estate, terms) = @early_payment_terms(member)
+  payment = @years.sum(credits => early_value(credits, estate, terms, date))
+  offset = min(payment, Usd(@accounts[estate].balance.owed))
+  Offer { face: @held_by(estate), payment, offset }
 }
 
 // Returns the face value of the account's credits, over all years.

@@ -209,7 +209,7 @@ fn with_estate() -> Ledger {
 test "an estate is paid its offer, less its unpaid bills, and the discount is accounted for" {
   var ledger = with_estate()
   ledger.on("2019-02-01", :unpaid_bill("ann", 33))
-  expect ledger.offer("ann", day("2019-03-01")) == Offer { face: 180, payment: 133.33 }
+  expect ledger.offer("ann", day("2019-03-01")) == Offer { face: 180, payment: 133.33, offset: 33 }
 
   ledger.on("2019-03-01", :early_payment("ann"))
   expect ledger.balance("ann").offset == 33 and ledger.balance("ann").payable == 100.33
@@ -231,14 +231,14 @@ test "an estate still gets the year of the death, which is allocated later" {
   var ledger = with_estate()
   ledger.on("2019-03-01", :early_payment("ann"))
   ledger.on("2020-04-01", allocation(2019, 10, [("ann", 1)]))
-  expect ledger.offer("ann", day("2039-01-01")) == Offer { face: 10, payment: 10 }
+  expect ledger.offer("ann", day("2039-01-01")) == Offer { face: 10, payment: 10, offset: 0 }
 }
 
 test "only what is left of a year that is partly repaid is discounted" {
   var ledger = with_estate()
   ledger.on("2019-02-01", :repay(2000, 100))
   ledger.on("2019-02-01", :repay(2001, 40))
-  expect ledger.offer("ann", day("2019-03-01")) == Offer { face: 72, payment: 50 }
+  expect ledger.offer("ann", day("2019-03-01")) == Offer { face: 72, payment: 50, offset: 0 }
 }
 
 test "early payment is only for an estate, on terms that the board has set" {

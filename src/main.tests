@@ -117,6 +117,18 @@ test "a check is recorded for a member whose number had to be escaped" with scen
   })
 }
 
+test "an estate that owes more than its payment is offered a net of nothing" with scenarios {
+  with_example(() => {
+    // With the 20.00 that Bo already owes, this is below or above the face value.
+    append("history.csv", "2026-01-02,102,unpaid_bill,{each(130, 500)},,,,\n")
+    expect report("offers") == """
+      member,name,held,payment,offset,net
+      102,Bo Birch,197.50,117.13,117.13,0.00
+
+      """
+  })
+}
+
 test "an estate can't be made an offer until the board has set terms" with scenarios {
   with_example(() => {
     write_file("board.csv", "date,decision,year,surplus\n2005-04-15,allocate,2004,400\n")

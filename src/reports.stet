@@ -2,7 +2,6 @@
 import csv
 import time { Date }
 import ./ledger { Ledger }
-import ./money { Usd }
 
 pub fn holdings(ledger: Ledger) -> Text {
   var sheet = new_sheet(["member", "name", "year", "held"])
@@ -59,8 +58,7 @@ pub fn offers(ledger: Ledger, date: Date) -> Text {
       fail refusal
     }
 
-    offset = min(offer.payment, Usd(account.balance.owed))
-    amounts = [offer.face, offer.payment, offset, offer.payment - offset]
+    amounts = [offer.face, offer.payment, offer.offset, offer.net()]
     sheet.write_row([account.number, account.name] + amounts.map(amount => "{amount}"))
   }
 
