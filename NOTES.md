@@ -20,7 +20,7 @@ SPEC.md is a short brief. These are the answers that the program goes by until t
 ## Other rules
 - Years are calendar years. A year is allocated once, on or after its last day, and only if someone was billed in it. Billing for a year that the board hasn't allocated has no effect.
 - Billing for an unknown member, or of more than the limit, is refused when its year is allocated. The message names that member's first row for the year in billing.csv.
-- Spare cents go to the largest remainders. A tie goes to the member number that sorts first as text, to the successor who is listed first, or in a divorce to the member.
+- Spare cents go to the largest remainders. A tie goes to the member whose number on the day of the allocation sorts first as text, to the successor who is listed first, or in a divorce to the member.
 - A part repayment is rounded down for each holder, and the last repayment makes that up. A repayment has to raise the year's percent.
 - An early payment is rounded to the nearest cent for each year, with half a cent going to the estate. The wait is counted in calendar years, and credits that are already due aren't discounted.
 - A year that is allocated after an early payment isn't one of "those years". The estate is credited with it, and can take early payment again.

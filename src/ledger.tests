@@ -48,6 +48,18 @@ test "a member's meters are added up, and a tie goes to the lower number in any 
   expect ledger.held("cy") == [0, 0, 0.02] and ledger.held("di") == [0, 0, 0.01]
 }
 
+test "a tie goes to the present number that sorts first as text, whatever the names" {
+  var ledger = Ledger.new()
+  for (number, name) in [("9", "Ann"), ("10", "Cy"), ("8", "Bo")] {
+    ledger.add_member(number, name, "")
+  }
+
+  ledger.on("2001-04-01", allocation(2000, 0.01, [("9", 1), ("10", 1), ("8", 1)]))
+  ledger.on("2001-05-01", :move("8", "", "08"))
+  ledger.on("2002-04-01", allocation(2001, 0.01, [("9", 1), ("10", 1), ("8", 1)]))
+  expect ledger.held("10") == [0.01, 0] and ledger.held("08") == [0, 0.01]
+}
+
 test "years are kept oldest first, however late one is allocated" {
   var ledger = cooperative()
   ledger.on("2003-04-01", allocation(1999, 5, [("ann", 1)]))
@@ -103,6 +115,20 @@ test "a check waits while the member's address is unknown" {
   ledger.on("2021-01-01", :move("bo", "3 Bay St", none))
   expect ledger.checks_due()[1]
     == Check { member: "bo", payee: "bo", address: "3 Bay St", amount: 40 }
+}
+
+test "a move neither undoes a death nor reopens an account" {
+  var ledger = cooperative()
+  ledger.on("2010-01-01", :death("ann"))
+  ledger.on("2010-01-01", transfer("bo", ["cy"]))
+  is_renumbered = each(false, true)
+  for member in ["ann", "bo"] {
+    new_number: MemberNumber? = if is_renumbered { "{member}-2" } else { none }
+    ledger.on("2010-02-01", :move(member, "7 Hill Rd", new_number))
+  }
+
+  expect ledger.on("2010-03-01", :divorce("ann", "di", 50)) fails :has_died("ann")
+  expect ledger.on("2010-03-01", transfer("cy", ["bo"])) fails :closed("bo")
 }
 
 test "an estate is repaid like any member, under its own name" {

@@ -2,15 +2,23 @@
 // NOTES.md, counts in cents, and calls none of the ledger's code.
 import time { Date }
 import ./discount { Terms }
-import ./events { Billing, Event, Successor }
-import ./ledger { Ledger }
+import ./events { Billing, Event, MemberNumber, Successor }
+import ./ledger { Check, Ledger, Offer }
 import ./money { Percent, Usd }
 
 const people = 5
 const first_year = 2000
 const year_count = 4
 
+// People start with the first five numbers. Their order as text isn't their order as numbers, and
+// neither is the order of the names or of the accounts.
+const numbers: List<Text> = ["30", "9", "100", "25", "4", "07", "5", "A1"]
+const names: List<Text> = ["Bo", "Ann", "Ed", "Di", "Cy"]
+const addresses: List<Text> = ["1 Main St", "2 Elm St", "", " "]
+
 type Person = Int where 0 <= it < people
+type NumberIndex = Int where 0 <= it < 8
+type AddressIndex = Int where 0 <= it < 4
 type YearIndex = Int where 0 <= it < year_count
 type Cents = Int where 0 <= it <= 20_000
 type WholePercent = Int where 0 <= it <= 100
@@ -20,6 +28,7 @@ type Step =
   | allocate(YearIndex, Cents, [Cents; people])
   | repay(YearIndex, WholePercent)
   | terms(WholePercent, YearIndex)
+  | move(Person, AddressIndex, NumberIndex?)
   | divorce(Person, Person, WholePercent)
   | death(Person)
   | early_payment(Person)
@@ -33,6 +42,10 @@ data Model {
   is_allocated: [Bool; year_count] = [false; year_count],
   repaid_percent: [Int; year_count] = [0; year_count],
   discounts: Int = 0,
+
+  // Every number that each person has had, with the present one last.
+  numbers: List<List<Text>> = List.filled_by(people, person => [numbers[person]]),
+  address: [AddressIndex; people] = [0; people],
 
   // What is payable, or if it's negative, what is owed.
   net: [Int; people] = [0; people],
@@ -69,8 +82,14 @@ fn spread(edit amounts: [Int], giver: Int, shares: [(Int, Int)]) {
   for at, part in parts { amounts[shares[at].0] += part }
 }
 
+fn Model.number(self, person: Int) -> Text {
+  @numbers[person].last() else panic("everyone has a number")
+}
+
+fn Model.owed(self, person: Int) -> Int { max(-@net[person], 0) }
+
 fn Model.meet_bills(edit self, year: Int, person: Int) {
-  taken = min(max(-@net[person], 0), @held[year][person])
+  taken = min(@owed(person), @held[year][person])
   @held[year][person] -= taken
   @net[person] += taken
 }
@@ -104,6 +123,32 @@ fn Model.follow_past(edit self, year: Int) {
   }
 }
 
+// Returns the face value of the person's credits and their early payment, if they can take one.
+fn Model.early_value(self, person: Int, date: Date) -> (Int, Int)? {
+  (rate, cycle) = try @terms
+  face = @held.sum(year => year[person])
+  if not @is_dead[person] or face == 0 { return none }
+  var payment = 0
+  for year in 0..year_count {
+    wait = max(first_year + year + cycle - date.year, 0)
+    payment += (2 * @held[year][person] * Int(100).pow(wait) / (100 + rate).pow(wait) + 1) / 2
+  }
+
+  (face, payment)
+}
+
+fn Model.checks_due(self) -> List<Check> {
+  var checks = List<Check>()
+  for person, name in names {
+    address = addresses[@address[person]]
+    if @net[person] <= 0 or address == "" or address == " " { continue }
+    payee = if @is_dead[person] { "Estate of {name}" } else { name }
+    checks.push(Check { member: @number(person), payee, address, amount: Usd.units(@net[person]) })
+  }
+
+  checks
+}
+
 // Returns false if the step should be refused.
 fn Model.take_step(edit self, date: Date, step: Step) -> Bool {
   match step {
@@ -111,8 +156,9 @@ fn Model.take_step(edit self, date: Date, step: Step) -> Bool {
       is_over = date.day_number() + 1 >= new_year(year + 1).day_number()
       if @is_allocated[year] or not is_over or billed.sum() == 0 { return false }
       @is_allocated[year] = true
-      for person, part in split(surplus, billed.map(cents => Int(cents))) {
-        @held[year][person] = part
+      by_number = List.filled_by(people, person => person).sorted_by(person => @number(person))
+      for at, part in split(surplus, by_number.map(person => Int(billed[person]))) {
+        @held[year][by_number[at]] = part
       }
 
       @follow_past(year)
@@ -128,6 +174,17 @@ fn Model.take_step(edit self, date: Date, step: Step) -> Bool {
       }
     }
     :terms(rate, cycle) => @terms = (rate, cycle)
+    :move(person, address, new_number) => {
+      if new_number is some(at) {
+        for other, had in @numbers {
+          if other != person and had.has(numbers[at]) { return false }
+        }
+
+        @numbers[person].push(numbers[at])
+      }
+
+      @address[person] = address
+    }
     :divorce(member, spouse, percent) => {
       if @is_dead[member] or @is_closed[member] or not @can_succeed(spouse, member) { return false }
       @pass_on(member, [(member, 100 - percent), (spouse, percent)])
@@ -137,16 +194,11 @@ fn Model.take_step(edit self, date: Date, step: Step) -> Bool {
       @is_dead[person] = true
     }
     :early_payment(person) => {
-      (rate, cycle) = @terms else return false
-      if not @is_dead[person] or @held.all(year => year[person] == 0) { return false }
+      (face, payment) = @early_value(person, date) else return false
       @was_paid_early[person] = true
-      for year in 0..year_count {
-        face = replace(edit @held[year][person], 0)
-        wait = max(first_year + year + cycle - date.year, 0)
-        payment = (2 * face * Int(100).pow(wait) / (100 + rate).pow(wait) + 1) / 2
-        @net[person] += payment
-        @discounts += face - payment
-      }
+      for year in 0..year_count { @held[year][person] = 0 }
+      @net[person] += payment
+      @discounts += face - payment
     }
     :transfer(giver, heirs) => {
       if @is_closed[giver] or heirs.any(heir => not @can_succeed(heir.0, giver)) { return false }
@@ -158,7 +210,7 @@ fn Model.take_step(edit self, date: Date, step: Step) -> Bool {
       @net_bills[person] += cents
     }
     :bill_payment(person, cents) => {
-      if cents > max(-@net[person], 0) { return false }
+      if cents > @owed(person) { return false }
       @net[person] += cents
       @net_bills[person] -= cents
     }
@@ -175,27 +227,34 @@ fn Model.take_step(edit self, date: Date, step: Step) -> Bool {
 
 fn new_year(index: Int) -> Date { Date { year: first_year + index, month: 1, day: 1 } }
 
-fn event(step: Step) -> Event {
+// `known_as` has the number by which the office names each person this time.
+fn event(step: Step, known_as: [Text]) -> Event {
   match step {
     :allocate(year, surplus, billed) => :allocate(
       first_year + year,
       Usd.units(surplus),
-      List.filled_by(people, at => Billing { member: "{at}", billed: Usd.units(billed[at]) }),
+      List.filled_by(people, at => Billing { member: known_as[at], billed: Usd.units(billed[at]) }),
     )
     :repay(year, percent) => :repay(first_year + year, Percent(percent))
     :terms(rate, cycle) => :early_terms(Terms { rate: Percent(rate), cycle })
-    :divorce(member, spouse, percent) => :divorce("{member}", "{spouse}", Percent(percent))
-    :death(person) => :death("{person}")
-    :early_payment(person) => :early_payment("{person}")
-    :transfer(giver, heirs) =>
-      :transfer("{giver}", heirs.map(((heir, weight)) => Successor { member: "{heir}", weight }))
-    :bill(person, cents) => :unpaid_bill("{person}", Usd.units(cents))
-    :bill_payment(person, cents) => :bill_payment("{person}", Usd.units(cents))
-    :check(person, cents) => :check("{person}", Usd.units(cents))
+    :move(person, address, new_number) =>
+      :move(known_as[person], addresses[address], new_number.map(at => MemberNumber(numbers[at])))
+    :divorce(member, spouse, percent) =>
+      :divorce(known_as[member], known_as[spouse], Percent(percent))
+    :death(person) => :death(known_as[person])
+    :early_payment(person) => :early_payment(known_as[person])
+    :transfer(giver, heirs) => :transfer(known_as[giver], heirs.map(((heir, weight)) => Successor {
+      member: known_as[heir],
+      weight,
+    }))
+    :bill(person, cents) => :unpaid_bill(known_as[person], Usd.units(cents))
+    :bill_payment(person, cents) => :bill_payment(known_as[person], Usd.units(cents))
+    :check(person, cents) => :check(known_as[person], Usd.units(cents))
   }
 }
 
-fn expect_agreement(ledger: Ledger, model: Model) {
+fn expect_agreement(ledger: Ledger, model: Model, date: Date) {
+  expect ledger.checks_due() == model.checks_due()
   expect ledger.years.size == model.is_allocated.count(it_is => it_is)
   expect ledger.years.sum(credits => credits.discounts).units == model.discounts
   for id, account in ledger.accounts {
@@ -203,11 +262,26 @@ fn expect_agreement(ledger: Ledger, model: Model) {
       expect credits.held_by(id).units == model.held[credits.year - first_year][id]
     }
 
-    owed = max(-model.net[id], 0)
+    owed = model.owed(id)
     expect account.balance.owed.units == owed
     expect account.balance.payable.units == max(model.net[id], 0)
     expect account.balance.offset.units == model.net_bills[id] - owed
     expect account.balance.issued.units == model.issued[id]
+
+    expect account.number == model.number(id) and account.address == addresses[model.address[id]]
+    expect model.numbers[id].all(number => ledger.id(number) == id)
+    expect (account.status is :closed) == model.is_closed[id]
+    expect (account.status is :estate) == (model.is_dead[id] and not model.is_closed[id])
+
+    if model.early_value(id, date) is some((face, payment)) {
+      expect ledger.offer(account.number, date) == Offer {
+        face: Usd.units(face),
+        payment: Usd.units(payment),
+        offset: Usd.units(min(payment, owed)),
+      }
+    } else {
+      expect ledger.offer(account.number, date) fails _
+    }
   }
 }
 
@@ -215,19 +289,20 @@ fn expect_agreement(ledger: Ledger, model: Model) {
 // act on.
 test "a ledger agrees with a plain model" (history: List<(u8, Step)>) {
   var ledger = Ledger.new(), model = Model {}, date = new_year(1)
-  for person in 0..people { ledger.add_member("{person}", "", "") }
+  for person, name in names { ledger.add_member(numbers[person], name, addresses[0]) }
 
   opening: List<(u8, Step)> = [(0, :allocate(0, 10_001, [5, 4, 3, 2, 1])), (0, :terms(7, 3))]
   closing =
     List<(u8, Step)>.filled_by(year_count, year => (255, :allocate(year, 9_999, [1; people])))
   for (days_later, step) in opening + history + closing {
     date = date.plus_days(days_later) else panic("histories are short")
+    known_as = model.numbers.map(had => had[days_later % had.size])
     if model.take_step(date, step) {
-      ledger.record(date, event(step))
+      ledger.record(date, event(step, known_as))
     } else {
-      expect ledger.record(date, event(step)) fails _
+      expect ledger.record(date, event(step, known_as)) fails _
     }
 
-    expect_agreement(ledger, model)
+    expect_agreement(ledger, model, date)
   }
 }
