@@ -67,6 +67,26 @@ test "the example's reports" with scenarios {
   })
 }
 
+test "the reports show credits that were taken for bills, down to the last cent held"
+    with scenarios {
+  with_example(() => {
+    // Bo's estate holds 197.50 and already owes 20.00, so one cent is left to pass on.
+    append(
+      "history.csv",
+      "2026-01-02,102,unpaid_bill,177.49,,,,\n2026-01-03,102,transfer,,104,,,\n",
+    )
+    expect report("years") == """
+      year,surplus,held,repaid,taken_for_bills,paid_early,discounts
+      2004,400.00,0.00,400.00,0.00,0.00,0.00
+      2005,360.00,120.00,180.00,60.00,0.00,0.00
+      2024,500.00,237.51,0.00,137.49,49.47,75.53
+
+      """
+    expect report("holdings").contains("\n104,Di Dunn,2024,0.01\n")
+    expect report("accounts").contains("\n102,Bo Birch,closed,0.00,0.00,0.00,377.49,0.00\n")
+  })
+}
+
 test "checks that are added to checks.csv aren't due again, and can't be added twice"
     with scenarios {
   with_example(() => {
@@ -114,6 +134,18 @@ test "a check is recorded for a member whose number had to be escaped" with scen
 
     append("checks.csv", rows)
     expect report("checks") == "{header}\n"
+  })
+}
+
+test "every estate that holds credits has an offer, even after one that holds none" with scenarios {
+  with_example(() => {
+    append("history.csv", "2026-01-02,201,death,,,,,\n")
+    expect report("offers") == """
+      member,name,held,payment,offset,net
+      102,Bo Birch,197.50,117.13,20.00,97.13
+      201,Flo Alder,37.50,37.50,0.00,37.50
+
+      """
   })
 }
 

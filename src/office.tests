@@ -22,8 +22,27 @@ test "rows are recorded by date, with a day's checks last" {
   expect ann.number == "007" and ann.balance.offset == 10 and ann.balance.issued == 50
 }
 
+test "within a day the board comes before the history, and each file keeps its order" {
+  board = """
+    date,decision,year,surplus,percent,rate,cycle
+    2010-01-01,allocate,2000,100,,,
+    2010-01-01,repay,2000,,50,,
+    2010-01-01,early_terms,,,,100,11
+    """
+  history = "date,member,event\n2010-01-01,8,death\n2010-01-01,8,early_payment\n"
+
+  // Of Bo's 40.00, half is repaid, and the other half is paid a year early for 10.00.
+  expect load_on("2010-01-01", Files { ..sample, board, history }).accounts[1].balance.payable == 30
+}
+
 test "rows after the day asked for are left out" {
   expect load_on("2020-05-31", sample).years[0].held() == 100
+}
+
+test "a row after the day asked for has to be well formed, but can't be refused" {
+  expect board_problem("2030-01-01,repay,1999,,100") == "no problem"
+  expect board_problem("2030-01-01,repay,1999,,101")
+    == "board.csv, line 4: percent: must be 0 to 100"
 }
 
 test "a byte-order mark, CR LF and spaces around cells are accepted" {
@@ -134,6 +153,12 @@ test "a bad list of successors is refused" {
     == "history.csv, line 2: shares: must be a whole number above 0 for each successor, such as 2;1"
   expect problem(with_history("2010-01-01,8,death,9,,"))
     == "history.csv, line 2: to: must be blank in this kind of row"
+}
+
+test "a cell that the event doesn't use is refused" {
+  event = each("move", "divorce", "death", "early_payment", "unpaid_bill", "bill_payment")
+  expect problem(with_history("2010-01-01,8,{event},,2;1,"))
+    == "history.csv, line 2: shares: must be blank in this kind of row"
 }
 
 test "a divorce names the spouse and their percent" {

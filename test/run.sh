@@ -1,5 +1,6 @@
 #!/bin/sh
-# Checks that the built program reads a real folder, and reports as of today unless it's told a day.
+# Checks that the built program reads a real folder, reports as of today unless it's told a day, and
+# exits with 3 if its report is lost.
 set -eu
 
 mkdir office
@@ -16,3 +17,8 @@ END
 
 "$PROGRAM" years office | grep '^2000,80.00,60.00,20.00'
 "$PROGRAM" years office --as-of 9000-01-01 | grep '^2000,80.00,0.00,80.00'
+
+# Standard output is open only for reading, so nothing can be written to it.
+status=0
+"$PROGRAM" checks office 1< office/checks.csv || status=$?
+test "$status" -eq 3
