@@ -44,6 +44,15 @@ pub type Ledger {
   // No year is allocated twice.
   claim every year: Int { @years.count(credits => credits.year == year) <= 1 }
 
+  // Each account's number names that account, so no two accounts have the same one.
+  claim every id, account in @accounts { @ids.get(account.number) == id }
+  claim every _, id in @ids { id < @accounts.size }
+
+  // A number never comes to name a different account.
+  claim every method {
+    every number, id in old @ids { @ids.get(number) == id }
+  }
+
   // A year that an estate has settled stays settled.
   claim every method {
     every year: Int, estate: AccountId {
@@ -123,7 +132,14 @@ pub fn Ledger.checks_due(self) -> List<Check> {
       account.number == due.member
         and account.balance.owed == 0
         and account.balance.payable == due.amount
+        and account.address == due.address
     }
+  }
+
+  // Everyone who has money payable and an address is listed once, and nobody else is listed.
+  claim every account in @accounts {
+    result.count(due => due.member == account.number)
+      == if account.balance.payable > 0 and not account.address.is_blank() { 1 } else { 0 }
   }
 
   @accounts.filter_map(account => account.check_due())
