@@ -53,6 +53,13 @@ pub type Ledger {
     every number, id in old @ids { @ids.get(number) == id }
   }
 
+  // A death is never undone, and a closed account is never reopened.
+  claim every method {
+    every id, before in old @accounts {
+      id < @accounts.size and can_become(before.status, @accounts[id].status)
+    }
+  }
+
   // A year that an estate has settled stays settled.
   claim every method {
     every year: Int, estate: AccountId {
@@ -67,6 +74,12 @@ spec fn received(accounts: [Account]) -> Usd { accounts.sum(account => account.b
 spec fn has_settled(years: [CreditYear], year: Int, estate: AccountId) -> Bool {
   years.any(credits => credits.year == year and credits.settled.has(estate))
 }
+
+spec fn can_become(before: Status, after: Status) -> Bool {
+  after == before or before is :active or after is :closed
+}
+
+spec fn Ledger.names(self, member: MemberNumber, id: Int) -> Bool { @ids.get(member) == id }
 
 pub fn Ledger.new() -> Ledger { Ledger {} }
 
@@ -93,6 +106,27 @@ pub fn Ledger.record(edit self, date: Date, event: Event) fails Refusal {
     @ids.get(member) is some(id)
       and (old @accounts)[id].balance.owed == 0
       and @accounts[id].balance.payable == (old @accounts)[id].balance.payable - amount
+  }
+
+  // Only a member's own death or transfer changes their status.
+  claim every id, before in old @accounts {
+    @accounts[id].status == match event {
+      :death(member) if succeeds and @names(member, id) => Status.estate
+      :transfer(member, _) if succeeds and @names(member, id) => Status.closed
+      else => before.status
+    }
+  }
+
+  // A move changes one account's address and number, and nothing that anyone holds or is owed.
+  claim if succeeds and event is :move(member, address, new_number) {
+    identical(@years, old @years) and every id, before in old @accounts {
+      @accounts[id]
+        == if (old self).names(member, id) {
+          Account { ..before, address, number: new_number else before.number }
+        } else {
+          before
+        }
+    }
   }
 
   if @latest is some(latest) and date < latest { fail :out_of_order(latest) }
@@ -259,6 +293,9 @@ fn Ledger.divorce(
 
 fn Ledger.transfer(edit self, giver: AccountId, successors: Successors) {
   claim if fails { identical(self, old self) }
+  claim every id, before in old @accounts {
+    @accounts[id].status == if succeeds and id == giver { Status.closed } else { before.status }
+  }
 
   shares: Shares = successors.map(successor => {
     Share { account: @successor_id(successor.member, giver), weight: successor.weight }
