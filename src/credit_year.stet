@@ -80,6 +80,18 @@ pub fn CreditYear.held(self) -> Usd { @holdings.values().sum() }
 
 pub fn CreditYear.held_by(self, account: AccountId) -> Usd { @holdings.get(account) else 0 }
 
+// How many cents the account is due when the year is repaid up to `percent`: the same fraction of
+// what it holds as the new step is of what was outstanding, rounded down.
+pub spec fn CreditYear.cents_due(self, account: AccountId, percent: Percent) -> Int {
+  if percent <= @repaid_percent { return 0 }
+  @held_by(account).units * (percent.units - @repaid_percent.units)
+    / (10_000 - @repaid_percent.units)
+}
+
+pub spec fn paid_to(account: Int, payouts: [Payout]) -> Usd {
+  payouts.sum(payout => if payout.account == account { payout.amount } else { 0 })
+}
+
 // Repays the year until `percent` of it has been repaid in all. Each payout is rounded down, and
 // the last repayment makes up for that.
 pub fn CreditYear.repay(edit self, percent: Percent) -> List<Payout> {
@@ -87,6 +99,12 @@ pub fn CreditYear.repay(edit self, percent: Percent) -> List<Payout> {
 
   claim @repaid == old @repaid + result.sum(payout => payout.amount)
   claim every payout in result { 0 < payout.amount <= (old self).held_by(payout.account) }
+  claim @repaid_percent == percent
+  claim every account: AccountId {
+    paid_to(account, result).units == (old self).cents_due(account, percent)
+      and @held_by(account) == (old self).held_by(account) - paid_to(account, result)
+  }
+
   claim if percent == 100 {
     every _, held in @holdings { held == 0 }
   }
@@ -95,6 +113,15 @@ pub fn CreditYear.repay(edit self, percent: Percent) -> List<Payout> {
   outstanding = 10_000 - @repaid_percent.units
   var payouts = List<Payout>()
   for account, edit held in @holdings {
+    invariant every other: AccountId {
+      paid_to(other, payouts).units
+        == if _rest.has(other) { 0 } else { (old self).cents_due(other, percent) }
+    }
+
+    invariant every other: AccountId {
+      @held_by(other) == (old self).held_by(other) - paid_to(other, payouts)
+    }
+
     amount = held.mul_div(step, outstanding, :down) else never
     if amount == 0 { continue }
     held -= amount

@@ -2,7 +2,7 @@
 // read what is held and what is payable.
 import time { Date, Year }
 import ./balance { Balance }
-import ./credit_year { AccountId, CreditYear, Payout, Share, Shares, divide }
+import ./credit_year { AccountId, CreditYear, Payout, Share, Shares, divide, paid_to }
 import ./discount { Terms, present_value }
 import ./divorce { Divorce }
 import ./events { Billing, Event, MemberNumber, Refusal, Successors }
@@ -44,6 +44,9 @@ pub type Ledger {
   // No year is allocated twice.
   claim every year: Int { @years.count(credits => credits.year == year) <= 1 }
 
+  // The years are kept oldest first, which is the order in which they meet unpaid bills.
+  claim is_oldest_first(@years)
+
   // Each account's number names that account, so no two accounts have the same one.
   claim every id, account in @accounts { @ids.get(account.number) == id }
   claim every _, id in @ids { id < @accounts.size }
@@ -71,6 +74,10 @@ spec fn paid_out(years: [CreditYear]) -> Usd { years.sum(credits => credits.paid
 
 spec fn received(accounts: [Account]) -> Usd { accounts.sum(account => account.balance.received()) }
 
+spec fn is_oldest_first(years: [CreditYear]) -> Bool {
+  every later in 0..years.size, earlier in 0..later { years[earlier].year < years[later].year }
+}
+
 spec fn has_settled(years: [CreditYear], year: Int, estate: AccountId) -> Bool {
   years.any(credits => credits.year == year and credits.settled.has(estate))
 }
@@ -80,6 +87,31 @@ spec fn can_become(before: Status, after: Status) -> Bool {
 }
 
 spec fn Ledger.names(self, member: MemberNumber, id: Int) -> Bool { @ids.get(member) == id }
+
+spec fn Ledger.is_in_order(self, date: Date) -> Bool { (@latest else date) <= date }
+
+// The money that an account got between two states of a ledger, whether or not it was offset.
+spec fn gain(before: Ledger, after: Ledger, id: Int) -> Usd {
+  if 0 <= id < before.accounts.size and id < after.accounts.size {
+    after.accounts[id].balance.received() - before.accounts[id].balance.received()
+  } else {
+    0
+  }
+}
+
+// Each account's part of the year has become money, and no other year has changed.
+spec fn was_repaid(before: Ledger, after: Ledger, year: Year, percent: Percent) -> Bool {
+  after.years.size == before.years.size and every at, credits in before.years {
+    if credits.year == year {
+      after.years[at].repaid_percent == percent and every id in 0..before.accounts.size {
+        gain(before, after, id).units == credits.cents_due(id, percent)
+          and after.years[at].held_by(id) == credits.held_by(id) - gain(before, after, id)
+      }
+    } else {
+      identical(after.years[at], credits)
+    }
+  }
+}
 
 pub fn Ledger.new() -> Ledger { Ledger {} }
 
@@ -128,6 +160,15 @@ pub fn Ledger.record(edit self, date: Date, event: Event) fails Refusal {
         }
     }
   }
+
+  // The board can repay more of any year that it has allocated, and each holder gets their part.
+  claim if event is :repay(year, percent) {
+    succeeds
+      == ((old self).is_in_order(date)
+        and any credits in old @years { credits.year == year and credits.repaid_percent < percent })
+  }
+
+  claim if succeeds and event is :repay(year, percent) { was_repaid(old self, self, year, percent) }
 
   if @latest is some(latest) and date < latest { fail :out_of_order(latest) }
   match event {
@@ -231,6 +272,7 @@ fn Ledger.allocate(edit self, date: Date, year: Year, surplus: Amount, billing: 
     else fail Refusal.nobody_billed(year)
 
   for succession in @successions { follow(succession, edit credits, edit @accounts) }
+  proof older_years_come_first(@years, year)
   @years.insert(@years.count(other => other.year < year), credits)
 }
 
@@ -248,6 +290,9 @@ fn Ledger.billing_by_account(self, billing: [Billing]) -> List<(AccountId, Amoun
 
 fn Ledger.repay(edit self, year: Year, percent: Percent) {
   claim if fails { identical(self, old self) }
+  claim if succeeds { was_repaid(old self, self, year, percent) }
+  claim succeeds
+    == any credits in old @years { credits.year == year and credits.repaid_percent < percent }
 
   // An estate that was paid early gets none of it.
   claim every id in 0..@accounts.size {
@@ -397,6 +442,19 @@ fn Ledger.pay_early(edit self, date: Date, member: MemberNumber) {
 
 fn pay(edit accounts: List<Account>, payouts: [Payout]) {
   claim received(accounts) == received(old accounts) + payouts.sum(payout => payout.amount)
+  claim every id, before in old accounts {
+    accounts[id].balance.received() == before.balance.received() + paid_to(id, payouts)
+  }
 
   for payout in payouts { accounts[payout.account].balance.receive(payout.amount) }
+}
+
+proof fn older_years_come_first(years: [CreditYear], year: Year) {
+  require is_oldest_first(years)
+
+  claim every at, credits in years {
+    (credits.year < year) == (at < years.count(other => other.year < year))
+  }
+
+  if years.size > 0 { older_years_come_first(years[..years.size - 1], year) }
 }
