@@ -19,6 +19,15 @@ pub fn Balance.new() -> Balance { Balance {} }
 // All the money that the account has had from its credits.
 pub spec fn Balance.received(self) -> Usd { @payable + @offset + @issued }
 
+// Says that this is `before` with `amount` more, which went to unpaid bills first.
+pub spec fn Balance.is_after_receiving(self, before: Balance, amount: Usd) -> Bool {
+  offset = min(amount, Usd(before.owed))
+  @owed == before.owed - offset
+    and @offset == before.offset + offset
+    and @payable == before.payable + amount - offset
+    and @issued == before.issued
+}
+
 pub fn Balance.receive(edit self, amount: Usd) {
   require amount >= 0
 

@@ -176,6 +176,10 @@ pub fn CreditYear.settle(edit self, estate: AccountId, payment: Usd) {
 
   claim @settled.has(estate) and @paid_out() == (old self).paid_out() + payment
   claim @discounts == old @discounts + (old self).held_by(estate) - payment
+  claim every account: AccountId {
+    @held_by(account) == (if account == estate { 0 } else { (old self).held_by(account) })
+      and @settled.has(account) == (account == estate or (old @settled).has(account))
+  }
 
   face = @holdings.swap_remove(estate) else 0
   @paid_early += payment

@@ -113,6 +113,39 @@ spec fn was_repaid(before: Ledger, after: Ledger, year: Year, percent: Percent) 
   }
 }
 
+spec fn Ledger.has_offer(self, member: MemberNumber) -> Bool {
+  @terms is not none
+    and @ids.get(member) is some(id)
+    and @accounts[id].status is :estate
+    and @years.any(credits => credits.held_by(id) > 0)
+}
+
+// The estate has had its offer, to the cent, and no other account has changed.
+spec fn was_paid(before: Ledger, after: Ledger, estate: AccountId, offer: Offer) -> Bool {
+  after.accounts.size == before.accounts.size and every id, account in before.accounts {
+    if id == estate {
+      gain(before, after, id) == offer.payment
+        and after.accounts[id].balance.offset == account.balance.offset + offer.offset
+        and after.accounts[id].balance.payable
+          == account.balance.payable + offer.payment - offer.offset
+    } else {
+      after.accounts[id] == account
+    }
+  }
+}
+
+// The estate has settled the years that it held and no others, and nobody else's credits have
+// changed.
+spec fn was_settled(before: [CreditYear], after: [CreditYear], estate: AccountId) -> Bool {
+  after.size == before.size and every at, credits in before {
+    after[at].year == credits.year and every id: AccountId {
+      after[at].held_by(id) == (if id == estate { 0 } else { credits.held_by(id) })
+        and after[at].settled.has(id)
+          == (credits.settled.has(id) or (id == estate and credits.held_by(id) > 0))
+    }
+  }
+}
+
 pub fn Ledger.new() -> Ledger { Ledger {} }
 
 pub fn Ledger.add_member(edit self, number: MemberNumber, name: Str, address: Str) fails Refusal {
@@ -170,6 +203,23 @@ pub fn Ledger.record(edit self, date: Date, event: Event) fails Refusal {
 
   claim if succeeds and event is :repay(year, percent) { was_repaid(old self, self, year, percent) }
 
+  // An estate can take any offer that it's made, and is paid exactly that.
+  claim if event is :early_payment(member) {
+    succeeds == ((old self).is_in_order(date) and (old self).has_offer(member))
+  }
+
+  claim if succeeds and event is :early_payment(member) {
+    @ids.get(member) is some(estate)
+      and (old self).offer(member, date) returns offer
+      and was_paid(old self, self, estate, offer)
+      and was_settled(old @years, @years, estate)
+  }
+
+  // No more is paid early than the credits' face value.
+  claim if event is :early_payment(member) and @ids.get(member) is some(estate) {
+    received(@accounts) - received(old @accounts) <= (old self).held_by(estate)
+  }
+
   if @latest is some(latest) and date < latest { fail :out_of_order(latest) }
   match event {
     :allocate(year, surplus, billing) => @allocate(date, year, surplus, billing)
@@ -222,6 +272,7 @@ pub fn Ledger.checks_due(self) -> List<Check> {
 
 // Returns what `early_payment` would pay the estate on that date.
 pub fn Ledger.offer(self, member: MemberNumber, date: Date) -> Offer fails Refusal {
+  claim succeeds == @has_offer(member)
   claim if succeeds { 0 <= result.payment <= result.face }
   claim if succeeds { @ids.get(member) is some(id) and result.face == @held_by(id) }
 
@@ -415,12 +466,12 @@ fn early_value(credits: CreditYear, estate: AccountId, terms: Terms, date: Date)
 
 fn Ledger.pay_early(edit self, date: Date, member: MemberNumber) {
   claim if fails { identical(self, old self) }
-
-  // Every year that the estate held is settled.
-  claim if succeeds and @ids.get(member) is some(id) {
-    @years.size == old @years.size and every at in 0..@years.size {
-      (old @years)[at].held_by(id) == 0 or @years[at].settled.has(id)
-    }
+  claim succeeds == (old self).has_offer(member)
+  claim if succeeds and @ids.get(member) is some(id) { was_settled(old @years, @years, id) }
+  claim if succeeds
+      and @ids.get(member) is some(id)
+      and (old self).offer(member, date) returns offer {
+    was_paid(old self, self, id, offer)
   }
 
   // No more is paid than the credits' face value.
@@ -429,9 +480,15 @@ fn Ledger.pay_early(edit self, date: Date, member: MemberNumber) {
   }
 
   (estate, terms) = @early_payment_terms(member)
+  spec start = @accounts[estate].balance
   for at, edit credits in @years {
     invariant received(@accounts) - received(old @accounts)
       <= (old @years)[..at].sum(before => before.held_by(estate))
+    invariant was_settled((old @years)[..at], @years[..at], estate)
+    invariant @accounts[estate].balance.is_after_receiving(
+      start,
+      (old @years)[..at].sum(before => early_value(before, estate, terms, date)),
+    )
 
     if credits.held_by(estate) == 0 { continue }
     payment = early_value(credits, estate, terms, date)
