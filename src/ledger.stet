@@ -82,6 +82,20 @@ spec fn has_settled(years: [CreditYear], year: Int, estate: AccountId) -> Bool {
   years.any(credits => credits.year == year and credits.settled.has(estate))
 }
 
+spec fn settled_estates_gained_nothing(before: Ledger, after: Ledger) -> Bool {
+  every id in 0..before.accounts.size {
+    if before.years.any(credits => credits.settled.has(id)) {
+      worth(after.accounts, after.years, id) <= worth(before.accounts, before.years, id)
+    }
+  }
+}
+
+// All that an account holds or has had.
+spec fn worth(accounts: [Account], years: [CreditYear], id: AccountId) -> Usd {
+  account = accounts.get(id) else return 0
+  account.balance.received() + years.sum(credits => credits.held_by(id))
+}
+
 spec fn can_become(before: Status, after: Status) -> Bool {
   after == before or before is :active or after is :closed
 }
@@ -220,6 +234,11 @@ pub fn Ledger.record(edit self, date: Date, event: Event) fails Refusal {
     received(@accounts) - received(old @accounts) <= (old self).held_by(estate)
   }
 
+  // An estate that was paid early is handed nothing of anyone else's, not even uncollected money.
+  // Unless a new year is allocated, all the money that it gets comes out of the credits that it
+  // holds.
+  claim event is :allocate(_, _, _) or settled_estates_gained_nothing(old self, self)
+
   if @latest is some(latest) and date < latest { fail :out_of_order(latest) }
   match event {
     :allocate(year, surplus, billing) => @allocate(date, year, surplus, billing)
@@ -344,6 +363,7 @@ fn Ledger.repay(edit self, year: Year, percent: Percent) {
   claim if succeeds { was_repaid(old self, self, year, percent) }
   claim succeeds
     == any credits in old @years { credits.year == year and credits.repaid_percent < percent }
+  claim settled_estates_gained_nothing(old self, self)
 
   // An estate that was paid early gets none of it.
   claim every id in 0..@accounts.size {
@@ -381,6 +401,7 @@ fn Ledger.divorce(
   percent: Percent,
 ) {
   claim if fails { identical(self, old self) }
+  claim settled_estates_gained_nothing(old self, self)
 
   divorce = Divorce { date, member, spouse: @successor_id(spouse, member), percent }
   @pass_on(member, divorce.shares())
@@ -392,6 +413,8 @@ fn Ledger.transfer(edit self, giver: AccountId, successors: Successors) {
   claim every id, before in old @accounts {
     @accounts[id].status == if succeeds and id == giver { Status.closed } else { before.status }
   }
+
+  claim settled_estates_gained_nothing(old self, self)
 
   shares: Shares = successors.map(successor => {
     Share { account: @successor_id(successor.member, giver), weight: successor.weight }
@@ -405,6 +428,7 @@ fn Ledger.transfer(edit self, giver: AccountId, successors: Successors) {
 // Divides the giver's credits, and any money that is waiting for a check.
 fn Ledger.pass_on(edit self, giver: AccountId, shares: Shares) {
   claim if fails { identical(self, old self) }
+  claim settled_estates_gained_nothing(old self, self)
 
   // Even money that is waiting for a check may be from a year that such an estate has settled.
   for share in shares {
@@ -413,7 +437,15 @@ fn Ledger.pass_on(edit self, giver: AccountId, shares: Shares) {
     }
   }
 
-  for edit credits in @years { pass_on_year(edit credits, edit @accounts, giver, shares) }
+  for edit credits in @years {
+    invariant every id in 0..@accounts.size {
+      if shares.all(share => share.account != id) {
+        worth(@accounts, @years, id) <= worth(old @accounts, old @years, id)
+      }
+    }
+
+    pass_on_year(edit credits, edit @accounts, giver, shares)
+  }
 
   payable = @accounts[giver].balance.release_payable()
   pay(edit @accounts, divide(payable, shares))
@@ -445,6 +477,12 @@ fn pass_on_year(
   proved require every share in shares { not credits.settled.has(share.account) }
 
   claim received(accounts) - credits.paid_out() == received(old accounts) - (old credits).paid_out()
+  claim every id, before in old accounts {
+    if shares.all(share => share.account != id) {
+      accounts[id].balance.received() + credits.held_by(id)
+        <= before.balance.received() + (old credits).held_by(id)
+    }
+  }
 
   edit balance = accounts[giver].balance
   balance.receive(credits.take_for_bills(giver, balance.owed))
@@ -473,6 +511,8 @@ fn Ledger.pay_early(edit self, date: Date, member: MemberNumber) {
       and (old self).offer(member, date) returns offer {
     was_paid(old self, self, id, offer)
   }
+
+  claim settled_estates_gained_nothing(old self, self)
 
   // No more is paid than the credits' face value.
   claim if succeeds and @ids.get(member) is some(id) {
