@@ -63,6 +63,13 @@ pub type Ledger {
     }
   }
 
+  // No year is ever dropped, and its surplus never changes.
+  claim every method {
+    every year: Int, surplus: Usd {
+      if has_surplus(old @years, year, surplus) { has_surplus(@years, year, surplus) }
+    }
+  }
+
   // A year that an estate has settled stays settled.
   claim every method {
     every year: Int, estate: AccountId {
@@ -76,6 +83,10 @@ spec fn received(accounts: [Account]) -> Usd { accounts.sum(account => account.b
 
 spec fn is_oldest_first(years: [CreditYear]) -> Bool {
   every later in 0..years.size, earlier in 0..later { years[earlier].year < years[later].year }
+}
+
+spec fn has_surplus(years: [CreditYear], year: Int, surplus: Usd) -> Bool {
+  years.any(credits => credits.year == year and credits.surplus == surplus)
 }
 
 spec fn has_settled(years: [CreditYear], year: Int, estate: AccountId) -> Bool {
@@ -110,6 +121,23 @@ spec fn gain(before: Ledger, after: Ledger, id: Int) -> Usd {
     after.accounts[id].balance.received() - before.accounts[id].balance.received()
   } else {
     0
+  }
+}
+
+// The new year's credits may meet unpaid bills, but nothing becomes payable.
+spec fn was_allocated(before: Ledger, after: Ledger, year: Year, surplus: Amount) -> Bool {
+  at = before.years.count(credits => credits.year < year)
+  after.years.size == before.years.size + 1
+    and after.years[at].year == year
+    and after.years[at].surplus == surplus
+    and identical(after.years.without(at), before.years[..])
+    and only_met_bills(before.accounts, after.accounts)
+}
+
+spec fn only_met_bills(before: [Account], after: [Account]) -> Bool {
+  after.size == before.size and every id, account in before {
+    after[id].balance.payable == account.balance.payable
+      and after[id].balance.offset >= account.balance.offset
   }
 }
 
@@ -206,6 +234,12 @@ pub fn Ledger.record(edit self, date: Date, event: Event) fails Refusal {
           before
         }
     }
+  }
+
+  // An allocation adds one year, with the board's surplus. It leaves the other years alone, and
+  // moves none of the money that came from them.
+  claim if succeeds and event is :allocate(year, surplus, _) {
+    was_allocated(old self, self, year, surplus)
   }
 
   // The board can repay more of any year that it has allocated, and each holder gets their part.
@@ -335,13 +369,19 @@ fn Ledger.successor_id(self, member: MemberNumber, giver: AccountId) -> AccountI
 
 fn Ledger.allocate(edit self, date: Date, year: Year, surplus: Amount, billing: [Billing]) {
   claim if fails { identical(self, old self) }
+  claim if succeeds { was_allocated(old self, self, year, surplus) }
 
   if (date.year, date.month, date.day) < (year, 12, 31) { fail Refusal.year_not_over(year) }
   if @years.any(credits => credits.year == year) { fail Refusal.already_allocated(year) }
   var credits = CreditYear.allocate(year, surplus, @billing_by_account(billing))
     else fail Refusal.nobody_billed(year)
 
-  for succession in @successions { follow(succession, edit credits, edit @accounts) }
+  for succession in @successions {
+    invariant only_met_bills(old @accounts, @accounts)
+
+    follow(succession, edit credits, edit @accounts)
+  }
+
   proof older_years_come_first(@years, year)
   @years.insert(@years.count(other => other.year < year), credits)
 }
@@ -456,6 +496,7 @@ fn follow(succession: Succession, edit credits: CreditYear, edit accounts: List<
   proved require credits.settled.is_empty()
 
   claim received(accounts) - credits.paid_out() == received(old accounts) - (old credits).paid_out()
+  claim only_met_bills(old accounts, accounts)
 
   match succession {
     // By now the member's bills may be from after the divorce, so the spouse's part doesn't meet
