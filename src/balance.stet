@@ -19,6 +19,9 @@ pub fn Balance.new() -> Balance { Balance {} }
 // All the money that the account has had from its credits.
 pub spec fn Balance.received(self) -> Usd { @payable + @offset + @issued }
 
+// All the bills that the member hasn't paid themselves.
+pub spec fn Balance.net_bills(self) -> Usd { @owed + @offset }
+
 // Says that this is `before` with `amount` more, which went to unpaid bills first.
 pub spec fn Balance.is_after_receiving(self, before: Balance, amount: Usd) -> Bool {
   offset = min(amount, Usd(before.owed))

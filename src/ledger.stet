@@ -107,6 +107,11 @@ spec fn worth(accounts: [Account], years: [CreditYear], id: AccountId) -> Usd {
   account.balance.received() + years.sum(credits => credits.held_by(id))
 }
 
+spec fn have_same_bills(before: [Account], after: [Account]) -> Bool {
+  after.size == before.size
+    and every id, account in before { after[id].balance.net_bills() == account.balance.net_bills() }
+}
+
 spec fn can_become(before: Status, after: Status) -> Bool {
   after == before or before is :active or after is :closed
 }
@@ -213,6 +218,36 @@ pub fn Ledger.record(edit self, date: Date, event: Event) fails Refusal {
     @ids.get(member) is some(id)
       and (old @accounts)[id].balance.owed == 0
       and @accounts[id].balance.payable == (old @accounts)[id].balance.payable - amount
+  }
+
+  // A member's check is accepted if they owe nothing and that much is payable. It changes nothing
+  // else.
+  claim if event is :check(member, amount) {
+    succeeds
+      == ((old self).is_in_order(date)
+        and @ids.get(member) is some(id)
+        and (old @accounts)[id].balance.owed == 0
+        and amount <= (old @accounts)[id].balance.payable)
+  }
+
+  claim if succeeds and event is :check(member, amount) {
+    identical(@years, old @years) and every id, before in old @accounts {
+      if @names(member, id) {
+        @accounts[id].balance.issued == before.balance.issued + amount
+      } else {
+        @accounts[id] == before
+      }
+    }
+  }
+
+  // What was offset and what is still owed add up to the member's own bills, less their payments.
+  // So no debt is forgiven, offset twice or passed to someone else.
+  claim every id, before in old @accounts {
+    @accounts[id].balance.net_bills() - before.balance.net_bills() == match event {
+      :unpaid_bill(member, amount) if succeeds and @names(member, id) => Usd(amount)
+      :bill_payment(member, amount) if succeeds and @names(member, id) => -amount
+      else => 0
+    }
   }
 
   // Only a member's own death or transfer changes their status.
@@ -369,6 +404,7 @@ fn Ledger.successor_id(self, member: MemberNumber, giver: AccountId) -> AccountI
 
 fn Ledger.allocate(edit self, date: Date, year: Year, surplus: Amount, billing: [Billing]) {
   claim if fails { identical(self, old self) }
+  claim have_same_bills(old @accounts, @accounts)
   claim if succeeds { was_allocated(old self, self, year, surplus) }
 
   if (date.year, date.month, date.day) < (year, 12, 31) { fail Refusal.year_not_over(year) }
@@ -400,6 +436,7 @@ fn Ledger.billing_by_account(self, billing: [Billing]) -> List<(AccountId, Amoun
 
 fn Ledger.repay(edit self, year: Year, percent: Percent) {
   claim if fails { identical(self, old self) }
+  claim have_same_bills(old @accounts, @accounts)
   claim if succeeds { was_repaid(old self, self, year, percent) }
   claim succeeds
     == any credits in old @years { credits.year == year and credits.repaid_percent < percent }
@@ -441,6 +478,7 @@ fn Ledger.divorce(
   percent: Percent,
 ) {
   claim if fails { identical(self, old self) }
+  claim have_same_bills(old @accounts, @accounts)
   claim settled_estates_gained_nothing(old self, self)
 
   divorce = Divorce { date, member, spouse: @successor_id(spouse, member), percent }
@@ -450,6 +488,7 @@ fn Ledger.divorce(
 
 fn Ledger.transfer(edit self, giver: AccountId, successors: Successors) {
   claim if fails { identical(self, old self) }
+  claim have_same_bills(old @accounts, @accounts)
   claim every id, before in old @accounts {
     @accounts[id].status == if succeeds and id == giver { Status.closed } else { before.status }
   }
@@ -468,6 +507,7 @@ fn Ledger.transfer(edit self, giver: AccountId, successors: Successors) {
 // Divides the giver's credits, and any money that is waiting for a check.
 fn Ledger.pass_on(edit self, giver: AccountId, shares: Shares) {
   claim if fails { identical(self, old self) }
+  claim have_same_bills(old @accounts, @accounts)
   claim settled_estates_gained_nothing(old self, self)
 
   // Even money that is waiting for a check may be from a year that such an estate has settled.
@@ -496,6 +536,7 @@ fn follow(succession: Succession, edit credits: CreditYear, edit accounts: List<
   proved require credits.settled.is_empty()
 
   claim received(accounts) - credits.paid_out() == received(old accounts) - (old credits).paid_out()
+  claim have_same_bills(old accounts, accounts)
   claim only_met_bills(old accounts, accounts)
 
   match succession {
@@ -518,6 +559,7 @@ fn pass_on_year(
   proved require every share in shares { not credits.settled.has(share.account) }
 
   claim received(accounts) - credits.paid_out() == received(old accounts) - (old credits).paid_out()
+  claim have_same_bills(old accounts, accounts)
   claim every id, before in old accounts {
     if shares.all(share => share.account != id) {
       accounts[id].balance.received() + credits.held_by(id)
@@ -545,6 +587,7 @@ fn early_value(credits: CreditYear, estate: AccountId, terms: Terms, date: Date)
 
 fn Ledger.pay_early(edit self, date: Date, member: MemberNumber) {
   claim if fails { identical(self, old self) }
+  claim have_same_bills(old @accounts, @accounts)
   claim succeeds == (old self).has_offer(member)
   claim if succeeds and @ids.get(member) is some(id) { was_settled(old @years, @years, id) }
   claim if succeeds
@@ -580,6 +623,7 @@ fn Ledger.pay_early(edit self, date: Date, member: MemberNumber) {
 
 fn pay(edit accounts: List<Account>, payouts: [Payout]) {
   claim received(accounts) == received(old accounts) + payouts.sum(payout => payout.amount)
+  claim have_same_bills(old accounts, accounts)
   claim every id, before in old accounts {
     accounts[id].balance.received() == before.balance.received() + paid_to(id, payouts)
   }
