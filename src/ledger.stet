@@ -197,6 +197,11 @@ pub fn Ledger.new() -> Ledger { Ledger {} }
 
 pub fn Ledger.add_member(edit self, number: MemberNumber, name: Str, address: Str) fails Refusal {
   claim if fails { identical(self, old self) }
+  claim succeeds == not (old @ids).has(number)
+  claim identical(@years, old @years) and @latest == old @latest
+  claim if succeeds {
+    @accounts == old @accounts + [Account { number, name, address }]
+  }
 
   if @ids.has(number) { fail :number_in_use(number) }
   @ids[number] = @accounts.size
@@ -205,6 +210,7 @@ pub fn Ledger.add_member(edit self, number: MemberNumber, name: Str, address: St
 
 pub fn Ledger.record(edit self, date: Date, event: Event) fails Refusal {
   claim if fails { identical(self, old self) }
+  claim if succeeds { (old self).is_in_order(date) and @latest == date }
 
   // Money goes out only by a check, and only to a member who has no unpaid bills.
   claim @accounts.size == old @accounts.size
