@@ -28,9 +28,11 @@ SPEC.md is a short brief. These are the answers that the program goes by until t
 - Money that is waiting for a check is divided along with the credits.
 - A bill that the credits didn't cover, or that is recorded afterward, stays with the account and never passes to a successor. On a closed account it is taken out of later allocations. After a divorce it is offset only against the member's part.
 - Bills are offset as soon as there is money to meet them. A bill payment of more than is still owed is refused, so the office refunds an overpayment through billing.
+- A move doesn't change an account's status, so an estate or a closed account can have one too.
 - An old member number goes on naming its account, and can't be given to anyone else.
 - A closed account can't give or receive credits, and an estate can't be the member in a divorce.
 - A check to an estate is made out to "Estate of" the member. There is no minimum check. A recorded check may be for less than is payable, and the rest stays due. To void one, delete its row.
 - The checks report is refused for a day before the last recorded check, since it could list that check again. The offers report is refused if an estate holds credits and the board has set no terms.
+- The offers report offsets an estate's bills against its payment, up to the whole payment. The rest stays owed.
 - Rows dated after the day of a report have to be well formed, but aren't applied. A value in a cell that its kind of row doesn't use is refused.
 - An amount, a member's billing for a year and a member's debt can each be up to a trillion dollars. A percent or a rate has at most two decimal places, and a cycle is at most 100 years.
