@@ -124,6 +124,23 @@ test "an issued check isn't listed again when checks.csv is out of order" with s
   })
 }
 
+test "a row that is entered late doesn't get an estate more from a year that it has settled"
+    with scenarios {
+  with_example(() => {
+    // Ed's estate took 49.47 for 2024 on 2025-06-02.
+    append("checks.csv", "2025-06-03,105,,,49.47\n")
+    expect not report("checks").contains("Estate of Ed Eads")
+
+    (file, row) = each(
+      ("history.csv", "2025-05-01,202,transfer,,105,,,"),
+      ("billing.csv", "2024,105,1000"),
+      ("board.csv", "2025-01-01,early_terms,,,,3,20"),
+    )
+    append(file, "{row}\n")
+    expect not run_command("checks . --as-of 2026-01-15").stdout.contains("Estate of Ed Eads")
+  })
+}
+
 test "a check is recorded for a member whose number had to be escaped" with scenarios {
   with_example(() => {
     member = each("=1", "''=1", "@a", "-5", "'a")
