@@ -167,3 +167,67 @@ test "a divorce names the spouse and their percent" {
   expect problem(with_history("2010-01-01,8,divorce,9,,101"))
     == "history.csv, line 2: percent: must be 0 to 100"
 }
+
+const example = Files {
+  members: example_members,
+  billing: example_billing,
+  board: example_board,
+  history: example_history,
+  checks: "date,member,amount\n",
+}
+
+const example_members: Str = embed "../example/members.csv"
+const example_billing: Str = embed "../example/billing.csv"
+const example_board: Str = embed "../example/board.csv"
+const example_history: Str = embed "../example/history.csv"
+
+// The first is Ed, whose estate is the only one in the example to have taken early payment.
+const people: List<Text> = ["105", "102", "202"]
+const allocated_years: List<Int> = [2004, 2005, 2024]
+
+type Pick = Int where 0 <= it < 3
+type Month = Int where 1 <= it <= 9
+type Figure = Int where 1 <= it <= 100
+
+// A row that the office adds to its files afterward, with a date in 2025 if it has one.
+type LateRow =
+  | billing(year: Pick, member: Pick, billed: Figure)
+  | allocate(Month, member: Pick, surplus: Figure)
+  | repay(Month, year: Pick, percent: Figure)
+  | terms(Month, rate: Figure, cycle: Figure)
+  | divorce(Month, member: Pick, spouse: Pick, percent: Figure)
+  | transfer(Month, member: Pick, heir: Pick)
+  | bill(Month, member: Pick, amount: Figure)
+
+fn Files.enter(edit self, row: LateRow) {
+  match row {
+    :billing(year, member, billed) =>
+      @billing.add("{allocated_years[year]},{people[member]},{billed}\n")
+    :allocate(month, member, surplus) => {
+      @billing.add("2023,{people[member]},1\n")
+      @board.add("2025-0{month}-01,allocate,2023,{surplus},,,\n")
+    }
+    :repay(month, year, percent) =>
+      @board.add("2025-0{month}-01,repay,{allocated_years[year]},,{percent},,\n")
+    :terms(month, rate, cycle) => @board.add("2025-0{month}-01,early_terms,,,,{rate},{cycle}\n")
+    :divorce(month, member, spouse, percent) =>
+      @history.add("2025-0{month}-01,{people[member]},divorce,,{people[spouse]},,{percent},\n")
+    :transfer(month, member, heir) =>
+      @history.add("2025-0{month}-01,{people[member]},transfer,,{people[heir]},,,\n")
+    :bill(month, member, amount) =>
+      @history.add("2025-0{month}-01,{people[member]},unpaid_bill,{amount},,,,\n")
+  }
+}
+
+test "no row that is entered later changes what an estate was paid early" (rows: List<LateRow>) {
+  var files = example
+  for row in rows {
+    var changed = files
+    changed.enter(row)
+
+    // The office takes a row out again if it's refused.
+    ledger = load_on("2026-01-15", changed) catch _ { continue }
+    expect ledger.years.sum(credits => credits.paid_early) == 49.47
+    files = changed
+  }
+}
