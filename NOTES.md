@@ -3,6 +3,7 @@
 ## Open questions
 SPEC.md is a short brief. These are the answers that the program goes by until the owner gives others.
 
+- **Should a correction to the past reach an estate that was paid early?** No, if its `early_payment` row has an `amount`. Reports are then refused until the office takes the correction back, dates it later or changes the amount. The amount is optional, so that files without it are still read, but then a late billing row, a backdated inheritance or backdated terms change the payment silently, against rule 2. Requiring the amount would close that.
 - **How is the early payment discounted?** The board sets a yearly rate and the age at which it expects to repay credits. Each year's credits are discounted, with yearly compounding, from the year in which they would have been repaid. The cooperative keeps the difference.
 - **What happens to unpaid bills when credits change hands?** They are first taken out of the credits, at face value and oldest year first, and only the rest is passed on. So nobody escapes a bill by passing credits on, and no successor pays another's bill out of their own credits. This is kinder to an estate in debt than early payment is, which offsets the discounted amount.
 - **Can an estate that took early payment inherit?** No, since it would then get more from the same years. The office has to name that estate's own heirs instead.

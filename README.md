@@ -48,12 +48,14 @@ example/ has a small set. Dates are written as 2026-01-15, and amounts as 1200.5
 | `move` | `address`, and perhaps `to` | The member has a new address, and a new number if `to` is given. While the address is blank, their checks wait. |
 | `divorce` | `to`, `percent` | The spouse gets this percent of what the account has earned so far. The member keeps the account. |
 | `death` | | The account belongs to the estate, which is repaid as the member would have been. |
-| `early_payment` | | The estate takes its offer, for every year that it holds. |
+| `early_payment` | perhaps `amount` | The estate takes its offer, for every year that it holds. Give the offer's `payment` as the amount. |
 | `transfer` | `to`, and perhaps `shares` | Closes the account of a member or an estate, and passes everything to successors, as in `202;203`. They share equally, or by `shares` such as `2;1`. |
 | `unpaid_bill` | `amount` | The member owes this much more. |
 | `bill_payment` | `amount` | The member paid this much of what they owe. |
 
 Rows are applied in order of date. Within a day, the board's come first, then the history and then the checks, each in the order of its file. So if something happens after a day's checks were issued, date it the next day.
+
+Each run works everything out afresh, so a row that is added late or corrected changes what came after it. If that would change an early payment whose row has an `amount`, the records are refused. **If the amount is blank, the payment changes without warning,** and the estate can be listed for a second check.
 
 ## The library
 

@@ -6,6 +6,6 @@ date,member,event,amount,to,shares,percent,address
 2024-08-01,102,bill_payment,20.00,,,,
 2024-09-16,103,transfer,,202;203,2;1,,
 2025-05-20,105,death,,,,,
-2025-06-02,105,early_payment,,,,,
+2025-06-02,105,early_payment,49.47,,,,
 2025-12-01,102,death,,,,,
 2025-12-15,102,unpaid_bill,70.00,,,,

@@ -137,7 +137,9 @@ test "a row that is entered late doesn't get an estate more from a year that it 
       ("board.csv", "2025-01-01,early_terms,,,,3,20"),
     )
     append(file, "{row}\n")
-    expect not run_command("checks . --as-of 2026-01-15").stdout.contains("Estate of Ed Eads")
+    result = run_command("checks . --as-of 2026-01-15")
+    expect result.exit_code == 1 and result.stdout == ""
+    expect result.stderr.starts_with("credits: history.csv, line 9: the estate took 49.47, but ")
   })
 }
 

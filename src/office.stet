@@ -33,11 +33,18 @@ data HistoryRow is csv.Csv { date: Date, member: MemberNumber, event: Change }
 const history_details: List<Text> = ["amount", "to", "shares", "percent", "address"]
 data Move is csv.Csv { address: Text, to: MemberNumber? }
 data Divorce is csv.Csv { to: MemberNumber, percent: Percent }
+data EarlyPayment is csv.Csv { amount: Amount? }
 data Transfer is csv.Csv { to: Text, shares: Text? }
 data Bill is csv.Csv { amount: Amount }
 
 // An event, and the row that it came from.
-data Entry { date: Date, event: Event, file: Str, line: Int }
+data Entry {
+  date: Date,
+  event: Event,
+  file: Str,
+  line: Int,
+  taken: Amount? = none,  // For an early payment, what the row says that the estate took.
+}
 
 data BadCell { column: Text, message: Text }
 
@@ -57,6 +64,7 @@ pub fn load(files: Files, as_of: Date) -> Ledger fails Problem {
   entries.sort_by_int(entry => entry.date.day_number())
   for entry in entries {
     if entry.date > as_of { break }
+    check_early_payment(ledger, entry)
     ledger.record(entry.date, entry.event) catch refusal {
       if entry.event is :allocate(year, _, _) { blame_billing(files.billing, year, refusal) }
       fail Problem { file: entry.file, line: entry.line, message: "{refusal}" }
@@ -64,6 +72,20 @@ pub fn load(files: Files, as_of: Date) -> Ledger fails Problem {
   }
 
   ledger
+}
+
+// An early payment is worked out afresh on each run, so a row that was entered late could change it
+// after it was sent.
+fn check_early_payment(ledger: Ledger, entry: Entry) fails Problem {
+  :early_payment(member) = entry.event else return
+  taken = entry.taken else return
+
+  // If the estate has no offer, the ledger refuses the event and says why.
+  offer = ledger.offer(member, entry.date) catch _ { return }
+  if offer.payment != taken {
+    message = "the estate took {taken}, but the records make its early payment {offer.payment}"
+    fail Problem { file: entry.file, line: entry.line, message }
+  }
 }
 
 // If the year's allocation was refused because of a member's billing, fails at that member's first
@@ -126,6 +148,7 @@ fn read_history(text: Str) -> List<Entry> {
   var entries = List<Entry>()
   each_row<HistoryRow>("history.csv", text, (row, cells) => {
     member = row.member
+    var taken: Amount? = none
     event: Event = match row.event {
       :move => {
         Move { address, to } = details<Move>(cells, history_details)
@@ -140,7 +163,7 @@ fn read_history(text: Str) -> List<Entry> {
         :death(member)
       }
       :early_payment => {
-        require_blank(cells, history_details)
+        taken = details<EarlyPayment>(cells, history_details, allow_missing: ["amount"]).amount
         :early_payment(member)
       }
       :transfer => :transfer(member, successors(details<Transfer>(cells, history_details)))
@@ -148,7 +171,7 @@ fn read_history(text: Str) -> List<Entry> {
       :bill_payment => :bill_payment(member, details<Bill>(cells, history_details).amount)
     }
 
-    entries.push(Entry { date: row.date, event, file: "history.csv", line: cells.line })
+    entries.push(Entry { date: row.date, event, file: "history.csv", line: cells.line, taken })
   })
 
   entries
@@ -190,10 +213,10 @@ fn read_checks(text: Str) -> List<Entry> {
 }
 
 // Reads the cells that belong to one kind of row. The rest of `columns` have to be blank.
-fn details<T: csv.Csv + Owned>(cells: csv.Reader, columns: [Text]) -> T {
+fn details<T: csv.Csv + Owned>(cells: csv.Reader, columns: [Text], allow_missing: [Str] = []) -> T {
   used = csv.column_names<T>()
   require_blank(cells, columns.filter(column => not used.has(column)))
-  cells.decode<T>(cell_options)
+  cells.decode<T>(csv.RecordOptions { ..cell_options, allow_missing })
 }
 
 // A value in a cell that the row doesn't use means that the office expects something that wouldn't

@@ -161,6 +161,21 @@ test "a cell that the event doesn't use is refused" {
     == "history.csv, line 2: shares: must be blank in this kind of row"
 }
 
+test "an early payment's amount has to be its offer's payment, before any bills are offset" {
+  board = "date,decision,year,surplus,rate,cycle\n2001-04-01,allocate,2000,100,,\n2001-04-01,early_terms,,,100,11\n"
+  before = "date,member,event,amount\n2010-01-01,8,unpaid_bill,5\n2010-01-01,8,death,\n2010-01-01,"
+  files = Files { ..sample, board, checks: "date,member,amount\n" }
+
+  // Bo's 40.00 is paid a year early, for 20.00.
+  expect problem(Files { ..files, history: "{before}8,early_payment,{each("20", "")}\n" })
+    == "no problem"
+  wrong = each("15.00", "19.99", "20.01", "40.00")
+  expect problem(Files { ..files, history: "{before}8,early_payment,{wrong}\n" })
+    == "history.csv, line 4: the estate took {wrong}, but the records make its early payment 20.00"
+  expect problem(Files { ..files, history: "{before}007,early_payment,30\n" })
+    == "history.csv, line 4: member 007 isn't an open estate"
+}
+
 test "a divorce names the spouse and their percent" {
   ledger = load_on("2010-01-01", with_history("2010-01-01,8,divorce,9,,12.5"))
   expect ledger.held_by(1) == 35 and ledger.held_by(2) == 5
