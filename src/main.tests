@@ -199,6 +199,27 @@ test "an estate that holds nothing needs no terms" with scenarios {
   })
 }
 
+test "no check is listed with nobody's name on it" with scenarios {
+  with_example(() => {
+    append("members.csv", "900,{each("", " ", "\u{a0}")},1 Main St\n")
+    append("billing.csv", "2005,900,600\n")
+    expect run_command("checks . --as-of 2026-01-15") == CommandResult {
+      exit_code: 1,
+      stderr: "credits: members.csv, line 10: name: can't be blank\n",
+    }
+  })
+}
+
+test "a move can't give a member a number that looks blank" with scenarios {
+  with_example(() => {
+    append("history.csv", "2026-01-02,111,move,,\u{a0},,,1 Main St\n")
+    expect run_command("checks . --as-of 2026-01-15") == CommandResult {
+      exit_code: 1,
+      stderr: "credits: history.csv, line 12: to: can't be blank\n",
+    }
+  })
+}
+
 test "a spreadsheet won't run a name as a formula" with scenarios {
   with_example(() => {
     append("members.csv", "900,=1+1,\n")
