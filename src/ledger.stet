@@ -241,6 +241,16 @@ pub fn Ledger.checks_due(self) -> List<Check> {
     }
   }
 
+  // A check is made out to its member or their estate, and never leaves the name or number blank.
+  claim every due in result {
+    any account in @accounts {
+      account.number == due.member
+        and not account.number.is_blank()
+        and not account.name.is_blank()
+        and due.payee == (if account.status is :estate { "Estate of " } else { "" }) + account.name
+    }
+  }
+
   // Everyone who has money payable and an address is listed once, and nobody else is listed.
   claim every account in @accounts {
     result.count(due => due.member == account.number)
