@@ -32,6 +32,7 @@ SPEC.md is a short brief. These are the answers that the program goes by until t
 - A move doesn't change an account's status, so an estate or a closed account can have one too.
 - An old member number goes on naming its account, and can't be given to anyone else.
 - A closed account can't give or receive credits, and an estate can't be the member in a divorce.
+- A member's number and name can't be blank, even if no check is due to them.
 - A check to an estate is made out to "Estate of" the member. There is no minimum check. A recorded check may be for less than is payable, and the rest stays due. To void one, delete its row.
 - The checks report is refused for a day before the last recorded check, since it could list that check again. The offers report is refused if an estate holds credits and the board has set no terms.
 - The offers report offsets an estate's bills against its payment, up to the whole payment. The rest stays owed.

@@ -4,7 +4,10 @@ import ./discount { Terms }
 import ./money { Amount, Percent, Usd }
 
 // Text, since leading zeros and letters are common in member numbers.
-pub type MemberNumber = Text where not it.is_empty(), "can't be blank"
+pub type MemberNumber = Text where not it.is_blank(), "can't be blank"
+
+// Checks are made out to this.
+pub type Name = Text where not it.is_blank(), "can't be blank"
 
 // A member may have several of these for one year, as for several meters.
 pub data Billing { member: MemberNumber, billed: Amount }

@@ -7,14 +7,14 @@ import ./balance { Balance }
 import ./credit_year { AccountId, CreditYear, Payout, Share, Shares, divide, paid_to }
 import ./discount { Terms, present_value }
 import ./divorce { Divorce }
-import ./events { Billing, Event, MemberNumber, Refusal, Successors }
+import ./events { Billing, Event, MemberNumber, Name, Refusal, Successors }
 import ./money { Amount, Percent, Usd }
 
 pub type Status = active | estate | closed
 
 pub data Account {
   number: MemberNumber,
-  name: Text,
+  name: Name,
   address: Text,  // Blank if the office doesn't know where the member lives.
   status: Status = :active,
   balance: Balance = Balance.new(),
@@ -81,7 +81,7 @@ pub type Ledger {
 
 pub fn Ledger.new() -> Ledger { Ledger {} }
 
-pub fn Ledger.add_member(edit self, number: MemberNumber, name: Str, address: Str) fails Refusal {
+pub fn Ledger.add_member(edit self, number: MemberNumber, name: Name, address: Str) fails Refusal {
   claim if fails { identical(self, old self) }
   claim succeeds == not (old @ids).has(number)
   claim identical(@years, old @years) and @latest == old @latest

@@ -2,7 +2,7 @@
 import csv
 import time { Date, Year }
 import ./discount { Cycle, Terms }
-import ./events { Billing, Event, MemberNumber, Refusal, Successor, Successors, Weight }
+import ./events { Billing, Event, MemberNumber, Name, Refusal, Successor, Successors, Weight }
 import ./ledger { Ledger }
 import ./money { Amount, Percent }
 
@@ -15,7 +15,7 @@ Problem is Shown {
   fn text(self) -> Text { "{@file}, line {@line}: {@message}" }
 }
 
-data MemberRow is csv.Csv { member: MemberNumber, name: Text, address: Text }
+data MemberRow is csv.Csv { member: MemberNumber, name: Name, address: Text }
 data BillingRow is csv.Csv { year: Year, member: MemberNumber, billed: Amount }
 data CheckRow is csv.Csv { date: Date, member: MemberNumber, amount: Amount }
 
