@@ -146,6 +146,12 @@ test "successors share equally unless the row gives their shares" {
   expect unequal.held_by(0) == 70 and unequal.held_by(2) == 30
 }
 
+test "a member's number can't look like a list of other members" {
+  files = with_history("2010-01-01,8,transfer,007;9,,")
+  expect problem(Files { ..files, members: "{files.members}007;9,Di,\n" })
+    == "members.csv, line 5: member: can't have a semicolon, or a line break at either end"
+}
+
 test "a bad list of successors is refused" {
   expect problem(with_history("2010-01-01,8,transfer,{each("", "9;")},,"))
     == "history.csv, line 2: to: must be member numbers, such as 201;202"
