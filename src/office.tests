@@ -152,6 +152,27 @@ test "a member's number can't look like a list of other members" {
     == "members.csv, line 5: member: can't have a semicolon, or a line break at either end"
 }
 
+const number_pieces: List<Text> = ["007", "9", ";", ",", " ", "\n", "'", "=", "\"\""]
+
+type Piece = Int where 0 <= it < 9
+
+test "any number that a member can be given names just them as an heir" (pieces: List<Piece>) {
+  number = "\"" + pieces.map(at => number_pieces[at]).join("") + "\""
+  (listed_as, move) = each((number, ""), ("10", "2009-01-01,10,move,{number},,\n"))
+  before = Files {
+    ..sample,
+    members: "{sample.members}9,Cy,\n{listed_as},Di,\n",
+    history: "date,member,event,to,shares,address\n{move}",
+  }
+
+  ledger = load_on("2010-01-01", before) catch _ { return }
+
+  // A move with nothing in `to` gives no new number.
+  if ledger.accounts[3].number == "10" { return }
+  after = Files { ..before, history: "{before.history}2010-01-01,8,transfer,{number},,\n" }
+  expect load_on("2010-01-01", after).held_by(3) == 40
+}
+
 test "a bad list of successors is refused" {
   expect problem(with_history("2010-01-01,8,transfer,{each("", "9;")},,"))
     == "history.csv, line 2: to: must be member numbers, such as 201;202"
