@@ -31,7 +31,7 @@ example/ has a small set. Dates are written as 2026-01-15, and amounts as 1200.5
 
 | File | Columns |
 |-|-|
-| members.csv | `member` (a number, or any text), `name`, `address`. List heirs and former spouses too. |
+| members.csv | `member` (a number, or any text without a semicolon), `name`, `address`. List heirs and former spouses too. |
 | billing.csv | `year`, `member`, `billed`. A member's rows for one year are added up. |
 | board.csv | `date`, `decision`, and the cells below |
 | history.csv | `date`, `member`, `event`, and the cells below |

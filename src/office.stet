@@ -15,7 +15,12 @@ Problem is Shown {
   fn text(self) -> Text { "{@file}, line {@line}: {@message}" }
 }
 
-data MemberRow is csv.Csv { member: MemberNumber, name: Name, address: Text }
+// A number that is given to a member has to stay the same when it's read in a list of successors.
+type NewNumber = MemberNumber
+  where not it.contains(";") and it == it.trim(),
+    "can't have a semicolon, or a line break at either end"
+
+data MemberRow is csv.Csv { member: NewNumber, name: Name, address: Text }
 data BillingRow is csv.Csv { year: Year, member: MemberNumber, billed: Amount }
 data CheckRow is csv.Csv { date: Date, member: MemberNumber, amount: Amount }
 
@@ -31,7 +36,7 @@ data EarlyTerms is csv.Csv { rate: Percent, cycle: Cycle }
 type Change = move | divorce | death | early_payment | transfer | unpaid_bill | bill_payment
 data HistoryRow is csv.Csv { date: Date, member: MemberNumber, event: Change }
 const history_details: List<Text> = ["amount", "to", "shares", "percent", "address"]
-data Move is csv.Csv { address: Text, to: MemberNumber? }
+data Move is csv.Csv { address: Text, to: NewNumber? }
 data Divorce is csv.Csv { to: MemberNumber, percent: Percent }
 data EarlyPayment is csv.Csv { amount: Amount? }
 data Transfer is csv.Csv { to: Text, shares: Text? }
