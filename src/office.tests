@@ -52,6 +52,11 @@ test "a byte-order mark, CR LF and spaces around cells are accepted" {
   }) == "no problem"
 }
 
+test "a check is voided by clearing its row in a spreadsheet" {
+  ledger = load_on("2020-06-01", Files { ..sample, checks: "date,member,amount\n,,\n" })
+  expect ledger.accounts[0].balance.payable == 50
+}
+
 test "a bad row is reported with its file and line" {
   expect board_problem("2021-01-01,repay,2000,,")
     == "board.csv, line 4: percent: is empty, but must be a number with at most 2 decimal places"
