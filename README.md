@@ -27,7 +27,7 @@ It exits with 1 if the records are wrong, and names the file and line of a bad r
 
 ## The office's files
 
-example/ has a small set. Dates are written as 2026-01-15, and amounts as 1200.50. Columns are found by name, and others are ignored.
+example/ has a small set. Dates are written as 2026-01-15, and amounts as 1200.50. Columns are found by name, and others are ignored, as are blank rows.
 
 | File | Columns |
 |-|-|

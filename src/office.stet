@@ -250,6 +250,9 @@ fn each_row<Row: csv.Csv + Owned>(
   }
 
   while (rows.next() catch e { fail malformed(file, e) }) {
+    // This is how a spreadsheet saves a blank line.
+    if rows.row.all(cell => cell.is_blank()) { continue }
+
     read_row(rows.decode<Row>(cell_options), rows) catch failure {
       message = match failure {
         csv.RecordError(e) if e.hint.is_empty() => "{e.column}: {e.message}"
