@@ -207,6 +207,11 @@ test "any number that a member can be given names just them as an heir" (pieces:
   expect load_on("2010-01-01", after).held_by(3) == 40
 }
 
+test "a transfer in a file with no shares column is told to add one" {
+  expect problem(Files { ..sample, history: "date,member,event,to\n2010-01-01,8,transfer,007\n" })
+    == "history.csv, line 2: shares: this kind of row needs that column in the header"
+}
+
 test "a bad list of successors is refused" {
   expect problem(with_history("2010-01-01,8,transfer,{each("", "9;")},,"))
     == "history.csv, line 2: to: must be member numbers, such as 201;202"
