@@ -312,3 +312,26 @@ test "no row that is entered later changes what an estate was paid early" (rows:
     files = changed
   }
 }
+
+fn without_column(text: Str, column: Str) -> Text {
+  (header, rows) = text.cut('\n')
+  header.split(',').map(name => if name == column { "other" } else { "{name}" }).join(",")
+    + "\n{rows else ""}"
+}
+
+test "each column that some kind of row needs is named when it's missing" {
+  (file, column) = each(
+    ("board.csv", each("year", "surplus", "percent", "rate", "cycle")),
+    ("history.csv", each("amount", "to", "shares", "percent", "address")),
+  )
+  message = problem(
+    if file == "board.csv" {
+      Files { ..example, board: without_column(example.board, column) }
+    } else {
+      Files { ..example, history: without_column(example.history, column) }
+    }
+  )
+
+  expect message.starts_with(file)
+  expect message.ends_with(": {column}: this kind of row needs that column in the header")
+}
