@@ -221,6 +221,14 @@ fn read_checks(text: Str) -> List<Entry> {
 fn details<T: csv.Csv + Owned>(cells: csv.Reader, columns: [Text], allow_missing: [Str] = []) -> T {
   used = csv.column_names<T>()
   require_blank(cells, columns.filter(column => not used.has(column)))
+
+  // Even a cell that may be blank needs its column, or a misspelled "shares" would mean equal ones.
+  for column in used {
+    if not cells.names.has(column) and not allow_missing.has(column) {
+      fail BadCell { column, message: "this kind of row needs that column in the header" }
+    }
+  }
+
   cells.decode<T>(csv.RecordOptions { ..cell_options, allow_missing })
 }
 
