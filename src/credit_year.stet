@@ -159,11 +159,19 @@ pub fn CreditYear.pass_on(edit self, giver: AccountId, shares: Shares) {
     }
   }
 
+  claim every account: AccountId {
+    account == giver or @held_by(account) >= (old self).held_by(account)
+  }
+
   held = @holdings.swap_remove(giver) else return
   spec before = @holdings
   for part in divide(held, shares) {
     invariant every account: AccountId {
       shares.any(share => share.account == account) or @holdings.get(account) == before.get(account)
+    }
+
+    invariant every account: AccountId {
+      (@holdings.get(account) else 0) >= (before.get(account) else 0)
     }
 
     @holdings.get_or_insert(part.account, 0) += part.amount

@@ -163,6 +163,25 @@ pub fn Ledger.record(edit self, date: Date, event: Event) fails Refusal {
     }
   }
 
+  // Nothing else changes a name, an address or a number, so no other event can redirect a check.
+  claim event is :move(_, _, _) or every id, before in old @accounts {
+    @accounts[id].name == before.name
+      and @accounts[id].address == before.address
+      and @accounts[id].number == before.number
+  }
+
+  // A death, a bill, a bill payment or new terms move nobody's credits or money.
+  claim if event is :death(_) | :unpaid_bill(_, _) | :bill_payment(_, _) | :early_terms(_) {
+    identical(@years, old @years)
+      and every id in 0..@accounts.size { gain(old self, self, id) == 0 }
+  }
+
+  // A divorce or a transfer costs nobody anything but the member whose account is divided.
+  claim if event is :divorce(member, _, _) | :transfer(member, _)
+      and @ids.get(member) is some(giver) {
+    cost_only_the_giver(old self, self, giver)
+  }
+
   // An allocation adds one year, with the board's surplus. It leaves the other years alone, and
   // moves none of the money that came from them.
   claim if succeeds and event is :allocate(year, surplus, _) {
@@ -382,6 +401,7 @@ fn Ledger.divorce(
   claim if fails { identical(self, old self) }
   claim have_same_bills(old @accounts, @accounts)
   claim settled_estates_gained_nothing(old self, self)
+  claim cost_only_the_giver(old self, self, member)
 
   divorce = Divorce { date, member, spouse: @successor_id(spouse, member), percent }
   @pass_on(member, divorce.shares())
@@ -396,6 +416,7 @@ fn Ledger.transfer(edit self, giver: AccountId, successors: Successors) {
   }
 
   claim settled_estates_gained_nothing(old self, self)
+  claim cost_only_the_giver(old self, self, giver)
 
   shares: Shares = successors.map(successor => {
     Share { account: @successor_id(successor.member, giver), weight: successor.weight }
@@ -411,6 +432,7 @@ fn Ledger.pass_on(edit self, giver: AccountId, shares: Shares) {
   claim if fails { identical(self, old self) }
   claim have_same_bills(old @accounts, @accounts)
   claim settled_estates_gained_nothing(old self, self)
+  claim cost_only_the_giver(old self, self, giver)
 
   // Even money that is waiting for a check may be from a year that such an estate has settled.
   for share in shares {
@@ -424,6 +446,10 @@ fn Ledger.pass_on(edit self, giver: AccountId, shares: Shares) {
       if shares.all(share => share.account != id) {
         worth(@accounts, @years, id) <= worth(old @accounts, old @years, id)
       }
+    }
+
+    invariant every id in 0..@accounts.size {
+      id == giver or worth(@accounts, @years, id) >= worth(old @accounts, old @years, id)
     }
 
     pass_on_year(edit credits, edit @accounts, giver, shares)
@@ -467,6 +493,10 @@ fn pass_on_year(
       accounts[id].balance.received() + credits.held_by(id)
         <= before.balance.received() + (old credits).held_by(id)
     }
+  }
+
+  claim every id, before in old accounts {
+    id == giver or (accounts[id] == before and credits.held_by(id) >= (old credits).held_by(id))
   }
 
   edit balance = accounts[giver].balance

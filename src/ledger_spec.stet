@@ -26,6 +26,13 @@ spec fn settled_estates_gained_nothing(before: Ledger, after: Ledger) -> Bool {
   }
 }
 
+spec fn cost_only_the_giver(before: Ledger, after: Ledger, giver: AccountId) -> Bool {
+  every id in 0..before.accounts.size {
+    id == giver
+      or worth(after.accounts, after.years, id) >= worth(before.accounts, before.years, id)
+  }
+}
+
 // All that an account holds or has had.
 spec fn worth(accounts: [Account], years: [CreditYear], id: AccountId) -> Usd {
   account = accounts.get(id) else return 0
