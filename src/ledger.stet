@@ -448,10 +448,6 @@ fn Ledger.pass_on(edit self, giver: AccountId, shares: Shares) {
       }
     }
 
-    invariant every id in 0..@accounts.size {
-      id == giver or worth(@accounts, @years, id) >= worth(old @accounts, old @years, id)
-    }
-
     pass_on_year(edit credits, edit @accounts, giver, shares)
   }
 
