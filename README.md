@@ -21,7 +21,9 @@ Once the checks are issued, record them, or they stay due:
 
     cp -r example office
     out/credits checks office > due.csv
-    tail -n +2 due.csv >> office/checks.csv
+    (echo; tail -n +2 due.csv) >> office/checks.csv
+
+For that, checks.csv needs the same five columns as the report, as the example's has. The `echo` is in case its last line wasn't ended.
 
 It exits with 1 if the records are wrong, and names the file and line of a bad row. It exits with 2 for a bad option or a file that can't be read, and with 3 if the report couldn't be written.
 
