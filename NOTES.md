@@ -5,9 +5,14 @@ SPEC.md is a short brief. These are the answers that the program goes by until t
 
 - **Should a correction to the past reach an estate that was paid early?** No, if its `early_payment` row has an `amount`. Reports are then refused until the office takes the correction back, dates it later or changes the amount. The amount is optional, so that files without it are still read, but then a late billing row, a backdated inheritance or backdated terms change the payment silently, against rule 2. Requiring the amount would close that.
 - **How is the early payment discounted?** The board sets a yearly rate and the age at which it expects to repay credits. Each year's credits are discounted, with yearly compounding, from the year in which they would have been repaid. The cooperative keeps the difference.
-- **What happens to unpaid bills when credits change hands?** They are first taken out of the credits, at face value and oldest year first, and only the rest is passed on. So nobody escapes a bill by passing credits on, and no successor pays another's bill out of their own credits. This is kinder to an estate in debt than early payment is, which offsets the discounted amount.
+- **What happens to unpaid bills when credits change hands?** They are first taken out of the credits, at face value and oldest year first, and only the rest is passed on. No successor pays another's bill out of their own credits. This is kinder to an estate in debt than early payment is, which offsets the discounted amount. With 100.00 of credits and a bill of 80.00, a transfer clears the bill and leaves the heirs 20.00, while early payment at 5% and 19 years leaves 40.43 owed. Even a divorce at 0% clears a living member's bill at face value.
+- **Should a bill follow credits that have been passed on?** It doesn't, so a successor can be paid while it stays open. If a final bill of 80.00 is recorded a week after a transfer of 100.00, the heir is repaid all 100.00. And a bill from before a divorce doesn't touch the spouse's part of a year that is allocated afterward. At 50%, that spouse gets 50.00 and 30.00 stays owed, where allocating first would have cleared the bill and left each 10.00.
+- **Should a list of checks for a past day heed later bills?** It doesn't. With `--as-of`, a member is listed even though a later unpaid bill, move or transfer is already on file. It could be refused, as it is when there are later checks.
+- **What if a member pays a bill that has just been offset?** That row is refused, which stops every report until it's taken out. The payment could undo the offset instead.
+- **Should rows that look like slips be refused?** They aren't. Billing under a mistyped year is ignored, so the other members get that share. A divorce that is entered twice is applied twice. Billing for an account that closed years before goes to its successors.
+- **Are the reports opened and saved in Excel?** They are written as if not. Excel would turn member 007 into 7, and garble accented names. Guarding against that would put a visible ' before such numbers.
 - **Can an estate that took early payment inherit?** No, since it would then get more from the same years. The office has to name that estate's own heirs instead.
-- **Who gets the credits for the year of a divorce?** Billing comes as yearly totals, so the part of that year before the divorce is counted in days, and only that part is divided.
+- **Who gets the credits for the year of a divorce?** Billing comes as yearly totals, so the part of that year before the divorce is counted in days, and only that part is divided. That is so even if all of the year's billing came before the divorce.
 - **What about a year with a loss?** A negative surplus or billing total is refused. The office has to net a loss against a later surplus.
 
 ## Rules that must always hold
@@ -32,7 +37,8 @@ SPEC.md is a short brief. These are the answers that the program goes by until t
 - A move doesn't change an account's status, so an estate or a closed account can have one too.
 - An old member number goes on naming its account, and can't be given to anyone else.
 - A closed account can't give or receive credits, and an estate can't be the member in a divorce.
-- A member's number and name can't be blank, even if no check is due to them.
+- A member's number and name can't be blank, even if no check is due to them. In the office's files, a number can't begin or end with a line break.
+- A file needs a column for every cell that its kinds of row can use, even a blank one, apart from an early payment's `amount`.
 - A check to an estate is made out to "Estate of" the member. There is no minimum check. A recorded check may be for less than is payable, and the rest stays due. To void one, delete its row.
 - The checks report is refused for a day before the last recorded check, since it could list that check again. The offers report is refused if an estate holds credits and the board has set no terms.
 - The offers report offsets an estate's bills against its payment, up to the whole payment. The rest stays owed.

@@ -85,24 +85,26 @@ fn main() {
 
 ## What's proved and what's tested
 
-These are proved of the library, for every history. The claims are on `Ledger` and its public methods in src/ledger.stet, and on the types `CreditYear` and `Balance`.
+These are proved of the library, for every history. They say nothing of what happens when the office changes past records, since that makes a different history. The claims are on `Ledger` and its public methods in src/ledger.stet, and on the types `CreditYear` and `Balance`.
 
 - **A year adds up.** An allocation adds one year, with the board's surplus. No year is allocated twice or dropped, and its surplus never changes. What is still held of it, and what was repaid, taken for bills, paid early or kept as a discount, add up to that surplus, to the cent. None of them is negative.
 - **Repayment.** The board can repay more of any allocated year. Each holder then gets exactly their part, rounded down, and holds that much less. No other year changes.
 - **Early payment.** An estate that holds credits has an offer once there are terms, and can take it. It is then paid exactly what that day's offer says, with the same offset and net. The payment is never more than the credits' face value, and the net is never negative.
 - **Nothing more from those years.** Early payment settles every year that the estate holds. It never holds any of a settled year again, and gets nothing when the board repays one. Nor can it be handed anyone else's credits or uncollected money: the total of what it holds and has had can grow only when a new year is allocated, which moves nothing from the other years.
 - **Bills come first.** Nothing is payable to a member who has unpaid bills, and no check is listed or accepted for them. What was offset and what is still owed add up to the member's own bills, less their payments.
-- **Checks.** Each member who has money payable and an address is listed exactly once, for that amount and at that address, and nobody else is. A check is accepted if the member owes nothing and at least that much is payable, and it lowers what is payable by its amount.
+- **Checks.** Each member who has money payable and an address is listed exactly once, for that amount and at that address, and nobody else is. The check is made out to them or their estate, by a name that isn't blank. A check is accepted if the member owes nothing and at least that much is payable, and it lowers what is payable by its amount.
 - **No money is lost or paid twice.** The money that has been paid out of all years equals what is payable, was offset or was sent, over all accounts.
-- **Moves.** A move changes only that member's address and number. A number never comes to name another account. Only a member's own death or transfer changes their status, a death is never undone, and a closed account is never reopened.
+- **Moves.** A move changes only that member's address and number, and nothing else changes them. A number never comes to name another account. Only a member's own death or transfer changes their status, a death is never undone, and a closed account is never reopened.
+- **Other members are left alone.** A death, a bill, a bill payment or new terms move nobody's credits or money to anyone else. In a divorce or a transfer, only the member whose account is divided can end up with less in all.
 - **Refusals.** An event that is refused changes nothing. One that is dated before the last recorded event is always refused, even where this list says that it's accepted.
 
 The proofs stop there, and these are only tested:
 
 - Who gets how much of a surplus, including its spare cents, and of a divorce or a transfer. That includes taking bills out of credits before they pass on, and applying a divorce or a transfer to a later allocation.
 - The size of a discount, and which of the board's terms apply. The offer and the payment are worked out by the same function, so the proof shows that they agree, and not that the amount is right.
-- Which allocations, terms, moves, divorces, deaths, transfers, bills and bill payments are accepted, and whom a check is made out to.
+- Which allocations, terms, moves, divorces, deaths, transfers, bills and bill payments are accepted.
 - The two `held_by` functions, which look up an account's credits. The claims use them too.
+- Refusing records that would change the `amount` of an early payment.
 - Reading the files, the order of a day's rows, the messages and the printed reports. The date of the last check is proved to be the latest of the rows that were read, but refusing a checks report for an earlier day is only tested.
 
 The library is tested by examples, and against a plain model over generated histories. The command is tested by examples, and on a large generated cooperative. That the ledger never overflows or looks up a missing account is checked at run time, and the proofs say nothing of a call that such a check stops.
