@@ -16,6 +16,48 @@ fn append(file: Str, rows: Str) {
   write_file(file, "{before}{rows}")
 }
 
+fn correct(file: Str, wrong: Str, right: Str) {
+  before = read_file(file) else panic("the example has every file")
+  expect before.contains(wrong)
+  write_file(file, before.replace(wrong, right))
+}
+
+// Ann, Bo and Cy hold 600.00, 300.00 and 100.00 of 2020, and then have this history.
+fn with_three_members(history: [Str], scene: fn()) {
+  with_example(() => {
+    write_file(
+      "members.csv",
+      """
+        member,name,address
+        1,Ann Alder,4 Mill Rd
+        2,Bo Birch,9 Pond Ln
+        3,Cy Cole,2 Oak St
+
+        """,
+    )
+    write_file("billing.csv", "year,member,billed\n2020,1,600.00\n2020,2,300.00\n2020,3,100.00\n")
+    write_file(
+      "board.csv",
+      """
+        date,decision,year,surplus,percent,rate,cycle
+        2021-04-01,allocate,2020,1000.00,,,
+        2021-04-01,early_terms,,,,5,6
+
+        """,
+    )
+    write_file("history.csv", "date,member,event,amount,to,shares,percent,address\n")
+    for row in history { append("history.csv", "{row}\n") }
+    write_file("checks.csv", "date,member,amount\n")
+    scene()
+  })
+}
+
+fn refused(message: Str) -> CommandResult {
+  CommandResult { exit_code: 1, stderr: "credits: {message}\n" }
+}
+
+fn any_report() -> Text { each("holdings", "accounts", "years", "offers", "checks") }
+
 test "the example's reports" with scenarios {
   with_example(() => {
     expect report("holdings") == """
@@ -140,6 +182,46 @@ test "a row that is entered late doesn't get an estate more from a year that it 
     result = run_command("checks . --as-of 2026-01-15")
     expect result.exit_code == 1 and result.stdout == ""
     expect result.stderr.starts_with("credits: history.csv, line 9: the estate took 49.47, but ")
+  })
+}
+
+const needs_amount = "amount: must be what the estate took. The records make its early payment"
+
+test "an early payment with no amount doesn't get the estate a second check" with scenarios {
+  with_example(() => {
+    correct("history.csv", "early_payment,49.47", "early_payment,")
+    append("checks.csv", "2025-06-03,105,,,49.47\n")
+    append("history.csv", "2025-05-01,202,transfer,,105,,,\n")
+    expect run_command("checks . --as-of 2026-01-15")
+      == refused("history.csv, line 9: {needs_amount} 122.66")
+  })
+}
+
+test "a blank early payment is told what the records now make it, late rows included"
+    with scenarios {
+  history = [
+    "2024-02-01,3,death,,,,,", "2024-03-01,3,early_payment,,,,,", "2024-02-15,2,transfer,,3,,,",
+  ]
+  with_three_members(history, () => {
+    append("checks.csv", "2024-03-05,3,90.70\n")
+    expect run_command("checks . --as-of 2024-06-01")
+      == refused("history.csv, line 3: {needs_amount} 362.81")
+  })
+}
+
+test "a blank early payment stops every report from its day on, and none before" with scenarios {
+  history = [
+    "2024-02-01,3,death,,,,,",
+    "2024-02-10,3,unpaid_bill,20.00,,,,",
+    "2024-03-01,3,early_payment,,,,,",
+  ]
+  with_three_members(history, () => {
+    name = any_report()
+    expect run_command("{name} . --as-of {each("2024-03-01", "2030-01-01")}")
+      == refused("history.csv, line 4: {needs_amount} 90.70")
+    expect run_command("{name} . --as-of 2024-02-29").exit_code == 0
+    expect run_command("offers . --as-of 2024-02-29").stdout
+      == "member,name,held,payment,offset,net\n3,Cy Cole,100.00,90.70,20.00,70.70\n"
   })
 }
 

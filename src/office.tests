@@ -242,6 +242,12 @@ test "an early payment's amount has to be its offer's payment, before any bills 
     == "history.csv, line 4: member 007 isn't an open estate"
 }
 
+test "an early payment needs the amount column, even if it's after the day asked for" {
+  history = "date,member,event\n{each(2010, 2030)}-01-01,8,early_payment\n"
+  expect problem(Files { ..sample, history })
+    == "history.csv, line 2: amount: this kind of row needs that column in the header"
+}
+
 test "a divorce names the spouse and their percent" {
   ledger = load_on("2010-01-01", with_history("2010-01-01,8,divorce,9,,12.5"))
   expect ledger.held_by(1) == 35 and ledger.held_by(2) == 5
