@@ -58,6 +58,8 @@ const cell_options = csv.RecordOptions { trim_cells: true, unescape_formulas: tr
 // Returns the ledger as it stood at the end of the day `as_of`. Within a day, the board's decisions
 // come first, then the history and then the checks, each in the order of its file.
 pub fn load(files: Files, as_of: Date) -> Ledger fails Problem {
+  claim never uses Ledger.record except [record_entry]
+
   var ledger = Ledger.new()
   each_row<MemberRow>("members.csv", files.members, (row, _) => {
     ledger.add_member(row.member, row.name, row.address)
@@ -69,14 +71,26 @@ pub fn load(files: Files, as_of: Date) -> Ledger fails Problem {
   entries.sort_by_int(entry => entry.date.day_number())
   for entry in entries {
     if entry.date > as_of { break }
-    check_early_payment(ledger, entry)
-    ledger.record(entry.date, entry.event) catch refusal {
-      if entry.event is :allocate(year, _, _) { blame_billing(files.billing, year, refusal) }
-      fail Problem { file: entry.file, line: entry.line, message: "{refusal}" }
-    }
+    record_entry(edit ledger, entry, files.billing)
   }
 
   ledger
+}
+
+fn record_entry(edit ledger: Ledger, entry: Entry, billing: Str) fails Problem {
+  // Whatever came before it, an estate is paid early just what its own row says that it took.
+  claim if succeeds and entry.event is :early_payment(member) {
+    entry.taken is some(taken)
+      and ledger.id(member) returns estate
+      and ledger.accounts[estate].balance.received()
+        == (old ledger).accounts[estate].balance.received() + taken
+  }
+
+  check_early_payment(ledger, entry)
+  ledger.record(entry.date, entry.event) catch refusal {
+    if entry.event is :allocate(year, _, _) { blame_billing(billing, year, refusal) }
+    fail Problem { file: entry.file, line: entry.line, message: "{refusal}" }
+  }
 }
 
 // An early payment is worked out afresh on each run, so a row that was entered late could change it

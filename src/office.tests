@@ -276,7 +276,8 @@ type Pick = Int where 0 <= it < 3
 type Month = Int where 1 <= it <= 9
 type Figure = Int where 1 <= it <= 100
 
-// A row that the office adds to its files afterward, with a date in 2025 if it has one.
+// A row that the office adds to its files afterward, with a date in 2025 if it has one. Or it takes
+// a row out, so that with another step it's corrected.
 type LateRow =
   | billing(year: Pick, member: Pick, billed: Figure)
   | allocate(Month, member: Pick, surplus: Figure)
@@ -285,6 +286,15 @@ type LateRow =
   | divorce(Month, member: Pick, spouse: Pick, percent: Figure)
   | transfer(Month, member: Pick, heir: Pick)
   | bill(Month, member: Pick, amount: Figure)
+  | remove(file: Pick, row: Figure)
+
+// The early payment's own row is never taken out.
+fn remove_row(edit text: Text, row: Figure) {
+  var lines: List<Text> = text.lines().map(line => "{line}\n")
+  at = row % lines.size
+  if at > 0 and not lines[at].contains("early_payment") { lines.remove(at) }
+  text = lines.join("")
+}
 
 fn Files.enter(edit self, row: LateRow) {
   match row {
@@ -303,11 +313,15 @@ fn Files.enter(edit self, row: LateRow) {
       @history.add("2025-0{month}-01,{people[member]},transfer,,{people[heir]},,,\n")
     :bill(month, member, amount) =>
       @history.add("2025-0{month}-01,{people[member]},unpaid_bill,{amount},,,,\n")
+    :remove(0, at) => remove_row(edit @billing, at)
+    :remove(1, at) => remove_row(edit @board, at)
+    :remove(_, at) => remove_row(edit @history, at)
   }
 }
 
-test "no row that is entered later changes what an estate was paid early" (rows: List<LateRow>) {
-  var files = example
+test "no late or corrected row changes what an estate was paid early" (rows: List<LateRow>) {
+  amount = each("49.47", "")
+  var files = Files { ..example, history: example.history.replace("49.47", amount) }
   for row in rows {
     var changed = files
     changed.enter(row)
