@@ -3,7 +3,6 @@
 ## Open questions
 SPEC.md is a short brief. These are the answers that the program goes by until the owner gives others.
 
-- **Should a correction to the past reach an estate that was paid early?** No, if its `early_payment` row has an `amount`. Reports are then refused until the office takes the correction back, dates it later or changes the amount. The amount is optional, so that files without it are still read, but then a late billing row, a backdated inheritance or backdated terms change the payment silently, against rule 2. Requiring the amount would close that.
 - **How is the early payment discounted?** The board sets a yearly rate and the age at which it expects to repay credits. Each year's credits are discounted, with yearly compounding, from the year in which they would have been repaid. The cooperative keeps the difference.
 - **What happens to unpaid bills when credits change hands?** They are first taken out of the credits, at face value and oldest year first, and only the rest is passed on. No successor pays another's bill out of their own credits. This is kinder to an estate in debt than early payment is, which offsets the discounted amount. With 100.00 of credits and a bill of 80.00, a transfer clears the bill and leaves the heirs 20.00, while early payment at 5% and 19 years leaves 40.43 owed. Even a divorce at 0% clears a living member's bill at face value.
 - **Should a bill follow credits that have been passed on?** It doesn't, so a successor can be paid while it stays open. If a final bill of 80.00 is recorded a week after a transfer of 100.00, the heir is repaid all 100.00. And a bill from before a divorce doesn't touch the spouse's part of a year that is allocated afterward. At 50%, that spouse gets 50.00 and 30.00 stays owed, where allocating first would have cleared the bill and left each 10.00.
@@ -22,6 +21,7 @@ SPEC.md is a short brief. These are the answers that the program goes by until t
 4. Every cent that leaves a year's credits is owed to someone, was offset or was sent, apart from an estate's discount. Nobody is paid twice.
 5. Early payment never pays more than the credits' face value.
 6. An event that is refused changes nothing.
+7. No row that is entered late or corrected changes what an estate was paid early, unless the office changes that payment's own row.
 
 ## Other rules
 - Years are calendar years. A year is allocated once, on or after its last day, and only if someone was billed in it. Billing for a year that the board hasn't allocated has no effect.
@@ -38,7 +38,8 @@ SPEC.md is a short brief. These are the answers that the program goes by until t
 - An old member number goes on naming its account, and can't be given to anyone else.
 - A closed account can't give or receive credits, and an estate can't be the member in a divorce.
 - A member's number and name can't be blank, even if no check is due to them. In the office's files, a number can't begin or end with a line break.
-- A file needs a column for every cell that its kinds of row can use, even a blank one, apart from an early payment's `amount`.
+- A file needs a column for every cell that its kinds of row can use, even a blank one.
+- When an early payment is refused for its `amount`, reports for earlier days still work. If the estate has no offer, the message says why, whatever the amount is.
 - A check to an estate is made out to "Estate of" the member. There is no minimum check. A recorded check may be for less than is payable, and the rest stays due. To void one, delete its row.
 - The checks report is refused for a day before the last recorded check, since it could list that check again. The offers report is refused if an estate holds credits and the board has set no terms.
 - The offers report offsets an estate's bills against its payment, up to the whole payment. The rest stays owed.

@@ -50,14 +50,14 @@ example/ has a small set. Dates are written as 2026-01-15, and amounts as 1200.5
 | `move` | `address`, and perhaps `to` | The member has a new address, and a new number if `to` is given. While the address is blank, their checks wait. |
 | `divorce` | `to`, `percent` | The spouse gets this percent of what the account has earned so far. The member keeps the account. |
 | `death` | | The account belongs to the estate, which is repaid as the member would have been. |
-| `early_payment` | perhaps `amount` | The estate takes its offer, for every year that it holds. Give the offer's `payment` as the amount. |
+| `early_payment` | `amount` | The estate takes its offer, for every year that it holds. The amount is the offer's `payment`, before any bill is offset, even if that is 0.00. |
 | `transfer` | `to`, and perhaps `shares` | Closes the account of a member or an estate, and passes everything to successors, as in `202;203`. They share equally, or by `shares` such as `2;1`. |
 | `unpaid_bill` | `amount` | The member owes this much more. |
 | `bill_payment` | `amount` | The member paid this much of what they owe. |
 
 Rows are applied in order of date. Within a day, the board's come first, then the history and then the checks, each in the order of its file. So if something happens after a day's checks were issued, date it the next day.
 
-Each run works everything out afresh, so a row that is added late or corrected changes what came after it. If that would change an early payment whose row has an `amount`, the records are refused. **If the amount is blank, the payment changes without warning,** and the estate can be listed for a second check.
+Each run works everything out afresh, so a row that is added late or corrected changes what came after it. If that would change an early payment from its `amount`, or if the amount is blank, every report for that day or later is refused. The message gives the payment that the records make. **Compare that with what the estate was really paid before you fill it in,** since a late row may already have changed it.
 
 ## The library
 
@@ -98,13 +98,17 @@ These are proved of the library, for every history. They say nothing of what hap
 - **Other members are left alone.** A death, a bill, a bill payment or new terms move nobody's credits or money to anyone else. In a divorce or a transfer, only the member whose account is divided can end up with less in all.
 - **Refusals.** An event that is refused changes nothing. One that is dated before the last recorded event is always refused, even where this list says that it's accepted.
 
+These are proved of the command, for any rows that it has read, however late they were entered:
+
+- **An early payment is what its row says.** A row is applied only if it has an amount, and the estate then gets exactly that much, counting what goes to its bills. The claims are on `load` and `record_entry` in src/office.stet.
+
 The proofs stop there, and these are only tested:
 
 - Who gets how much of a surplus, including its spare cents, and of a divorce or a transfer. That includes taking bills out of credits before they pass on, and applying a divorce or a transfer to a later allocation.
 - The size of a discount, and which of the board's terms apply. The offer and the payment are worked out by the same function, so the proof shows that they agree, and not that the amount is right.
 - Which allocations, terms, moves, divorces, deaths, transfers, bills and bill payments are accepted.
 - The two `held_by` functions, which look up an account's credits. The claims use them too.
-- Refusing records that would change the `amount` of an early payment.
+- That an early payment's row is accepted when its `amount` is right.
 - Reading the files, the order of a day's rows, the messages and the printed reports. The date of the last check is proved to be the latest of the rows that were read, but refusing a checks report for an earlier day is only tested.
 
 The library is tested by examples, and against a plain model over generated histories. The command is tested by examples, and on a large generated cooperative. That the ledger never overflows or looks up a missing account is checked at run time, and the proofs say nothing of a call that such a check stops.

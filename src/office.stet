@@ -38,7 +38,7 @@ data HistoryRow is csv.Csv { date: Date, member: MemberNumber, event: Change }
 const history_details: List<Text> = ["amount", "to", "shares", "percent", "address"]
 data Move is csv.Csv { address: Text, to: NewNumber? }
 data Divorce is csv.Csv { to: MemberNumber, percent: Percent }
-data EarlyPayment is csv.Csv { amount: Amount? }
+data EarlyPayment is csv.Csv { amount: Amount? }  // A blank is refused only once its day has come.
 data Transfer is csv.Csv { to: Text, shares: Text? }
 data Bill is csv.Csv { amount: Amount }
 
@@ -97,14 +97,17 @@ fn record_entry(edit ledger: Ledger, entry: Entry, billing: Str) fails Problem {
 // after it was sent.
 fn check_early_payment(ledger: Ledger, entry: Entry) fails Problem {
   :early_payment(member) = entry.event else return
-  taken = entry.taken else return
 
   // If the estate has no offer, the ledger refuses the event and says why.
   offer = ledger.offer(member, entry.date) catch _ { return }
-  if offer.payment != taken {
-    message = "the estate took {taken}, but the records make its early payment {offer.payment}"
-    fail Problem { file: entry.file, line: entry.line, message }
+  if entry.taken == offer.payment { return }
+  message = match entry.taken {
+    some(taken) => "the estate took {taken}, but the records make its early payment {offer.payment}"
+    none =>
+      "amount: must be what the estate took. The records make its early payment {offer.payment}"
   }
+
+  fail Problem { file: entry.file, line: entry.line, message }
 }
 
 // If the year's allocation was refused because of a member's billing, fails at that member's first
@@ -182,7 +185,7 @@ fn read_history(text: Str) -> List<Entry> {
         :death(member)
       }
       :early_payment => {
-        taken = details<EarlyPayment>(cells, history_details, allow_missing: ["amount"]).amount
+        taken = details<EarlyPayment>(cells, history_details).amount
         :early_payment(member)
       }
       :transfer => :transfer(member, successors(details<Transfer>(cells, history_details)))
@@ -232,18 +235,18 @@ fn read_checks(text: Str) -> List<Entry> {
 }
 
 // Reads the cells that belong to one kind of row. The rest of `columns` have to be blank.
-fn details<T: csv.Csv + Owned>(cells: csv.Reader, columns: [Text], allow_missing: [Str] = []) -> T {
+fn details<T: csv.Csv + Owned>(cells: csv.Reader, columns: [Text]) -> T {
   used = csv.column_names<T>()
   require_blank(cells, columns.filter(column => not used.has(column)))
 
   // Even a cell that may be blank needs its column, or a misspelled "shares" would mean equal ones.
   for column in used {
-    if not cells.names.has(column) and not allow_missing.has(column) {
+    if not cells.names.has(column) {
       fail BadCell { column, message: "this kind of row needs that column in the header" }
     }
   }
 
-  cells.decode<T>(csv.RecordOptions { ..cell_options, allow_missing })
+  cells.decode<T>(cell_options)
 }
 
 // A value in a cell that the row doesn't use means that the office expects something that wouldn't

@@ -29,7 +29,7 @@ test "within a day the board comes before the history, and each file keeps its o
     2010-01-01,repay,2000,,50,,
     2010-01-01,early_terms,,,,100,11
     """
-  history = "date,member,event\n2010-01-01,8,death\n2010-01-01,8,early_payment\n"
+  history = "date,member,event,amount\n2010-01-01,8,death,\n2010-01-01,8,early_payment,10\n"
 
   // Of Bo's 40.00, half is repaid, and the other half is paid a year early for 10.00.
   expect load_on("2010-01-01", Files { ..sample, board, history }).accounts[1].balance.payable == 30
@@ -233,13 +233,23 @@ test "an early payment's amount has to be its offer's payment, before any bills 
   files = Files { ..sample, board, checks: "date,member,amount\n" }
 
   // Bo's 40.00 is paid a year early, for 20.00.
-  expect problem(Files { ..files, history: "{before}8,early_payment,{each("20", "")}\n" })
-    == "no problem"
-  wrong = each("15.00", "19.99", "20.01", "40.00")
+  expect problem(Files { ..files, history: "{before}8,early_payment,20\n" }) == "no problem"
+  expect problem(Files { ..files, history: "{before}8,early_payment,\n" })
+    == "history.csv, line 4: amount: must be what the estate took. The records make its early payment 20.00"
+  wrong = each("0.00", "15.00", "19.99", "20.01", "40.00")
   expect problem(Files { ..files, history: "{before}8,early_payment,{wrong}\n" })
     == "history.csv, line 4: the estate took {wrong}, but the records make its early payment 20.00"
-  expect problem(Files { ..files, history: "{before}007,early_payment,30\n" })
+  expect problem(Files { ..files, history: "{before}007,early_payment,{each("30", "")}\n" })
     == "history.csv, line 4: member 007 isn't an open estate"
+}
+
+test "an early payment of nothing needs 0.00 as its amount" {
+  board = "date,decision,year,surplus,rate,cycle\n2001-04-01,allocate,2000,100,,\n2001-04-01,early_terms,,,100,100\n"
+  before = "date,member,event,amount\n2010-01-01,8,death,\n2010-01-01,8,early_payment,"
+  files = Files { ..sample, board, checks: "date,member,amount\n" }
+  expect load_on("2010-01-01", Files { ..files, history: "{before}0.00\n" }).held_by(1) == 0
+  expect problem(Files { ..files, history: "{before}\n" })
+    == "history.csv, line 3: amount: must be what the estate took. The records make its early payment 0.00"
 }
 
 test "an early payment needs the amount column, even if it's after the day asked for" {

@@ -8,6 +8,7 @@ import random
 import subprocess
 import time
 from collections import Counter
+from fractions import Fraction
 
 MEMBERS = int(os.environ.get("MEMBERS", 20_000))
 YEARS = range(1985, 2025)
@@ -51,6 +52,8 @@ for year, surplus in surpluses.items():
 # Each change is to a member in the first half, and passes credits to members in the second.
 history = []
 bills = 0
+moved = {}  # The year in which a member got a new number.
+paid_early = {}  # The year in which an estate took early payment.
 for member in range(MEMBERS // 2):
     year = rng.choice(YEARS[2:])
     bill = rng.randrange(30_000)
@@ -58,17 +61,49 @@ for member in range(MEMBERS // 2):
     first, second = (rng.randrange(MEMBERS // 2, MEMBERS) for _ in range(2))
     history.append(f"{year}-05-01,{member},unpaid_bill,{dollars(bill)},,,,")
     death = f"{year}-06-01,{member},death,,,,,"
-    history += rng.choice([
-        [f"{year}-06-01,{member},move,,N{member},,,2 Elm St"],
-        [f"{year}-06-01,{member},divorce,,{first},,50,"],
-        [death, f"{year}-07-01,{member},transfer,,{first};{second},2;1,,"],
-        [death, f"{year}-07-01,{member},early_payment,,,,,"],
-    ])
+    change = rng.choice(["move", "divorce", "transfer", "early_payment"])
+    if change == "move":
+        history.append(f"{year}-06-01,{member},move,,N{member},,,2 Elm St")
+        moved[member] = year
+    elif change == "divorce":
+        history.append(f"{year}-06-01,{member},divorce,,{first},,50,")
+    elif change == "transfer":
+        history += [death, f"{year}-07-01,{member},transfer,,{first};{second},2;1,,"]
+    else:
+        history.append(death)
+        paid_early[member] = year
+
+billing = {year: [rng.randrange(20_000, 400_000) for _ in range(MEMBERS)] for year in YEARS}
+
+
+def allocate(year):
+    whole = sum(billing[year])
+    parts = [divmod(surpluses[year] * billed, whole) for billed in billing[year]]
+    numbers = [f"N{n}" if n in moved and moved[n] <= year else str(n) for n in range(MEMBERS)]
+    shares = [share for share, _ in parts]
+    by_remainder = sorted(range(MEMBERS), key=lambda n: (-parts[n][1], numbers[n]))
+    for n in by_remainder[: surpluses[year] - sum(shares)]:
+        shares[n] += 1
+    return shares
+
+
+# An early payment's row needs its amount, which the program refuses unless it's right to the cent.
+payments = Counter()
+for year in YEARS:
+    shares = allocate(year)
+    for member, paid in paid_early.items():
+        wait = year + CYCLE - paid
+        if year < paid and wait >= 0:
+            payments[member] += int(shares[member] / Fraction("1.0525") ** wait + Fraction(1, 2))
+        elif wait == -1:  # The board has repaid 40% of this year, and all of the years before it.
+            payments[member] += shares[member] - shares[member] * 40 // 100
+for member, paid in paid_early.items():
+    history.append(f"{paid}-07-01,{member},early_payment,{dollars(payments[member])},,,,")
 
 os.mkdir("office")
 write("members", "member,name,address", (f"{n},Member {n},{n} Main St" for n in range(MEMBERS)))
 write("billing", "year,member,billed", (
-    f"{year},{n},{dollars(rng.randrange(20_000, 400_000))}" for year in YEARS for n in range(MEMBERS)
+    f"{year},{n},{dollars(billed)}" for year in YEARS for n, billed in enumerate(billing[year])
 ))
 write("board", "date,decision,year,surplus,percent,rate,cycle", board)
 write("history", "date,member,event,amount,to,shares,percent,address", history)
