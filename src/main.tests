@@ -166,6 +166,51 @@ test "an issued check isn't listed again when checks.csv is out of order" with s
   })
 }
 
+fn billed_later(date: Str) -> CommandResult {
+  refused("an unpaid bill is dated {date}, so no checks can be listed for an earlier day")
+}
+
+test "no check is listed for a member whose later bill is on file" with scenarios {
+  with_example(() => {
+    append("history.csv", "2026-01-10,201,unpaid_bill,500.00,,,,\n")
+    expect run_command("checks . --as-of 2025-12-31") == billed_later("2026-01-10")
+    expect not report("checks").contains("Flo Alder")
+  })
+}
+
+test "only the checks report waits for the last bill, and only until its day" with scenarios {
+  history = [
+    "2024-12-10,2,unpaid_bill,40.00,,,,",
+    "2024-11-20,1,unpaid_bill,500.00,,,,",
+    "2025-02-01,3,move,,,,,7 Hill Rd",
+  ]
+  with_three_members(history, () => {
+    append("board.csv", "2024-11-01,repay,2020,,50,,\n")
+    expect run_command("checks . --as-of {each("2024-11-15", "2024-12-09")}")
+      == billed_later("2024-12-10")
+    expect run_command("checks . --as-of 2024-12-10") == CommandResult {
+      exit_code: 0,
+      stdout: """
+        date,member,payee,address,amount
+        2024-12-10,2,Bo Birch,9 Pond Ln,110.00
+        2024-12-10,3,Cy Cole,2 Oak St,50.00
+
+        """,
+    }
+
+    expect run_command("accounts . --as-of 2024-11-15").stdout == """
+      member,name,status,held,payable,issued,offset,owed
+      1,Ann Alder,active,300.00,300.00,0.00,0.00,0.00
+      2,Bo Birch,active,150.00,150.00,0.00,0.00,0.00
+      3,Cy Cole,active,50.00,50.00,0.00,0.00,0.00
+
+      """
+    for name in ["holdings", "accounts", "years", "offers"] {
+      expect run_command("{name} . --as-of 2024-11-15").exit_code == 0
+    }
+  })
+}
+
 test "a row that is entered late doesn't get an estate more from a year that it has settled"
     with scenarios {
   with_example(() => {
