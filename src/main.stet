@@ -40,6 +40,8 @@ fn read_files(folder: cli.File) -> office.Files {
 fn today() -> Date { zone.local(system.time_zone()).to_local(Clock.now()).date }
 
 fn run(options: Options) -> Text {
+  claim never uses reports.checks except [checks_report]
+
   date = options.as_of else today()
   match options.report {
     :holdings(folder) => reports.holdings(office.load(read_files(folder), date))
@@ -53,6 +55,8 @@ fn run(options: Options) -> Text {
 // A list for an earlier day would have checks that have since been issued, and could pay them
 // twice.
 fn checks_report(files: office.Files, date: Date) -> Text {
+  claim if succeeds { office.has_no_bill_after(files, date) }
+
   if office.last_check_date(files) is some(last) and last > date {
     fail AlreadyIssued { date: last }
   }

@@ -211,6 +211,40 @@ test "only the checks report waits for the last bill, and only until its day" wi
   })
 }
 
+type Day = Int where 1 <= it <= 4
+type Member = Int where 1 <= it <= 3
+type Row = bill | paid_bill | empty_bill | payment | move | divorce
+type Rows = List<(Day, Member, Row)> where it.size <= 6
+
+test "checks are listed on just the days that no bill comes after" (rows: Rows, as_of: Day)
+    with scenarios {
+  var history = List<Text>(), last_bill = 0
+  for at, (day, member, row) in rows {
+    start = "2025-01-0{day},{member}"
+    history.push(match row {
+      :bill => "{start},unpaid_bill,5,,,,"
+      :paid_bill => "{start},unpaid_bill,5,,,,\n{start},bill_payment,5,,,,"
+      :empty_bill => "{start},unpaid_bill,0,,,,"
+      :payment => "{start},bill_payment,0,,,,"
+      :move => "{start},move,,,,,7 Hill Rd"
+      :divorce => "{start},divorce,,spouse-{at},,50,"
+    })
+
+    if row is :bill | :paid_bill | :empty_bill { last_bill = max(last_bill, day) }
+  }
+
+  with_three_members(history.map(row => row[..]), () => {
+    for at in 0..rows.size { append("members.csv", "spouse-{at},Io Ives,1 Main St\n") }
+    append("board.csv", "2025-01-05,repay,2020,,50,,\n")
+    result = run_command("checks . --as-of 2025-01-0{as_of}")
+    if last_bill > as_of {
+      expect result == billed_later("2025-01-0{last_bill}")
+    } else {
+      expect result.exit_code == 0
+    }
+  })
+}
+
 test "a row that is entered late doesn't get an estate more from a year that it has settled"
     with scenarios {
   with_example(() => {

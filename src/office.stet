@@ -133,6 +133,12 @@ pub fn last_check_date(files: Files) -> Date? fails Problem {
   read_checks(files.checks).map(entry => entry.date).max()
 }
 
+// Says that history.csv can be read, and has no unpaid bill for a later day.
+pub spec fn has_no_bill_after(files: Files, date: Date) -> Bool {
+  read_history(files.history) returns entries
+    and entries.all(entry => entry.event is not :unpaid_bill(_, _) or entry.date <= date)
+}
+
 fn read_billing(text: Str) -> Map<Year, List<Billing>> {
   var by_year = Map<Year, List<Billing>>()
   each_row<BillingRow>("billing.csv", text, (row, _) => {
