@@ -6,7 +6,6 @@ SPEC.md is a short brief. These are the answers that the program goes by until t
 - **How is the early payment discounted?** The board sets a yearly rate and the age at which it expects to repay credits. Each year's credits are discounted, with yearly compounding, from the year in which they would have been repaid. The cooperative keeps the difference.
 - **What happens to unpaid bills when credits change hands?** They are first taken out of the credits, at face value and oldest year first, and only the rest is passed on. No successor pays another's bill out of their own credits. This is kinder to an estate in debt than early payment is, which offsets the discounted amount. With 100.00 of credits and a bill of 80.00, a transfer clears the bill and leaves the heirs 20.00, while early payment at 5% and 19 years leaves 40.43 owed. Even a divorce at 0% clears a living member's bill at face value.
 - **Should a bill follow credits that have been passed on?** It doesn't, so a successor can be paid while it stays open. If a final bill of 80.00 is recorded a week after a transfer of 100.00, the heir is repaid all 100.00. And a bill from before a divorce doesn't touch the spouse's part of a year that is allocated afterward. At 50%, that spouse gets 50.00 and 30.00 stays owed, where allocating first would have cleared the bill and left each 10.00.
-- **Should a list of checks for a past day heed later bills?** It doesn't. With `--as-of`, a member is listed even though a later unpaid bill, move or transfer is already on file. It could be refused, as it is when there are later checks.
 - **What if a member pays a bill that has just been offset?** That row is refused, which stops every report until it's taken out. The payment could undo the offset instead.
 - **Should rows that look like slips be refused?** They aren't. Billing under a mistyped year is ignored, so the other members get that share. A divorce that is entered twice is applied twice. Billing for an account that closed years before goes to its successors.
 - **Are the reports opened and saved in Excel?** They are written as if not. Excel would turn member 007 into 7, and garble accented names. Guarding against that would put a visible ' before such numbers.
@@ -22,6 +21,7 @@ SPEC.md is a short brief. These are the answers that the program goes by until t
 5. Early payment never pays more than the credits' face value.
 6. An event that is refused changes nothing.
 7. No row that is entered late or corrected changes what an estate was paid early, unless the office changes that payment's own row.
+8. No check is listed for a day before an unpaid bill that's on file.
 
 ## Other rules
 - Years are calendar years. A year is allocated once, on or after its last day, and only if someone was billed in it. Billing for a year that the board hasn't allocated has no effect.
@@ -41,7 +41,7 @@ SPEC.md is a short brief. These are the answers that the program goes by until t
 - A file needs a column for every cell that its kinds of row can use, even a blank one.
 - When an early payment is refused for its `amount`, reports for earlier days still work. If the estate has no offer, the message says why, whatever the amount is.
 - A check to an estate is made out to "Estate of" the member. There is no minimum check. A recorded check may be for less than is payable, and the rest stays due. To void one, delete its row.
-- The checks report is refused for a day before the last recorded check, since it could list that check again. The offers report is refused if an estate holds credits and the board has set no terms.
+- The checks report is refused for a day before the last recorded check, since it could list that check again. Apart from checks and unpaid bills, even of 0.00, no later row stops it. The offers report is refused if an estate holds credits and the board has set no terms.
 - The offers report offsets an estate's bills against its payment, up to the whole payment. The rest stays owed.
 - Rows dated after the day of a report have to be well formed, but aren't applied. A value in a cell that its kind of row doesn't use is refused.
 - An amount, a member's billing for a year and a member's debt can each be up to a trillion dollars. A percent or a rate has at most two decimal places, and a cycle is at most 100 years.

@@ -25,7 +25,9 @@ Once the checks are issued, record them, or they stay due:
 
 For that, checks.csv needs the same five columns as the report, as the example's has. The `echo` is in case its last line wasn't ended.
 
-It exits with 1 if the records are wrong, and names the file and line of a bad row. It exits with 2 for a bad option or a file that can't be read, and with 3 if the report couldn't be written.
+The checks report is refused for a day before the last `unpaid_bill` row, whoever's bill it is, and even if it has since been paid. The message gives that row's date. The other reports work for any day.
+
+It exits with 1 if the records are wrong or the report is refused, and names the file and line of a bad row. It exits with 2 for a bad option or a file that can't be read, and with 3 if the report couldn't be written.
 
 ## The office's files
 
@@ -101,6 +103,7 @@ These are proved of the library, for every history. They say nothing of what hap
 These are proved of the command, for any rows that it has read, however late they were entered:
 
 - **An early payment is what its row says.** A row is applied only if it has an amount, and the estate then gets exactly that much, counting what goes to its bills. The claims are on `load` and `record_entry` in src/office.stet.
+- **No checks before a bill.** Checks are never listed for a day before an unpaid bill in history.csv. The claims are on `run` and `checks_report` in src/main.stet.
 
 The proofs stop there, and these are only tested:
 
@@ -108,7 +111,7 @@ The proofs stop there, and these are only tested:
 - The size of a discount, and which of the board's terms apply. The offer and the payment are worked out by the same function, so the proof shows that they agree, and not that the amount is right.
 - Which allocations, terms, moves, divorces, deaths, transfers, bills and bill payments are accepted.
 - The two `held_by` functions, which look up an account's credits. The claims use them too.
-- That an early payment's row is accepted when its `amount` is right.
+- That an early payment's row is accepted when its `amount` is right, and that checks are listed for the day of the last bill or later.
 - Reading the files, the order of a day's rows, the messages and the printed reports. The date of the last check is proved to be the latest of the rows that were read, but refusing a checks report for an earlier day is only tested.
 
 The library is tested by examples, and against a plain model over generated histories. The command is tested by examples, and on a large generated cooperative. That the ledger never overflows or looks up a missing account is checked at run time, and the proofs say nothing of a call that such a check stops.

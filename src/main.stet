@@ -25,6 +25,7 @@ type Report =
 Options is cli.Cli { as_of as "--as-of DATE", report as "COMMAND" }
 
 data AlreadyIssued { date: Date }
+data BilledLater { date: Date }
 
 fn read_files(folder: cli.File) -> office.Files {
   path = folder.path()
@@ -52,8 +53,8 @@ fn run(options: Options) -> Text {
   }
 }
 
-// A list for an earlier day would have checks that have since been issued, and could pay them
-// twice.
+// A list for an earlier day could repeat checks that have since been issued, or pay a member who
+// has since been billed.
 fn checks_report(files: office.Files, date: Date) -> Text {
   claim if succeeds { office.has_no_bill_after(files, date) }
 
@@ -61,7 +62,9 @@ fn checks_report(files: office.Files, date: Date) -> Text {
     fail AlreadyIssued { date: last }
   }
 
-  reports.checks(office.load(files, date), date)
+  ledger = office.load(files, date)
+  if office.last_bill_date(files) is some(last) and last > date { fail BilledLater { date: last } }
+  reports.checks(ledger, date)
 }
 
 fn complain(exit_code: u8, message: Str) -> u8 {
@@ -76,6 +79,10 @@ fn main() -> u8 {
       events.Refusal(refusal) => complain(1, "{refusal}")
       AlreadyIssued(last) =>
         complain(1, "checks were issued on {last.date}, so none can be listed for an earlier day")
+      BilledLater(last) => complain(
+        1,
+        "an unpaid bill is dated {last.date}, so no checks can be listed for an earlier day",
+      )
       io.Error(e) => complain(2, "{e}")
       zone.UnknownZone(_) => complain(2, "the local time zone is unknown, so give --as-of")
     }

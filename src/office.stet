@@ -133,6 +133,20 @@ pub fn last_check_date(files: Files) -> Date? fails Problem {
   read_checks(files.checks).map(entry => entry.date).max()
 }
 
+// Returns the date of the latest unpaid bill, even if it has since been paid.
+pub fn last_bill_date(files: Files) -> Date? fails Problem {
+  claim if succeeds and read_history(files.history) returns entries {
+    match result {
+      some(last) => entries.any(entry => entry.event is :unpaid_bill(_, _) and entry.date == last)
+        and has_no_bill_after(files, last)
+      none => entries.all(entry => entry.event is not :unpaid_bill(_, _))
+    }
+  }
+
+  bills = read_history(files.history).filter(entry => entry.event is :unpaid_bill(_, _))
+  bills.map(bill => bill.date).max()
+}
+
 // Says that history.csv can be read, and has no unpaid bill for a later day.
 pub spec fn has_no_bill_after(files: Files, date: Date) -> Bool {
   read_history(files.history) returns entries
