@@ -304,6 +304,48 @@ test "a blank early payment stops every report from its day on, and none before"
   })
 }
 
+fn divided_twice(line: Int, spouse: Str) -> CommandResult {
+  refused(
+    "history.csv, line {line}: a divorce on that day has already divided this account with member {spouse}"
+  )
+}
+
+test "a divorce that is entered twice isn't applied twice" with scenarios {
+  with_example(() => {
+    write_file("checks.csv", "date,member,amount\n")
+    append("history.csv", "2012-03-01,101,divorce,,201,,50,\n")
+    expect run_command("{any_report()} . --as-of 2026-01-15") == divided_twice(12, "201")
+    expect run_command("holdings . --as-of 2013-01-01") == divided_twice(12, "201")
+    expect run_command("holdings . --as-of 2012-02-29").exit_code == 0
+  })
+}
+
+test "a repeated divorce is refused under a new number, and with another percent" with scenarios {
+  history = [
+    "2022-03-01,1,divorce,,2,,50,",
+    "2022-03-01,1,move,,11,,,7 Hill Rd",
+    "2022-03-01,11,divorce,,2,,40,",
+  ]
+  with_three_members(history, () => {
+    expect run_command("holdings . --as-of 2023-01-01") == divided_twice(4, "2")
+  })
+}
+
+test "each spouse may divide their own account on one day, and again on another" with scenarios {
+  history = [
+    "2022-03-01,1,divorce,,2,,50,", "2022-03-01,2,divorce,,1,,25,", "2022-03-02,1,divorce,,2,,10,",
+  ]
+  with_three_members(history, () => {
+    expect report("holdings") == """
+      member,name,year,held
+      1,Ann Alder,2020,405.00
+      2,Bo Birch,2020,495.00
+      3,Cy Cole,2020,100.00
+
+      """
+  })
+}
+
 test "a check is recorded for a member whose number had to be escaped" with scenarios {
   with_example(() => {
     member = each("=1", "''=1", "@a", "-5", "'a")
