@@ -53,6 +53,11 @@ pub type Ledger {
   claim every id, account in @accounts { @ids.get(account.number) == id }
   claim every _, id in @ids { id < @accounts.size }
 
+  // One day's divorce divides an account only once for that spouse.
+  claim every day: Date, member: AccountId, spouse: AccountId {
+    @times_divided(day, member, spouse) <= 1
+  }
+
   // A number never comes to name a different account.
   claim every method {
     every number, id in old @ids { @ids.get(number) == id }
@@ -85,6 +90,7 @@ pub fn Ledger.add_member(edit self, number: MemberNumber, name: Name, address: S
   claim if fails { identical(self, old self) }
   claim succeeds == not (old @ids).has(number)
   claim identical(@years, old @years) and @latest == old @latest
+  claim @successions == old @successions
   claim if succeeds {
     @accounts == old @accounts + [Account { number, name, address }]
   }
@@ -180,6 +186,15 @@ pub fn Ledger.record(edit self, date: Date, event: Event) fails Refusal {
   claim if event is :divorce(member, _, _) | :transfer(member, _)
       and @ids.get(member) is some(giver) {
     cost_only_the_giver(old self, self, giver)
+  }
+
+  // Each divorce is counted, under whichever numbers it came, and none is ever forgotten.
+  claim every day: Date, giver: AccountId, taker: AccountId {
+    @times_divided(day, giver, taker) - (old self).times_divided(day, giver, taker) == match event {
+      :divorce(member, spouse, _)
+        if succeeds and day == date and @names(member, giver) and @names(spouse, taker) => 1
+      else => 0
+    }
   }
 
   // An allocation adds one year, with the board's surplus. It leaves the other years alone, and

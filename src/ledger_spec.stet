@@ -52,6 +52,16 @@ spec fn Ledger.names(self, member: MemberNumber, id: Int) -> Bool { @ids.get(mem
 
 spec fn Ledger.is_in_order(self, date: Date) -> Bool { (@latest else date) <= date }
 
+// How many divorces on that day have divided the member's account for that spouse.
+spec fn Ledger.times_divided(self, day: Date, member: AccountId, spouse: AccountId) -> Int {
+  @successions.count(succession => {
+    succession is :divorce(divorce)
+      and divorce.date == day
+      and divorce.member == member
+      and divorce.spouse == spouse
+  })
+}
+
 // The money that an account got between two states of a ledger, whether or not it was offset.
 spec fn gain(before: Ledger, after: Ledger, id: Int) -> Usd {
   if 0 <= id < before.accounts.size and id < after.accounts.size {

@@ -187,6 +187,14 @@ fn Model.take_step(edit self, date: Date, step: Step) -> Bool {
     }
     :divorce(member, spouse, percent) => {
       if @is_dead[member] or @is_closed[member] or not @can_succeed(spouse, member) { return false }
+      for (day, earlier) in @past {
+        if day == date
+            and earlier is :divorce(giver, taker, _)
+            and (giver, taker) == (member, spouse) {
+          return false
+        }
+      }
+
       @pass_on(member, [(member, 100 - percent), (spouse, percent)])
     }
     :death(person) => {
@@ -287,16 +295,16 @@ fn expect_agreement(ledger: Ledger, model: Model, date: Date) {
 
 // Each history starts with one year allocated and terms set, so that its steps have something to
 // act on.
-test "a ledger agrees with a plain model" (history: List<(u8, Step)>) {
+fn expect_same_run(history: List<(u8, Step)>) {
   var ledger = Ledger.new(), model = Model {}, date = new_year(1)
   for person, name in names { ledger.add_member(numbers[person], name, addresses[0]) }
 
   opening: List<(u8, Step)> = [(0, :allocate(0, 10_001, [5, 4, 3, 2, 1])), (0, :terms(7, 3))]
   closing =
     List<(u8, Step)>.filled_by(year_count, year => (255, :allocate(year, 9_999, [1; people])))
-  for (days_later, step) in opening + history + closing {
+  for at, (days_later, step) in opening + history + closing {
     date = date.plus_days(days_later) else panic("histories are short")
-    known_as = model.numbers.map(had => had[days_later % had.size])
+    known_as = model.numbers.map(had => had[(at + days_later) % had.size])
     if model.take_step(date, step) {
       ledger.record(date, event(step, known_as))
     } else {
@@ -305,4 +313,18 @@ test "a ledger agrees with a plain model" (history: List<(u8, Step)>) {
 
     expect_agreement(ledger, model, date)
   }
+}
+
+test "a ledger agrees with a plain model" (history: List<(u8, Step)>) { expect_same_run(history) }
+
+type Few = Int where 0 <= it < 3
+type CrowdedStep = divorce(Few, Few, WholePercent) | renumber(Few) | next_day
+
+// The histories above seldom have the same couple twice on one day.
+test "a ledger agrees with the model on days with many divorces" (steps: List<CrowdedStep>) {
+  expect_same_run(steps.map(step => match step {
+    :divorce(member, spouse, percent) => (u8(0), Step.divorce(member, spouse, percent))
+    :renumber(person) => (u8(0), Step.move(person, 0, people + person))
+    :next_day => (u8(1), Step.bill(0, 1))
+  }))
 }
