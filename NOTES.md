@@ -7,7 +7,7 @@ SPEC.md is a short brief. These are the answers that the program goes by until t
 - **What happens to unpaid bills when credits change hands?** They are first taken out of the credits, at face value and oldest year first, and only the rest is passed on. No successor pays another's bill out of their own credits. This is kinder to an estate in debt than early payment is, which offsets the discounted amount. With 100.00 of credits and a bill of 80.00, a transfer clears the bill and leaves the heirs 20.00, while early payment at 5% and 19 years leaves 40.43 owed. Even a divorce at 0% clears a living member's bill at face value.
 - **Should a bill follow credits that have been passed on?** It doesn't, so a successor can be paid while it stays open. If a final bill of 80.00 is recorded a week after a transfer of 100.00, the heir is repaid all 100.00. And a bill from before a divorce doesn't touch the spouse's part of a year that is allocated afterward. At 50%, that spouse gets 50.00 and 30.00 stays owed, where allocating first would have cleared the bill and left each 10.00.
 - **What if a member pays a bill that has just been offset?** That row is refused, which stops every report until it's taken out. The payment could undo the offset instead.
-- **Should rows that look like slips be refused?** They aren't. Billing under a mistyped year is ignored, so the other members get that share. A divorce that is entered twice is applied twice. Billing for an account that closed years before goes to its successors.
+- **Should rows that look like slips be refused?** They aren't. Billing under a mistyped year is ignored, so the other members get that share. A divorce that is repeated on another day is applied twice. Billing for an account that closed years before goes to its successors.
 - **Are the reports opened and saved in Excel?** They are written as if not. Excel would turn member 007 into 7, and garble accented names. Guarding against that would put a visible ' before such numbers.
 - **Can an estate that took early payment inherit?** No, since it would then get more from the same years. The office has to name that estate's own heirs instead.
 - **Who gets the credits for the year of a divorce?** Billing comes as yearly totals, so the part of that year before the divorce is counted in days, and only that part is divided. That is so even if all of the year's billing came before the divorce.
@@ -22,6 +22,7 @@ SPEC.md is a short brief. These are the answers that the program goes by until t
 6. An event that is refused changes nothing.
 7. No row that is entered late or corrected changes what an estate was paid early, unless the office changes that payment's own row.
 8. No check is listed for a day before an unpaid bill that's on file.
+9. One day's divorce divides an account only once for that spouse.
 
 ## Other rules
 - Years are calendar years. A year is allocated once, on or after its last day, and only if someone was billed in it. Billing for a year that the board hasn't allocated has no effect.

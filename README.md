@@ -50,7 +50,7 @@ example/ has a small set. Dates are written as 2026-01-15, and amounts as 1200.5
 | Event | Cells | Meaning |
 |-|-|-|
 | `move` | `address`, and perhaps `to` | The member has a new address, and a new number if `to` is given. While the address is blank, their checks wait. |
-| `divorce` | `to`, `percent` | The spouse gets this percent of what the account has earned so far. The member keeps the account. |
+| `divorce` | `to`, `percent` | The spouse gets this percent of what the account has earned so far. The member keeps the account. A second one on the same day, from that account to that spouse, is refused, whatever its percent or their numbers. |
 | `death` | | The account belongs to the estate, which is repaid as the member would have been. |
 | `early_payment` | `amount` | The estate takes its offer, for every year that it holds. The amount is the offer's `payment`, before any bill is offset, even if that is 0.00. |
 | `transfer` | `to`, and perhaps `shares` | Closes the account of a member or an estate, and passes everything to successors, as in `202;203`. They share equally, or by `shares` such as `2;1`. |
@@ -98,6 +98,7 @@ These are proved of the library, for every history. They say nothing of what hap
 - **No money is lost or paid twice.** The money that has been paid out of all years equals what is payable, was offset or was sent, over all accounts.
 - **Moves.** A move changes only that member's address and number, and nothing else changes them. A number never comes to name another account. Only a member's own death or transfer changes their status, a death is never undone, and a closed account is never reopened.
 - **Other members are left alone.** A death, a bill, a bill payment or new terms move nobody's credits or money to anyone else. In a divorce or a transfer, only the member whose account is divided can end up with less in all.
+- **A divorce counts once.** Two divorces on one day from the same account to the same spouse are never both accepted, whatever their percents, and under any of their numbers.
 - **Refusals.** An event that is refused changes nothing. One that is dated before the last recorded event is always refused, even where this list says that it's accepted.
 
 These are proved of the command, for any rows that it has read, however late they were entered:
@@ -109,7 +110,7 @@ The proofs stop there, and these are only tested:
 
 - Who gets how much of a surplus, including its spare cents, and of a divorce or a transfer. That includes taking bills out of credits before they pass on, and applying a divorce or a transfer to a later allocation.
 - The size of a discount, and which of the board's terms apply. The offer and the payment are worked out by the same function, so the proof shows that they agree, and not that the amount is right.
-- Which allocations, terms, moves, divorces, deaths, transfers, bills and bill payments are accepted.
+- Apart from a repeated divorce, which allocations, terms, moves, divorces, deaths, transfers, bills and bill payments are accepted.
 - The two `held_by` functions, which look up an account's credits. The claims use them too.
 - That an early payment's row is accepted when its `amount` is right, and that checks are listed for the day of the last bill or later.
 - Reading the files, the order of a day's rows, the messages and the printed reports. The date of the last check is proved to be the latest of the rows that were read, but refusing a checks report for an earlier day is only tested.

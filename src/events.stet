@@ -53,6 +53,7 @@ pub type Refusal =
   | has_died(MemberNumber)
   | closed(MemberNumber)
   | own_successor(MemberNumber)
+  | already_divorced(spouse: MemberNumber)
   | not_an_estate(MemberNumber)
   | no_early_terms
   | nothing_held(MemberNumber)
@@ -78,6 +79,8 @@ Refusal is Shown {
       :has_died(member) => "member {member} has died"
       :closed(member) => "member {member}'s account has been transferred and closed"
       :own_successor(member) => "member {member} can't be their own successor"
+      :already_divorced(spouse) =>
+        "a divorce on that day has already divided this account with member {spouse}"
       :not_an_estate(member) => "member {member} isn't an open estate"
       :no_early_terms => "the board hasn't set terms for early payment"
       :nothing_held(member) => "member {member} holds no credits"

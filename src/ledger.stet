@@ -36,7 +36,8 @@ pub type Ledger {
   pub readonly accounts: List<Account> = [],
   pub readonly years: List<CreditYear> = [],  // Oldest first.
   ids: Map<Text, AccountId> = Map(),
-  successions: List<Succession> = [],  // Oldest first.
+  successions: List<Succession> = [],                   // Oldest first.
+  divorces: Set<(Date, AccountId, AccountId)> = Set(),  // The day, member and spouse of each.
   terms: Terms? = none,
   latest: Date? = none,
 }
@@ -56,6 +57,10 @@ pub type Ledger {
   // One day's divorce divides an account only once for that spouse.
   claim every day: Date, member: AccountId, spouse: AccountId {
     @times_divided(day, member, spouse) <= 1
+  }
+
+  claim every day: Date, member: AccountId, spouse: AccountId {
+    @divorces.has((day, member, spouse)) == (@times_divided(day, member, spouse) > 0)
   }
 
   // A number never comes to name a different account.
@@ -417,10 +422,19 @@ fn Ledger.divorce(
   claim have_same_bills(old @accounts, @accounts)
   claim settled_estates_gained_nothing(old self, self)
   claim cost_only_the_giver(old self, self, member)
+  claim if succeeds {
+    @ids.get(spouse) is some(id)
+      and @successions
+        == old @successions + [:divorce(Divorce { date, member, spouse: id, percent })]
+  }
 
   divorce = Divorce { date, member, spouse: @successor_id(spouse, member), percent }
+  key = (date, member, divorce.spouse)
+  if @divorces.has(key) { fail Refusal.already_divorced(spouse) }
+
   @pass_on(member, divorce.shares())
   @successions.push(:divorce(divorce))
+  @divorces.add(key)
 }
 
 fn Ledger.transfer(edit self, giver: AccountId, successors: Successors) {

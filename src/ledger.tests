@@ -224,6 +224,20 @@ test "an estate can't divorce, and nobody can divorce themselves" {
   expect ledger.on("2010-01-01", :divorce("bo", "bo", 50)) fails :own_successor("bo")
 }
 
+test "one day's divorce divides an account once for each spouse, in later allocations too" {
+  var ledger = cooperative()
+  ledger.on("2010-01-01", :divorce("ann", "cy", 50))
+  ledger.on("2010-01-01", :divorce("ann", "di", 50))
+  ledger.on("2010-01-01", :move("cy", "", "cy-2"))
+  spouse = each("cy", "cy-2")
+  expect ledger.on("2010-01-01", :divorce("ann", spouse, each(0, 50))) fails :already_divorced(
+    spouse
+  )
+
+  ledger.on("2010-04-01", allocation(2009, 100, [("ann", 1)]))
+  expect ledger.held("ann") == [15, 30, 25] and ledger.held("cy") == [30, 60, 50]
+}
+
 // Ann has died. In 2019 her 60.00 is worth 50.00, and her 120.00 is worth 83.33.
 fn with_estate() -> Ledger {
   var ledger = cooperative()
