@@ -61,6 +61,13 @@ Rows are applied in order of date. Within a day, the board's come first, then th
 
 Each run works everything out afresh, so a row that is added late or corrected changes what came after it. If that would change an early payment from its `amount`, or if the amount is blank, every report for that day or later is refused. The message gives the payment that the records make. **Compare that with what the estate was really paid before you fill it in,** since a late row may already have changed it.
 
+Take care with these, which the command doesn't catch:
+
+- **Date a final bill before the transfer.** Bills come out of credits before they pass on, and never follow them afterward.
+- **A mistyped billing year.** Billing for a year that isn't allocated is ignored, and the other members get that share.
+- **A divorce that is repeated on another day.** It can't be told from a real one, so it divides the account again.
+- **In a spreadsheet, open member numbers as text.** Otherwise 007 can be saved as 7.
+
 ## The library
 
 src/ledger.stet is the way in, and src/events.stet lists its events and refusals. The library reads no file and no clock. This program can be saved in src/:
