@@ -1,15 +1,19 @@
 // The cash side of one account: what it has been repaid, set against its unpaid bills.
+import time { Date }
 import ./events { Refusal }
+import ./funds { Funds }
 import ./money { Amount, Usd }
 
 // Bills are offset as soon as there is money to meet them, whichever of the two comes first.
 pub type Balance {
-  pub readonly payable: Usd = 0,  // Repaid, and not yet sent or offset.
-  pub readonly issued: Usd = 0,   // Sent by check.
-  pub readonly offset: Usd = 0,   // Kept to meet unpaid bills.
-  pub readonly owed: Amount = 0,  // Unpaid bills that are still open.
+  pub readonly payable: Usd = 0,            // Repaid, and not yet sent or offset.
+  pub readonly issued: Usd = 0,             // Sent by check.
+  pub readonly offset: Usd = 0,             // Kept to meet unpaid bills.
+  pub readonly owed: Amount = 0,            // Unpaid bills that are still open.
+  pub readonly funds: Funds = Funds.new(),  // What is payable, by the day that it became so.
 }
   claim @payable >= 0 and @issued >= 0 and @offset >= 0
+  claim @payable == @funds.total()
 
   // Nothing is payable to someone who has unpaid bills.
   claim @payable == 0 or @owed == 0
@@ -31,7 +35,7 @@ pub spec fn Balance.is_after_receiving(self, before: Balance, amount: Usd) -> Bo
     and @issued == before.issued
 }
 
-pub fn Balance.receive(edit self, amount: Usd) {
+pub fn Balance.receive(edit self, amount: Usd, date: Date) {
   require amount >= 0
 
   claim @received() == (old self).received() + amount and @issued == old @issued
@@ -42,6 +46,7 @@ pub fn Balance.receive(edit self, amount: Usd) {
   @owed -= offset
   @offset += offset
   @payable += amount - offset
+  @funds.add(amount - offset, date)
 }
 
 pub fn Balance.add_bill(edit self, amount: Amount) {
@@ -54,6 +59,7 @@ pub fn Balance.add_bill(edit self, amount: Amount) {
   @owed = Amount.of(@owed + amount - offset) else fail Refusal.debt_too_large
   @offset += offset
   @payable -= offset
+  _ = @funds.take_oldest(offset)
 }
 
 // Records that the member paid some of their unpaid bills themselves.
@@ -78,11 +84,15 @@ pub fn Balance.issue_check(edit self, amount: Amount) {
   if amount > @payable { fail Refusal.more_than_payable(@payable) }
   @payable -= amount
   @issued += amount
+  _ = @funds.take_oldest(amount)
 }
 
-// Gives up all that is payable, for it to be passed to successors.
-pub fn Balance.release_payable(edit self) -> Usd {
-  claim result == old @payable and self == Balance { ..old self, payable: 0 }
+// Gives up some of what is payable, for it to be passed to a spouse or to successors.
+pub fn Balance.release(edit self, amount: Usd) {
+  require 0 <= amount <= @payable
 
-  replace(edit @payable, 0)
+  claim self == Balance { ..old self, payable: old @payable - amount, funds: @funds }
+
+  @payable -= amount
+  _ = @funds.take_oldest(amount)
 }

@@ -1,22 +1,30 @@
+const payday = Date { year: 2020, month: 1, day: 1 }
+
+data Totals { payable: Usd = 0, issued: Usd = 0, offset: Usd = 0, owed: Usd = 0 }
+
+fn Balance.totals(self) -> Totals {
+  Totals { payable: @payable, issued: @issued, offset: @offset, owed: @owed }
+}
+
 test "an unpaid bill is offset from later repayments" {
   var balance = Balance.new()
   balance.add_bill(30)
-  balance.receive(20)
-  expect balance == Balance { offset: 20, owed: 10 }
+  balance.receive(20, payday)
+  expect balance.totals() == Totals { offset: 20, owed: 10 }
   expect balance.issue_check(0.01) fails :bills_unpaid(10)
 
-  balance.receive(25)
-  expect balance == Balance { payable: 15, offset: 30 }
+  balance.receive(25, payday)
+  expect balance.totals() == Totals { payable: 15, offset: 30 }
 }
 
 test "a bill that arrives before the check is issued is offset too" {
   var balance = Balance.new()
-  balance.receive(50)
+  balance.receive(50, payday)
   balance.add_bill(30)
   expect balance.issue_check(50) fails :more_than_payable(20)
 
   balance.issue_check(20)
-  expect balance == Balance { issued: 20, offset: 30 }
+  expect balance.totals() == Totals { issued: 20, offset: 30 }
   expect balance.issue_check(20) fails :more_than_payable(0)
 }
 
@@ -26,8 +34,8 @@ test "a bill that the member paid isn't offset" {
   expect balance.pay_bill(30.01) fails :more_than_owed(30)
 
   balance.pay_bill(30)
-  balance.receive(50)
-  expect balance == Balance { payable: 50 }
+  balance.receive(50, payday)
+  expect balance.totals() == Totals { payable: 50 }
 }
 
 test "a debt that is out of range is refused" {

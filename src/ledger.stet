@@ -242,13 +242,13 @@ pub fn Ledger.record(edit self, date: Date, event: Event) fails Refusal {
   if @latest is some(latest) and date < latest { fail :out_of_order(latest) }
   match event {
     :allocate(year, surplus, billing) => @allocate(date, year, surplus, billing)
-    :repay(year, percent) => @repay(year, percent)
+    :repay(year, percent) => @repay(date, year, percent)
     :early_terms(terms) => @terms = terms
     :move(member, address, new_number) => @move(@id(member), address, new_number)
     :divorce(member, spouse, percent) => @divorce(date, @active_id(member), spouse, percent)
     :death(member) => @accounts[@active_id(member)].status = :estate
     :early_payment(member) => @pay_early(date, member)
-    :transfer(member, successors) => @transfer(@open_id(member), successors)
+    :transfer(member, successors) => @transfer(date, @open_id(member), successors)
     :unpaid_bill(member, amount) => @accounts[@id(member)].balance.add_bill(amount)
     :bill_payment(member, amount) => @accounts[@id(member)].balance.pay_bill(amount)
     :check(member, amount) => @accounts[@id(member)].balance.issue_check(amount)
@@ -356,7 +356,7 @@ fn Ledger.allocate(edit self, date: Date, year: Year, surplus: Amount, billing: 
   for succession in @successions {
     invariant only_met_bills(old @accounts, @accounts)
 
-    follow(succession, edit credits, edit @accounts)
+    follow(date, succession, edit credits, edit @accounts)
   }
 
   proof older_years_come_first(@years, year)
@@ -375,7 +375,7 @@ fn Ledger.billing_by_account(self, billing: [Billing]) -> List<(AccountId, Amoun
   totals.into_list().sorted_by(((id, _)) => @accounts[id].number[..])
 }
 
-fn Ledger.repay(edit self, year: Year, percent: Percent) {
+fn Ledger.repay(edit self, date: Date, year: Year, percent: Percent) {
   claim if fails { identical(self, old self) }
   claim have_same_bills(old @accounts, @accounts)
   claim if succeeds { was_repaid(old self, self, year, percent) }
@@ -394,7 +394,7 @@ fn Ledger.repay(edit self, year: Year, percent: Percent) {
   so_far = @years[at].repaid_percent
   if percent <= so_far { fail Refusal.already_repaid(year, so_far) }
 
-  pay(edit @accounts, @years[at].repay(percent))
+  pay(date, edit @accounts, @years[at].repay(percent))
 }
 
 // The old number goes on naming the account, since billing and a final bill may still come under
@@ -432,12 +432,12 @@ fn Ledger.divorce(
   key = (date, member, divorce.spouse)
   if @divorces.has(key) { fail Refusal.already_divorced(spouse) }
 
-  @pass_on(member, divorce.shares())
+  @pass_on(date, member, divorce.shares())
   @successions.push(:divorce(divorce))
   @divorces.add(key)
 }
 
-fn Ledger.transfer(edit self, giver: AccountId, successors: Successors) {
+fn Ledger.transfer(edit self, date: Date, giver: AccountId, successors: Successors) {
   claim if fails { identical(self, old self) }
   claim have_same_bills(old @accounts, @accounts)
   claim every id, before in old @accounts {
@@ -451,13 +451,13 @@ fn Ledger.transfer(edit self, giver: AccountId, successors: Successors) {
     Share { account: @successor_id(successor.member, giver), weight: successor.weight }
   })
 
-  @pass_on(giver, shares)
+  @pass_on(date, giver, shares)
   @accounts[giver].status = :closed
   @successions.push(:transfer(giver, shares))
 }
 
 // Divides the giver's credits, and any money that is waiting for a check.
-fn Ledger.pass_on(edit self, giver: AccountId, shares: Shares) {
+fn Ledger.pass_on(edit self, date: Date, giver: AccountId, shares: Shares) {
   claim if fails { identical(self, old self) }
   claim have_same_bills(old @accounts, @accounts)
   claim settled_estates_gained_nothing(old self, self)
@@ -477,15 +477,22 @@ fn Ledger.pass_on(edit self, giver: AccountId, shares: Shares) {
       }
     }
 
-    pass_on_year(edit credits, edit @accounts, giver, shares)
+    pass_on_year(date, edit credits, edit @accounts, giver, shares)
   }
 
-  payable = @accounts[giver].balance.release_payable()
-  pay(edit @accounts, divide(payable, shares))
+  // In a divorce, the member's own part stays where it is, and so keeps its dates.
+  parts = divide(@accounts[giver].balance.payable, shares).filter(part => part.account != giver)
+  @accounts[giver].balance.release(parts.sum(part => part.amount))
+  pay(date, edit @accounts, parts)
 }
 
 // Applies an earlier succession to a year that has just been allocated.
-fn follow(succession: Succession, edit credits: CreditYear, edit accounts: List<Account>) {
+fn follow(
+  date: Date,
+  succession: Succession,
+  edit credits: CreditYear,
+  edit accounts: List<Account>,
+) {
   proved require credits.settled.is_empty()
 
   claim received(accounts) - credits.paid_out() == received(old accounts) - (old credits).paid_out()
@@ -498,12 +505,13 @@ fn follow(succession: Succession, edit credits: CreditYear, edit accounts: List<
     :divorce(divorce) => if divorce.shares_of_year(credits.year) is some(shares) {
       credits.pass_on(divorce.member, shares)
     }
-    :transfer(giver, shares) => pass_on_year(edit credits, edit accounts, giver, shares)
+    :transfer(giver, shares) => pass_on_year(date, edit credits, edit accounts, giver, shares)
   }
 }
 
 // The giver's unpaid bills come out first, or passing credits on would be a way to escape them.
 fn pass_on_year(
+  date: Date,
   edit credits: CreditYear,
   edit accounts: List<Account>,
   giver: AccountId,
@@ -525,7 +533,7 @@ fn pass_on_year(
   }
 
   edit balance = accounts[giver].balance
-  balance.receive(credits.take_for_bills(giver, balance.owed))
+  balance.receive(credits.take_for_bills(giver, balance.owed), date)
   credits.pass_on(giver, shares)
 }
 
@@ -574,16 +582,18 @@ fn Ledger.pay_early(edit self, date: Date, member: MemberNumber) {
     if credits.held_by(estate) == 0 { continue }
     payment = early_value(credits, estate, terms, date)
     credits.settle(estate, payment)
-    @accounts[estate].balance.receive(payment)
+    @accounts[estate].balance.receive(payment, date)
   }
 }
 
-fn pay(edit accounts: List<Account>, payouts: [Payout]) {
+fn pay(date: Date, edit accounts: List<Account>, payouts: [Payout]) {
   claim received(accounts) == received(old accounts) + payouts.sum(payout => payout.amount)
   claim have_same_bills(old accounts, accounts)
   claim every id, before in old accounts {
     accounts[id].balance.received() == before.balance.received() + paid_to(id, payouts)
   }
 
-  for payout in payouts { accounts[payout.account].balance.receive(payout.amount) }
+  for payout in payouts {
+    accounts[payout.account].balance.receive(payout.amount, date)
+  }
 }

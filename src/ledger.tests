@@ -287,3 +287,30 @@ test "early payment is only for an estate, on terms that the board has set" {
   ledger.on("2019-01-01", :death("ann"))
   expect ledger.on("2019-01-01", :early_payment("ann")) fails :no_early_terms
 }
+
+// Returns the member's payable money, as "date amount", oldest first.
+fn Ledger.lots(self, member: MemberNumber) -> List<Text> {
+  @balance(member).funds.lots.map(lot => "{lot.since} {lot.amount}")
+}
+
+// Ann is repaid 60.00 in 2020 and 120.00 in 2021, and Bo 40.00 and 80.00.
+fn all_repaid() -> Ledger {
+  var ledger = cooperative()
+  ledger.on("2020-02-29", :repay(2000, 100))
+  ledger.on("2021-06-01", :repay(2001, 100))
+  ledger
+}
+
+test "a check, an offset and a spouse's part each take the oldest money first" {
+  var ledger = all_repaid()
+  event: Event = each(:check("ann", 45), :unpaid_bill("ann", 45), :divorce("ann", "cy", 25))
+  ledger.on("2022-01-01", event)
+  expect ledger.lots("ann") == ["2020-02-29 15.00", "2021-06-01 120.00"]
+}
+
+test "a spouse's or a successor's money starts afresh, and their own keeps its dates" {
+  var ledger = all_repaid()
+  ledger.on("2022-01-01", each(transfer("ann", ["bo"]), :divorce("ann", "bo", 100)))
+  expect ledger.lots("ann").is_empty()
+  expect ledger.lots("bo") == ["2020-02-29 40.00", "2021-06-01 80.00", "2022-01-01 180.00"]
+}

@@ -50,6 +50,9 @@ data Model {
   // What is payable, or if it's negative, what is owed.
   net: [Int; people] = [0; people],
   net_bills: [Int; people] = [0; people],
+
+  // The date of each cent that is payable, oldest first.
+  dates: List<List<Date>> = List.filled(people, List<Date>()),
   issued: [Int; people] = [0; people],
   is_dead: [Bool; people] = [false; people],
   is_closed: [Bool; people] = [false; people],
@@ -149,6 +152,15 @@ fn Model.checks_due(self) -> List<Check> {
   checks
 }
 
+// Whatever a step took from a person was their oldest money, and whatever it brought them is new.
+fn Model.update_dates(edit self, today: Date) {
+  for person, edit dates in @dates {
+    payable = max(@net[person], 0)
+    dates = copy dates.last_items(payable)
+    dates.grow_to(payable, today)
+  }
+}
+
 // Returns false if the step should be refused.
 fn Model.take_step(edit self, date: Date, step: Step) -> Bool {
   match step {
@@ -229,6 +241,7 @@ fn Model.take_step(edit self, date: Date, step: Step) -> Bool {
     }
   }
 
+  @update_dates(date)
   @past.push((date, step))
   true
 }
@@ -275,6 +288,8 @@ fn expect_agreement(ledger: Ledger, model: Model, date: Date) {
     expect account.balance.payable.units == max(model.net[id], 0)
     expect account.balance.offset.units == model.net_bills[id] - owed
     expect account.balance.issued.units == model.issued[id]
+    expect account.balance.funds.lots.flat_map(lot => List.filled(lot.amount.units, lot.since))
+      == model.dates[id]
 
     expect account.number == model.number(id) and account.address == addresses[model.address[id]]
     expect model.numbers[id].all(number => ledger.id(number) == id)
