@@ -4,16 +4,22 @@ import ./events { Refusal }
 import ./funds { Funds }
 import ./money { Amount, Usd }
 
+// A check remembers how old its money was, in case it's voided.
+pub data IssuedCheck { date: Date, amount: Amount, funds: Funds }
+
 // Bills are offset as soon as there is money to meet them, whichever of the two comes first.
 pub type Balance {
-  pub readonly payable: Usd = 0,            // Repaid, and not yet sent or offset.
-  pub readonly issued: Usd = 0,             // Sent by check.
-  pub readonly offset: Usd = 0,             // Kept to meet unpaid bills.
-  pub readonly owed: Amount = 0,            // Unpaid bills that are still open.
-  pub readonly funds: Funds = Funds.new(),  // What is payable, by the day that it became so.
+  pub readonly payable: Usd = 0,                // Repaid, and not yet sent or offset.
+  pub readonly issued: Usd = 0,                 // Sent by checks that aren't void.
+  pub readonly offset: Usd = 0,                 // Kept to meet unpaid bills.
+  pub readonly owed: Amount = 0,                // Unpaid bills that are still open.
+  pub readonly funds: Funds = Funds.new(),      // What is payable, by the day that it became so.
+  pub readonly checks: List<IssuedCheck> = [],  // Those that aren't void, as they were recorded.
 }
   claim @payable >= 0 and @issued >= 0 and @offset >= 0
   claim @payable == @funds.total()
+  claim @issued == @checks.sum(check => Usd(check.amount))
+  claim every check in @checks { check.amount == check.funds.total() }
 
   // Nothing is payable to someone who has unpaid bills.
   claim @payable == 0 or @owed == 0
@@ -71,7 +77,7 @@ pub fn Balance.pay_bill(edit self, amount: Amount) {
   @owed -= amount
 }
 
-pub fn Balance.issue_check(edit self, amount: Amount) {
+pub fn Balance.issue_check(edit self, amount: Amount, date: Date) {
   claim succeeds == (old @owed == 0 and amount <= old @payable)
   claim if fails { self == old self }
   claim if succeeds {
@@ -84,7 +90,27 @@ pub fn Balance.issue_check(edit self, amount: Amount) {
   if amount > @payable { fail Refusal.more_than_payable(@payable) }
   @payable -= amount
   @issued += amount
-  _ = @funds.take_oldest(amount)
+  @checks.push(IssuedCheck { date, amount, funds: @funds.take_oldest(amount) })
+}
+
+// Returns the position in `checks` of the first with that amount and date.
+pub fn Balance.find_check(self, amount: Amount, date: Date) -> Size {
+  @checks.find_where(check => check.date == date and check.amount == amount)
+    else fail Refusal.no_such_check(amount, date)
+}
+
+// Cancels the check at that position. Its money meets unpaid bills, and the rest is payable again.
+pub fn Balance.void_check(edit self, at: Size) {
+  claim @checks == (old @checks).without(at)
+
+  check = @checks.remove(at)
+  offset = min(check.amount, @owed)
+  @issued -= check.amount
+  @owed -= offset
+  @offset += offset
+  @payable += check.amount - offset
+  @funds.merge(check.funds)
+  _ = @funds.take_oldest(offset)
 }
 
 // Gives up some of what is payable, for it to be passed to a spouse or to successors.

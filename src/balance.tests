@@ -11,7 +11,7 @@ test "an unpaid bill is offset from later repayments" {
   balance.add_bill(30)
   balance.receive(20, payday)
   expect balance.totals() == Totals { offset: 20, owed: 10 }
-  expect balance.issue_check(0.01) fails :bills_unpaid(10)
+  expect balance.issue_check(0.01, payday) fails :bills_unpaid(10)
 
   balance.receive(25, payday)
   expect balance.totals() == Totals { payable: 15, offset: 30 }
@@ -21,11 +21,11 @@ test "a bill that arrives before the check is issued is offset too" {
   var balance = Balance.new()
   balance.receive(50, payday)
   balance.add_bill(30)
-  expect balance.issue_check(50) fails :more_than_payable(20)
+  expect balance.issue_check(50, payday) fails :more_than_payable(20)
 
-  balance.issue_check(20)
+  balance.issue_check(20, payday)
   expect balance.totals() == Totals { issued: 20, offset: 30 }
-  expect balance.issue_check(20) fails :more_than_payable(0)
+  expect balance.issue_check(20, payday) fails :more_than_payable(0)
 }
 
 test "a bill that the member paid isn't offset" {

@@ -39,6 +39,8 @@ pub type Event =
   | bill_payment(member: MemberNumber, amount: Amount)
   // The office has issued a check.
   | check(member: MemberNumber, amount: Amount)
+  // The office cancels a check that was never cashed.
+  | void(member: MemberNumber, amount: Amount, check_date: Date)
 
 pub type Refusal =
   | out_of_order(latest: Date)
@@ -62,6 +64,8 @@ pub type Refusal =
   | more_than_owed(owed: Usd)
   | bills_unpaid(owed: Usd)
   | more_than_payable(payable: Usd)
+  | no_such_check(amount: Usd, date: Date)
+  | reaches_early_estate(MemberNumber)
 
 Refusal is Shown {
   fn text(self) -> Text {
@@ -90,6 +94,10 @@ Refusal is Shown {
       :more_than_owed(owed) => "the member owes only {owed}"
       :bills_unpaid(owed) => "no check can be issued while the member owes {owed}"
       :more_than_payable(payable) => "only {payable} is payable to the member"
+      :no_such_check(amount, date) =>
+        "so far the member has no check of {amount} dated {date} that isn't void"
+      :reaches_early_estate(member) =>
+        "the check's money would reach member {member}'s estate, which took early payment"
     }
   }
 }

@@ -62,3 +62,13 @@ pub fn Funds.take_oldest(edit self, amount: Usd) -> Funds {
 
   Funds { lots: taken }
 }
+
+// Adds money that keeps its own dates.
+pub fn Funds.merge(edit self, other: Funds) {
+  claim @total() == (old self).total() + other.total()
+  claim every day: Date {
+    @as_old_as(day) == (old self).as_old_as(day) + other.as_old_as(day)
+  }
+
+  for lot in other.lots { @add(lot.amount, lot.since) }
+}

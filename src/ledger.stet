@@ -2,6 +2,7 @@
 // read what is held and what is payable.
 part ledger_spec
 
+import sorted { SortedMap }
 import time { Date, Year }
 import ./balance { Balance }
 import ./credit_year { AccountId, CreditYear, Payout, Share, Shares, divide, paid_to }
@@ -36,8 +37,9 @@ pub type Ledger {
   pub readonly accounts: List<Account> = [],
   pub readonly years: List<CreditYear> = [],  // Oldest first.
   ids: Map<Text, AccountId> = Map(),
-  successions: List<Succession> = [],                   // Oldest first.
+  successions: List<Succession> = [],  // Oldest first.
   divorces: Set<(Date, AccountId, AccountId)> = Set(),  // The day, member and spouse of each.
+  transfers: Map<AccountId, Size> = Map(),  // Each closed account's place in `successions`.
   terms: Terms? = none,
   latest: Date? = none,
 }
@@ -251,7 +253,8 @@ pub fn Ledger.record(edit self, date: Date, event: Event) fails Refusal {
     :transfer(member, successors) => @transfer(date, @open_id(member), successors)
     :unpaid_bill(member, amount) => @accounts[@id(member)].balance.add_bill(amount)
     :bill_payment(member, amount) => @accounts[@id(member)].balance.pay_bill(amount)
-    :check(member, amount) => @accounts[@id(member)].balance.issue_check(amount)
+    :check(member, amount) => @accounts[@id(member)].balance.issue_check(amount, date)
+    :void(member, amount, check_date) => @void(date, @id(member), amount, check_date)
   }
 
   @latest = date
@@ -341,6 +344,10 @@ fn Ledger.successor_id(self, member: MemberNumber, giver: AccountId) -> AccountI
   id = @open_id(member)
   if id == giver { fail Refusal.own_successor(member) }
   id
+}
+
+fn Ledger.took_early_payment(self, id: AccountId) -> Bool {
+  @years.any(credits => credits.settled.has(id))
 }
 
 fn Ledger.allocate(edit self, date: Date, year: Year, surplus: Amount, billing: [Billing]) {
@@ -453,6 +460,7 @@ fn Ledger.transfer(edit self, date: Date, giver: AccountId, successors: Successo
 
   @pass_on(date, giver, shares)
   @accounts[giver].status = :closed
+  @transfers[giver] = @successions.size
   @successions.push(:transfer(giver, shares))
 }
 
@@ -465,7 +473,7 @@ fn Ledger.pass_on(edit self, date: Date, giver: AccountId, shares: Shares) {
 
   // Even money that is waiting for a check may be from a year that such an estate has settled.
   for share in shares {
-    if @years.any(credits => credits.settled.has(share.account)) {
+    if @took_early_payment(share.account) {
       fail Refusal.took_early_payment(@accounts[share.account].number)
     }
   }
@@ -480,10 +488,8 @@ fn Ledger.pass_on(edit self, date: Date, giver: AccountId, shares: Shares) {
     pass_on_year(date, edit credits, edit @accounts, giver, shares)
   }
 
-  // In a divorce, the member's own part stays where it is, and so keeps its dates.
-  parts = divide(@accounts[giver].balance.payable, shares).filter(part => part.account != giver)
-  @accounts[giver].balance.release(parts.sum(part => part.amount))
-  pay(date, edit @accounts, parts)
+  parts = divide(@accounts[giver].balance.payable, shares)
+  hand_over(date, edit @accounts, giver, parts)
 }
 
 // Applies an earlier succession to a year that has just been allocated.
@@ -584,6 +590,52 @@ fn Ledger.pay_early(edit self, date: Date, member: MemberNumber) {
     credits.settle(estate, payment)
     @accounts[estate].balance.receive(payment, date)
   }
+}
+
+fn Ledger.void(edit self, date: Date, id: AccountId, amount: Amount, check_date: Date) {
+  claim if fails { identical(self, old self) }
+
+  at = @accounts[id].balance.find_check(amount, check_date)
+  parts = @follow_transfers(id, amount)
+  @accounts[id].balance.void_check(at)
+  hand_over(date, edit @accounts, id, parts)
+}
+
+// Returns who ends up with money that comes back to a closed account, and nobody for an open one.
+// Each closed account on the way keeps only what meets its bills.
+fn Ledger.follow_transfers(self, giver: AccountId, amount: Usd) -> List<Payout> {
+  var parts = List<Payout>()
+
+  // The money that each transfer has yet to divide. Nothing is given to a closed account, so a
+  // transfer only adds to later ones, and each has just one turn.
+  var undivided = SortedMap<Size, Usd>()
+  if @transfers.get(giver) is some(first) { _ = undivided.put(first, amount) }
+  while undivided.pop_first() is some(next) {
+    :transfer(closed, shares) = @successions[next.key] else panic("only transfers are listed")
+    offset = min(next.value, Usd(@accounts[closed].balance.owed))
+    parts.push(Payout { account: closed, amount: offset })
+    for part in divide(next.value - offset, shares) {
+      if part.amount == 0 { continue }
+      if @took_early_payment(part.account) {
+        fail Refusal.reaches_early_estate(@accounts[part.account].number)
+      }
+
+      match @transfers.get(part.account) {
+        some(later) => undivided.get_or_insert(later, 0) += part.amount
+        none => parts.push(part)
+      }
+    }
+  }
+
+  parts
+}
+
+// Pays the parts out of the giver's payable money. The giver's own part stays where it is, and so
+// keeps its dates.
+fn hand_over(date: Date, edit accounts: List<Account>, giver: AccountId, parts: [Payout]) {
+  others = parts.filter(part => part.account != giver)
+  accounts[giver].balance.release(others.sum(part => part.amount))
+  pay(date, edit accounts, others)
 }
 
 fn pay(date: Date, edit accounts: List<Account>, payouts: [Payout]) {

@@ -314,3 +314,100 @@ test "a spouse's or a successor's money starts afresh, and their own keeps its d
   expect ledger.lots("ann").is_empty()
   expect ledger.lots("bo") == ["2020-02-29 40.00", "2021-06-01 80.00", "2022-01-01 180.00"]
 }
+
+// Ann has been sent a check for all of her 60.00 from 2020, and 40.00 of her 120.00 from 2021.
+fn with_check() -> Ledger {
+  var ledger = all_repaid()
+  ledger.on("2021-07-01", :check("ann", 100))
+  ledger
+}
+
+fn void(member: MemberNumber, amount: Amount) -> Event { :void(member, amount, day("2021-07-01")) }
+
+fn Ledger.payable(self) -> List<Usd> { @accounts.map(account => account.balance.payable) }
+
+test "a check is voided once, under any number, and its money gets its dates back" {
+  var ledger = with_check()
+  ledger.on("2022-01-01", :move("ann", "", "ann-2"))
+  wrong = each(void("ann", 99), void("bo", 100), :void("ann", 100, day("2021-07-02")))
+  expect ledger.on("2022-01-01", wrong) fails :no_such_check(_, _)
+
+  ledger.on("2022-01-01", void(each("ann", "ann-2"), 100))
+  expect ledger.balance("ann") == all_repaid().balance("ann")
+  expect ledger.on("2022-01-01", void("ann", 100)) fails :no_such_check(100, day("2021-07-01"))
+}
+
+test "of two checks that look alike, the first is voided first" {
+  var ledger = all_repaid()
+  for _ in 0..2 { ledger.on("2021-07-01", :check("ann", 90)) }
+  ledger.on("2022-01-01", void("ann", 90))
+  expect ledger.lots("ann") == ["2020-02-29 60.00", "2021-06-01 30.00"]
+
+  ledger.on("2022-01-01", void("ann", 90))
+  expect ledger.balance("ann") == all_repaid().balance("ann")
+}
+
+test "a voided check's oldest money meets bills, and a divorce since doesn't divide it" {
+  var ledger = with_check()
+  ledger.on("2021-08-01", :divorce("ann", "cy", 50))
+  ledger.on("2021-09-01", :unpaid_bill("ann", 65))
+  ledger.on("2022-01-01", void("ann", 100))
+  expect ledger.lots("ann") == ["2020-02-29 35.00", "2021-06-01 40.00"]
+  expect ledger.payable() == [75, 120, 40, 0] and ledger.balance("ann").offset == 65
+}
+
+test "a closed account's voided check follows its transfers, and meets bills on the way" {
+  var ledger = with_check()
+  ledger.on("2021-08-01", transfer("ann", ["bo", "cy"]))
+  ledger.on("2021-09-01", transfer("cy", ["di"]))
+  for member in ["ann", "cy"] { ledger.on("2021-10-01", :unpaid_bill(member, 10)) }
+  ledger.on("2022-01-01", void("ann", 100))
+  expect ledger.payable() == [0, 205, 0, 75]
+  expect ledger.accounts.map(account => account.balance.offset) == [10, 0, 10, 0]
+  expect ledger.lots("di") == ["2021-09-01 40.00", "2022-01-01 35.00"]
+}
+
+test "what reaches a successor by two routes meets its bills and is divided just once" {
+  var ledger = all_repaid()
+  ledger.add_member("ed", "ed", "")
+  for event in [Event.check("ann", 0.04), :check("ann", 179.96), :check("bo", 120)] {
+    ledger.on("2021-07-01", event)
+  }
+
+  ledger.on("2021-08-01", transfer("ann", each(["bo", "cy"], ["cy", "bo"])))
+  ledger.on("2021-08-01", transfer("cy", ["bo"]))
+  ledger.on("2021-08-01", transfer("bo", ["di", "ed"]))
+  ledger.on("2021-08-01", :unpaid_bill("bo", 0.01))
+  ledger.on("2021-08-01", :unpaid_bill("cy", 0.01))
+  ledger.on("2022-01-01", void("ann", 0.04))
+  expect ledger.payable() == [0, 0, 0, 0.01, 0.01]
+}
+
+test "a void is refused if even a cent would reach an estate that took early payment" {
+  var ledger = with_estate()
+  ledger.on("2021-06-01", :repay(2000, 100))
+  ledger.on("2021-07-01", :check("bo", 0.01))
+  ledger.on("2021-07-01", :check("bo", 0.02))
+  ledger.on("2021-08-01", transfer("bo", ["cy"]))
+  ledger.on("2021-08-01", transfer("cy", ["di", "ann"]))
+  ledger.on("2021-09-01", :early_payment("ann"))
+
+  // The cent would be payable to the estate, meet its bill or pass through it.
+  ledger.on("2021-10-01", each(:unpaid_bill("ann", each(0, 500)), transfer("ann", ["di"])))
+  before = ledger.accounts
+  expect ledger.on("2022-01-01", void("bo", 0.02)) fails :reaches_early_estate("ann")
+  expect ledger.accounts == before
+
+  ledger.on("2022-01-01", void("bo", 0.01))
+  expect ledger.balance("di").payable == before[3].balance.payable + 0.01
+}
+
+test "an estate that took early payment can void its own check, even once it has closed" {
+  var ledger = with_estate()
+  ledger.on("2019-03-01", :early_payment("ann"))
+  ledger.on("2021-07-01", :check("ann", 133.33))
+  owner: MemberNumber = each("ann", "cy")
+  if owner != "ann" { ledger.on("2021-08-01", transfer("ann", [owner])) }
+  ledger.on("2022-01-01", void("ann", 133.33))
+  expect ledger.balance(owner).payable == 133.33
+}
