@@ -36,6 +36,9 @@ type Step =
   | bill(Person, Cents)
   | bill_payment(Person, Cents)
   | check(Person, Cents)
+  | void(Person, Cents, Date)
+
+data PastCheck { person: Person, date: Date, cents: List<Date>, is_void: Bool = false }
 
 data Model {
   held: [[Int; people]; year_count] = [[0; people]; year_count],
@@ -54,6 +57,7 @@ data Model {
   // The date of each cent that is payable, oldest first.
   dates: List<List<Date>> = List.filled(people, List<Date>()),
   issued: [Int; people] = [0; people],
+  checks: List<PastCheck> = [],
   is_dead: [Bool; people] = [false; people],
   is_closed: [Bool; people] = [false; people],
   was_paid_early: [Bool; people] = [false; people],
@@ -152,6 +156,23 @@ fn Model.checks_due(self) -> List<Check> {
   checks
 }
 
+// Returns what each person gets from a voided check, or none if the void should be refused.
+fn Model.gains_from_void(self, person: Int, cents: Int) -> List<Int>? {
+  var gains = List.filled(people, 0)
+  gains[person] = cents
+  for (_, step) in @past {
+    :transfer(giver, heirs) = step else continue
+    if gains[giver] == 0 { continue }
+    for_bills = min(gains[giver], @owed(giver))
+    gains[giver] -= for_bills
+    spread(edit gains, giver, heirs.map(((heir, weight)) => (Int(heir), Int(weight))))
+    gains[giver] = for_bills
+    if heirs.any(((heir, _)) => gains[heir] > 0 and @was_paid_early[heir]) { return none }
+  }
+
+  gains
+}
+
 // Whatever a step took from a person was their oldest money, and whatever it brought them is new.
 fn Model.update_dates(edit self, today: Date) {
   for person, edit dates in @dates {
@@ -238,6 +259,18 @@ fn Model.take_step(edit self, date: Date, step: Step) -> Bool {
       if cents > @net[person] { return false }
       @net[person] -= cents
       @issued[person] += cents
+      @checks.push(PastCheck { person, date, cents: copy @dates[person][..cents] })
+    }
+    :void(person, cents, check_date) => {
+      at = @checks.find_where(check => {
+        (check.person, check.cents.size, check.date, check.is_void)
+          == (person, cents, check_date, false)
+      }) else return false
+
+      for other, gain in (@gains_from_void(person, cents) else return false) { @net[other] += gain }
+      @issued[person] -= cents
+      @checks[at].is_void = true
+      @dates[person] = (@dates[person] + @checks[at].cents).sorted()
     }
   }
 
@@ -271,6 +304,7 @@ fn event(step: Step, known_as: [Text]) -> Event {
     :bill(person, cents) => :unpaid_bill(known_as[person], Usd.units(cents))
     :bill_payment(person, cents) => :bill_payment(known_as[person], Usd.units(cents))
     :check(person, cents) => :check(known_as[person], Usd.units(cents))
+    :void(person, cents, check_date) => :void(known_as[person], Usd.units(cents), check_date)
   }
 }
 
@@ -308,26 +342,35 @@ fn expect_agreement(ledger: Ledger, model: Model, date: Date) {
   }
 }
 
+data Run { ledger: Ledger, model: Model, date: Date, step_count: Int = 0 }
+
 // Each history starts with one year allocated and terms set, so that its steps have something to
 // act on.
-fn expect_same_run(history: List<(u8, Step)>) {
-  var ledger = Ledger.new(), model = Model {}, date = new_year(1)
-  for person, name in names { ledger.add_member(numbers[person], name, addresses[0]) }
+fn Run.new() -> Run {
+  var run = Run { ledger: Ledger.new(), model: Model {}, date: new_year(1) }
+  for person, name in names { run.ledger.add_member(numbers[person], name, addresses[0]) }
+  run.step(0, :allocate(0, 10_001, [5, 4, 3, 2, 1]))
+  run.step(0, :terms(7, 3))
+  run
+}
 
-  opening: List<(u8, Step)> = [(0, :allocate(0, 10_001, [5, 4, 3, 2, 1])), (0, :terms(7, 3))]
-  closing =
-    List<(u8, Step)>.filled_by(year_count, year => (255, :allocate(year, 9_999, [1; people])))
-  for at, (days_later, step) in opening + history + closing {
-    date = date.plus_days(days_later) else panic("histories are short")
-    known_as = model.numbers.map(had => had[(at + days_later) % had.size])
-    if model.take_step(date, step) {
-      ledger.record(date, event(step, known_as))
-    } else {
-      expect ledger.record(date, event(step, known_as)) fails _
-    }
-
-    expect_agreement(ledger, model, date)
+fn Run.step(edit self, days_later: Size, step: Step) {
+  @date = @date.plus_days(days_later) else panic("histories are short")
+  known_as = @model.numbers.map(had => had[(@step_count + days_later) % had.size])
+  if @model.take_step(@date, step) {
+    @ledger.record(@date, event(step, known_as))
+  } else {
+    expect @ledger.record(@date, event(step, known_as)) fails _
   }
+
+  @step_count += 1
+  expect_agreement(@ledger, @model, @date)
+}
+
+fn expect_same_run(history: List<(u8, Step)>) {
+  var run = Run.new()
+  for (days_later, step) in history { run.step(days_later, step) }
+  for year in 0..year_count { run.step(255, :allocate(year, 9_999, [1; people])) }
 }
 
 test "a ledger agrees with a plain model" (history: List<(u8, Step)>) { expect_same_run(history) }
@@ -342,4 +385,43 @@ test "a ledger agrees with the model on days with many divorces" (steps: List<Cr
     :renumber(person) => (u8(0), Step.move(person, 0, people + person))
     :next_day => (u8(1), Step.bill(0, 1))
   }))
+}
+
+// Steps that are drawn blindly seldom name money that is there, so these take their figures from
+// the model.
+type AimedStep =
+  | repay_more
+  | check(Person, WholePercent)
+  | void(which: u8)
+  | bill(Person, cents: u8)
+  | transfer(Person, [(Person, Weight); 2])
+  | early_payment(Person)
+  | other(Step)
+
+fn Run.aim(edit self, days_later: Size, step: AimedStep) {
+  match step {
+    :repay_more => @step(days_later, :repay(0, min(@model.repaid_percent[0] + 10, 100)))
+    :check(person, percent) =>
+      @step(days_later, :check(person, part_of(@model.dates[person].size, percent)))
+    :void(which) => {
+      check = @model.checks[which % @model.checks.size]
+      @step(days_later, :void(check.person, check.cents.size, check.date))
+    }
+    :bill(person, cents) => @step(days_later, :bill(person, cents))
+    :transfer(giver, heirs) => @step(days_later, :transfer(giver, heirs))
+    :early_payment(person) => {
+      @step(days_later, :death(person))
+      @step(0, :early_payment(person))
+    }
+    :other(other) => @step(days_later, other)
+  }
+}
+
+fn part_of(cents: Int, percent: WholePercent) -> Cents { min(cents * percent / 100, 20_000) }
+
+test "a ledger agrees with the model once checks have gone out" (steps: [(u8, AimedStep); 30]) {
+  var run = Run.new()
+  for _ in 0..2 { run.aim(100, :repay_more) }
+  for person in 0..people { run.aim(0, :check(person, 75)) }
+  for (days_later, step) in steps { run.aim(days_later, step) }
 }
