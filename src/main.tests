@@ -440,3 +440,62 @@ test "a missing file or a bad option exits with 2" with scenarios {
     expect run_command("years . --as-of tomorrow").exit_code == 2
   })
 }
+
+fn write_rows(file: Str, header: Str, rows: [Str]) {
+  write_file(file, "{header}\n")
+  for row in rows { append(file, "{row}\n") }
+}
+
+fn printed(header: Str, rows: [Str]) -> CommandResult {
+  CommandResult { exit_code: 0, stdout: "{header}\n" + rows.map(row => "{row}\n").join("") }
+}
+
+const accounts_header = "member,name,status,held,payable,issued,offset,owed"
+
+// Ann, Bo and Cy hold 600.00, 300.00 and 100.00, of which 40% is repaid on 2019-11-01, and the rest
+// two years later. Di holds nothing, and has no address.
+fn with_four_members(history: [Str], checks: [Str], scene: fn()) {
+  with_three_members([], () => {
+    append("members.csv", "4,Di Dunn,\n")
+    correct("billing.csv", "2020", "2010")
+    write_rows("board.csv", "date,decision,year,surplus,percent,wait", [
+      "2011-04-01,allocate,2010,1000.00,,", "2019-11-01,repay,2010,,40,",
+      "2021-11-01,repay,2010,,100,",
+    ])
+    write_rows(
+      "history.csv",
+      "date,member,event,amount,to,shares,percent,address,check_date",
+      history,
+    )
+    write_rows("checks.csv", "date,member,amount", checks)
+    scene()
+  })
+}
+
+test "a void leaves a bill that has since been paid alone, and meets one that hasn't"
+    with scenarios {
+  history = [
+    "2020-03-01,2,unpaid_bill,40.00,,,,,",
+    "2020-04-01,2,bill_payment,40.00,,,,,",
+    "2020-05-01,2,unpaid_bill,25.00,,,,,",
+    "2020-05-15,2,move,,22,,,7 Hill Rd,",
+    "2020-06-01,22,void,120.00,,,,,2019-11-15",
+  ]
+  with_four_members(history, ["2019-11-15,1,240.00", "2019-11-15,2,120.00"], () => {
+    expect run_command("accounts . --as-of 2020-06-01") == printed(accounts_header, [
+      "1,Ann Alder,active,360.00,0.00,240.00,0.00,0.00",
+      "22,Bo Birch,active,180.00,95.00,0.00,25.00,0.00",
+      "3,Cy Cole,active,60.00,40.00,0.00,0.00,0.00",
+      "4,Di Dunn,active,0.00,0.00,0.00,0.00,0.00",
+    ])
+  })
+}
+
+test "a void that is entered twice doesn't cancel another day's check" with scenarios {
+  history = ["2020-06-01,1,void,120.00,,,,,2019-11-15", "2020-06-02,1,void,120.00,,,,,2019-11-15"]
+  with_four_members(history, ["2019-11-15,1,120.00", "2019-11-16,1,120.00"], () => {
+    expect run_command("accounts . --as-of 2020-07-01") == refused(
+      "history.csv, line 3: so far the member has no check of 120.00 dated 2019-11-15 that isn't void"
+    )
+  })
+}

@@ -52,7 +52,7 @@ test "a byte-order mark, CR LF and spaces around cells are accepted" {
   }) == "no problem"
 }
 
-test "a check is voided by clearing its row in a spreadsheet" {
+test "a row that was cleared in a spreadsheet records no check" {
   ledger = load_on("2020-06-01", Files { ..sample, checks: "date,member,amount\n,,\n" })
   expect ledger.accounts[0].balance.payable == 50
 }
@@ -364,4 +364,20 @@ test "each column that some kind of row needs is named when it's missing" {
 
   expect message.starts_with(file)
   expect message.ends_with(": {column}: this kind of row needs that column in the header")
+}
+
+fn void_problem(row: Str) -> Text {
+  problem(Files { ..sample, history: "date,member,event,amount,check_date\n{row}\n" })
+}
+
+test "a void needs its check's amount and date, and has to come after that day" {
+  expect void_problem("2020-06-02,007,void,50,2020-06-01") == "no problem"
+  expect void_problem("2020-06-01,007,void,50,2020-06-01")
+    == "history.csv, line 2: so far the member has no check of 50.00 dated 2020-06-01 that isn't void"
+  expect void_problem("2020-06-02,007,void,,2020-06-01").starts_with("history.csv, line 2: amount:")
+  expect void_problem("2020-06-02,007,void,50,").starts_with("history.csv, line 2: check_date:")
+  expect void_problem("2020-06-02,007,unpaid_bill,50,2020-06-01")
+    == "history.csv, line 2: check_date: must be blank in this kind of row"
+  expect problem(Files { ..sample, history: "{sample.history}2020-06-02,007,void,50,\n" })
+    == "history.csv, line 3: check_date: this kind of row needs that column in the header"
 }
