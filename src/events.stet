@@ -1,6 +1,7 @@
 // What the office tells a ledger, and the reasons for which it can be refused.
 import time { Date, Year }
 import ./discount { Terms }
+import ./dormancy { Wait }
 import ./money { Amount, Percent, Usd }
 
 // Text, since leading zeros and letters are common in member numbers.
@@ -24,6 +25,8 @@ pub type Event =
   | repay(year: Year, percent: Percent)
   // The board sets the terms of early payments from now on.
   | early_terms(terms: Terms)
+  // The board sets how long all money waits, old and new, before it can be unclaimed.
+  | dormancy(wait: Wait)
   // The member has a new address, which is blank if it's unknown, and perhaps a new number.
   | move(member: MemberNumber, address: Text, new_number: MemberNumber?)
   // The member keeps the account, and the spouse gets this much of what it has earned so far.
@@ -66,6 +69,7 @@ pub type Refusal =
   | more_than_payable(payable: Usd)
   | no_such_check(amount: Usd, date: Date)
   | reaches_early_estate(MemberNumber)
+  | no_dormancy
 
 Refusal is Shown {
   fn text(self) -> Text {
@@ -98,6 +102,7 @@ Refusal is Shown {
         "so far the member has no check of {amount} dated {date} that isn't void"
       :reaches_early_estate(member) =>
         "the check's money would reach member {member}'s estate, which took early payment"
+      :no_dormancy => "the board hasn't set a dormancy by that day"
     }
   }
 }

@@ -1,5 +1,6 @@
 // Money that knows its age.
 import time { Date }
+import ./dormancy { Wait, cutoff, has_waited }
 import ./money { Usd }
 
 // The money that became payable on one day.
@@ -18,6 +19,18 @@ pub spec fn Funds.total(self) -> Usd { @lots.sum(lot => lot.amount) }
 // How much of the money is dated `day` or earlier.
 pub spec fn Funds.as_old_as(self, day: Date) -> Usd {
   @lots.sum(lot => if lot.since <= day { lot.amount } else { 0 })
+}
+
+// How much of the money has waited that long by `date`.
+pub spec fn Funds.waited(self, wait: Wait, date: Date) -> Usd {
+  @lots.sum(lot => if has_waited(lot.since, wait, date) { lot.amount } else { 0 })
+}
+
+pub fn Funds.dormant(self, wait: Wait, date: Date) -> Usd {
+  claim result == @waited(wait, date) and 0 <= result <= @total()
+
+  last = cutoff(wait, date) else return 0
+  @lots.sum(lot => if lot.since <= last { lot.amount } else { 0 })
 }
 
 pub fn Funds.add(edit self, amount: Usd, since: Date) {

@@ -8,6 +8,7 @@ import ./balance { Balance }
 import ./credit_year { AccountId, CreditYear, Payout, Share, Shares, divide, paid_to }
 import ./discount { Terms, present_value }
 import ./divorce { Divorce }
+import ./dormancy { Wait }
 import ./events { Billing, Event, MemberNumber, Name, Refusal, Successors }
 import ./money { Amount, Percent, Usd }
 
@@ -16,12 +17,22 @@ pub type Status = active | estate | closed
 pub data Account {
   number: MemberNumber,
   name: Name,
-  address: Text,  // Blank if the office doesn't know where the member lives.
+  address: Text,              // Blank if the office doesn't know where the member lives.
+  former_address: Text = "",  // The last of their earlier addresses that wasn't blank, if any.
   status: Status = :active,
   balance: Balance = Balance.new(),
 }
 
 pub data Check { member: MemberNumber, payee: Text, address: Text, amount: Usd }
+
+// An account's unclaimed money, the oldest of which is dated `since`.
+pub data Unclaimed {
+  member: MemberNumber,
+  owner: Text,
+  last_address: Text,
+  since: Date,
+  amount: Usd,
+}
 
 // What an estate would be paid for its credits, and how much of that would go to its unpaid bills.
 pub data Offer { face: Usd, payment: Usd, offset: Usd }
@@ -41,6 +52,7 @@ pub type Ledger {
   divorces: Set<(Date, AccountId, AccountId)> = Set(),  // The day, member and spouse of each.
   transfers: Map<AccountId, Size> = Map(),  // Each closed account's place in `successions`.
   terms: Terms? = none,
+  wait: Wait? = none,
   latest: Date? = none,
 }
   // Every cent that has been paid out of a year's credits is payable, was offset or was sent.
@@ -246,6 +258,7 @@ pub fn Ledger.record(edit self, date: Date, event: Event) fails Refusal {
     :allocate(year, surplus, billing) => @allocate(date, year, surplus, billing)
     :repay(year, percent) => @repay(date, year, percent)
     :early_terms(terms) => @terms = terms
+    :dormancy(wait) => @wait = wait
     :move(member, address, new_number) => @move(@id(member), address, new_number)
     :divorce(member, spouse, percent) => @divorce(date, @active_id(member), spouse, percent)
     :death(member) => @accounts[@active_id(member)].status = :estate
@@ -269,8 +282,11 @@ pub fn Account.check_due(self) -> Check? {
   }
 
   if @balance.payable == 0 or @address.is_blank() { return none }
-  payee = if @status is :estate { "Estate of {@name}" } else { @name }
-  Check { member: @number, payee, address: @address, amount: @balance.payable }
+  Check { member: @number, payee: @payee(), address: @address, amount: @balance.payable }
+}
+
+fn Account.payee(self) -> Text {
+  if @status is :estate { "Estate of {@name}" } else { @name }
 }
 
 pub fn Ledger.checks_due(self) -> List<Check> {
@@ -300,6 +316,20 @@ pub fn Ledger.checks_due(self) -> List<Check> {
   }
 
   @accounts.filter_map(account => account.check_due())
+}
+
+fn Account.unclaimed(self, wait: Wait, date: Date) -> Unclaimed? {
+  if not @address.is_blank() { return none }
+  amount = @balance.funds.dormant(wait, date)
+  if amount == 0 { return none }
+  since = @balance.funds.lots[0].since
+  Unclaimed { member: @number, owner: @payee(), last_address: @former_address, since, amount }
+}
+
+// Returns the money that is unclaimed on that date, if nothing more happens before then.
+pub fn Ledger.unclaimed(self, date: Date) -> List<Unclaimed> fails Refusal {
+  wait = @wait else fail :no_dormancy
+  @accounts.filter_map(account => account.unclaimed(wait, date))
 }
 
 // Returns what `early_payment` would pay the estate on that date.
@@ -415,7 +445,9 @@ fn Ledger.move(edit self, id: AccountId, address: Str, new_number: MemberNumber?
     @accounts[id].number = number
   }
 
-  @accounts[id].address = address
+  edit account = @accounts[id]
+  if not account.address.is_blank() { account.former_address = account.address }
+  account.address = address
 }
 
 fn Ledger.divorce(

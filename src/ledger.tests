@@ -411,3 +411,55 @@ test "an estate that took early payment can void its own check, even once it has
   ledger.on("2022-01-01", void("ann", 133.33))
   expect ledger.balance(owner).payable == 133.33
 }
+
+fn Ledger.unclaimed_on(self, date: Str) -> List<Usd> {
+  @unclaimed(day(date)).map(row => row.amount)
+}
+
+test "money is unclaimed from its anniversary, by the board's latest wait" {
+  var ledger = all_repaid()
+  ledger.on("2022-01-01", :move("ann", "", none))
+  expect ledger.unclaimed_on("2200-01-01") fails :no_dormancy
+
+  ledger.on("2022-01-01", :dormancy(4))
+  expect ledger.unclaimed_on("2024-02-28").is_empty() and ledger.unclaimed_on("2024-02-29") == [60]
+
+  ledger.on("2022-01-01", :dormancy(3))
+  expect ledger.unclaimed_on("2023-02-28").is_empty() and ledger.unclaimed_on("2023-03-01") == [60]
+  expect ledger.unclaimed_on("2024-05-31") == [60] and ledger.unclaimed_on("2024-06-01") == [180]
+
+  ledger.on("2024-06-01", :move("ann", "7 Hill Rd", none))
+  expect ledger.unclaimed_on("2024-06-01").is_empty()
+}
+
+test "a wait can reach past either end of the calendar" {
+  year: Year = each(1, 9999)
+  date = Date { year, month: 12, day: 31 }
+  var ledger = Ledger.new()
+  ledger.add_member("ann", "ann", "")
+  for event in [allocation(year, 5, [("ann", 1)]), :repay(year, 100), :dormancy(100)] {
+    ledger.record(date, event)
+  }
+
+  expect ledger.unclaimed(date).is_empty()
+}
+
+test "unclaimed money is listed at the last address that wasn't blank" {
+  var ledger = all_repaid()
+  ledger.on("2022-01-01", :dormancy(1))
+  ledger.on("2022-01-01", :death("ann"))
+  for address in ["", "7 Hill Rd", " ", ""] {
+    ledger.on("2022-01-01", :move("ann", address, "ann-2"))
+  }
+
+  since = day("2020-02-29")
+  expect ledger.unclaimed(day("2030-01-01")) == [
+    Unclaimed {
+      member: "ann-2",
+      owner: "Estate of ann",
+      last_address: "7 Hill Rd",
+      since,
+      amount: 180,
+    },
+  ]
+}

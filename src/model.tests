@@ -3,7 +3,7 @@
 import time { Date }
 import ./discount { Terms }
 import ./events { Billing, Event, MemberNumber, Successor }
-import ./ledger { Check, Ledger, Offer }
+import ./ledger { Check, Ledger, Offer, Unclaimed }
 import ./money { Percent, Usd }
 
 const people = 5
@@ -23,11 +23,13 @@ type YearIndex = Int where 0 <= it < year_count
 type Cents = Int where 0 <= it <= 20_000
 type WholePercent = Int where 0 <= it <= 100
 type Weight = Int where 1 <= it <= 3
+type ShortWait = Int where 1 <= it <= 4
 
 type Step =
   | allocate(YearIndex, Cents, [Cents; people])
   | repay(YearIndex, WholePercent)
   | terms(WholePercent, YearIndex)
+  | dormancy(ShortWait)
   | move(Person, AddressIndex, NumberIndex?)
   | divorce(Person, Person, WholePercent)
   | death(Person)
@@ -49,6 +51,7 @@ data Model {
   // Every number that each person has had, with the present one last.
   numbers: List<List<Text>> = List.filled_by(people, person => [numbers[person]]),
   address: [AddressIndex; people] = [0; people],
+  last_address: [AddressIndex; people] = [0; people],
 
   // What is payable, or if it's negative, what is owed.
   net: [Int; people] = [0; people],
@@ -62,6 +65,7 @@ data Model {
   is_closed: [Bool; people] = [false; people],
   was_paid_early: [Bool; people] = [false; people],
   terms: (Int, Int)? = none,
+  wait: Int? = none,
   past: List<(Date, Step)> = [],
 }
 
@@ -94,6 +98,8 @@ fn Model.number(self, person: Int) -> Text {
 }
 
 fn Model.owed(self, person: Int) -> Int { max(-@net[person], 0) }
+
+fn Model.is_lost(self, person: Int) -> Bool { addresses[@address[person]] is "" | " " }
 
 fn Model.meet_bills(edit self, year: Int, person: Int) {
   taken = min(@owed(person), @held[year][person])
@@ -148,12 +154,38 @@ fn Model.checks_due(self) -> List<Check> {
   var checks = List<Check>()
   for person, name in names {
     address = addresses[@address[person]]
-    if @net[person] <= 0 or address == "" or address == " " { continue }
+    if @net[person] <= 0 or @is_lost(person) { continue }
     payee = if @is_dead[person] { "Estate of {name}" } else { name }
     checks.push(Check { member: @number(person), payee, address, amount: Usd.units(@net[person]) })
   }
 
   checks
+}
+
+fn Model.unclaimed_cents(self, person: Int, today: Date) -> Int {
+  wait = @wait else return 0
+  if not @is_lost(person) { return 0 }
+  @dates[person].count(since => {
+    year = since.year + wait
+    (Date.of(year, since.month, since.day) else Date { year, month: 3, day: 1 }) <= today
+  })
+}
+
+fn Model.unclaimed(self, today: Date) -> List<Unclaimed> {
+  var rows = List<Unclaimed>()
+  for person, name in names {
+    cents = @unclaimed_cents(person, today)
+    if cents == 0 { continue }
+    rows.push(Unclaimed {
+      member: @number(person),
+      owner: if @is_dead[person] { "Estate of {name}" } else { name },
+      last_address: addresses[@last_address[person]],
+      since: @dates[person][0],
+      amount: Usd.units(cents),
+    })
+  }
+
+  rows
 }
 
 // Returns what each person gets from a voided check, or none if the void should be refused.
@@ -207,6 +239,7 @@ fn Model.take_step(edit self, date: Date, step: Step) -> Bool {
       }
     }
     :terms(rate, cycle) => @terms = (rate, cycle)
+    :dormancy(wait) => @wait = wait
     :move(person, address, new_number) => {
       if new_number is some(at) {
         for other, had in @numbers {
@@ -217,6 +250,7 @@ fn Model.take_step(edit self, date: Date, step: Step) -> Bool {
       }
 
       @address[person] = address
+      if not @is_lost(person) { @last_address[person] = address }
     }
     :divorce(member, spouse, percent) => {
       if @is_dead[member] or @is_closed[member] or not @can_succeed(spouse, member) { return false }
@@ -291,6 +325,7 @@ fn event(step: Step, known_as: [Text]) -> Event {
     )
     :repay(year, percent) => :repay(first_year + year, Percent(percent))
     :terms(rate, cycle) => :early_terms(Terms { rate: Percent(rate), cycle })
+    :dormancy(wait) => :dormancy(wait)
     :move(person, address, new_number) =>
       :move(known_as[person], addresses[address], new_number.map(at => MemberNumber(numbers[at])))
     :divorce(member, spouse, percent) =>
@@ -309,6 +344,12 @@ fn event(step: Step, known_as: [Text]) -> Event {
 }
 
 fn expect_agreement(ledger: Ledger, model: Model, date: Date) {
+  if model.wait is none {
+    expect ledger.unclaimed(date) fails :no_dormancy
+  } else {
+    expect ledger.unclaimed(date) == model.unclaimed(date)
+  }
+
   expect ledger.checks_due() == model.checks_due()
   expect ledger.years.size == model.is_allocated.count(it_is => it_is)
   expect ledger.years.sum(credits => credits.discounts).units == model.discounts
@@ -423,5 +464,7 @@ test "a ledger agrees with the model once checks have gone out" (steps: [(u8, Ai
   var run = Run.new()
   for _ in 0..2 { run.aim(100, :repay_more) }
   for person in 0..people { run.aim(0, :check(person, 75)) }
+  for person in 1..people { run.step(0, :move(person, 2, none)) }
+  run.step(0, :dormancy(1))
   for (days_later, step) in steps { run.aim(days_later, step) }
 }

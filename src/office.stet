@@ -2,6 +2,7 @@
 import csv
 import time { Date, Year }
 import ./discount { Cycle, Terms }
+import ./dormancy { Wait }
 import ./events { Billing, Event, MemberNumber, Name, Refusal, Successor, Successors, Weight }
 import ./ledger { Ledger }
 import ./money { Amount, Percent }
@@ -26,12 +27,13 @@ data CheckRow is csv.Csv { date: Date, member: MemberNumber, amount: Amount }
 
 // A row of board.csv or history.csv says what kind it is, and the kind says which other cells it
 // has.
-type Decision = allocate | repay | early_terms
+type Decision = allocate | repay | early_terms | dormancy
 data BoardRow is csv.Csv { date: Date, decision: Decision }
-const board_details: List<Text> = ["year", "surplus", "percent", "rate", "cycle"]
+const board_details: List<Text> = ["year", "surplus", "percent", "rate", "cycle", "wait"]
 data Allocation is csv.Csv { year: Year, surplus: Amount }
 data Repayment is csv.Csv { year: Year, percent: Percent }
 data EarlyTerms is csv.Csv { rate: Percent, cycle: Cycle }
+data Dormancy is csv.Csv { wait: Wait }
 
 type Change = move | divorce | death | early_payment | transfer | unpaid_bill | bill_payment | void
 data HistoryRow is csv.Csv { date: Date, member: MemberNumber, event: Change }
@@ -179,6 +181,7 @@ fn read_board(text: Str, take billing: Map<Year, List<Billing>>) -> List<Entry> 
         EarlyTerms { rate, cycle } = details<EarlyTerms>(cells, board_details)
         :early_terms(Terms { rate, cycle })
       }
+      :dormancy => :dormancy(details<Dormancy>(cells, board_details).wait)
     }
 
     entries.push(Entry { date: row.date, event, file: "board.csv", line: cells.line })

@@ -98,7 +98,7 @@ test "a bad row is reported with its file and line" {
   expect board_problem("2021-02-30,allocate,2001,1,")
     == "board.csv, line 4: date: must be a date, such as 2026-01-02"
   expect board_problem("2021-01-01,forgive,2001,1,")
-    == "board.csv, line 4: decision: must be one of the allowed values (allocate, repay, early_terms)"
+    == "board.csv, line 4: decision: must be one of the allowed values (allocate, repay, early_terms, dormancy)"
   expect board_problem("2021-01-01,allocate,2001,1,000,")
     == "board.csv, line 4: a row has a different number of cells than the header"
   expect board_problem("2021-01-01,allocate,2000,1,")
@@ -380,4 +380,19 @@ test "a void needs its check's amount and date, and has to come after that day" 
     == "history.csv, line 2: check_date: must be blank in this kind of row"
   expect problem(Files { ..sample, history: "{sample.history}2020-06-02,007,void,50,\n" })
     == "history.csv, line 3: check_date: this kind of row needs that column in the header"
+}
+
+fn wait_problem(row: Str) -> Text {
+  board = "date,decision,year,surplus,wait\n{row}\n"
+  problem(Files { ..sample, board, checks: "date,member,amount\n" })
+}
+
+test "a dormancy needs a wait of 1 to 100 whole years, and no other decision takes one" {
+  expect wait_problem("2015-01-01,dormancy,,,{each(1, 100)}") == "no problem"
+  expect wait_problem("2015-01-01,dormancy,,,{each("", "0", "101", "2.5")}")
+    .starts_with("board.csv, line 2: wait: ")
+  expect wait_problem("2015-01-01,allocate,2000,100,3")
+    == "board.csv, line 2: wait: must be blank in this kind of row"
+  expect board_problem("2015-01-01,dormancy,,,")
+    == "board.csv, line 4: wait: this kind of row needs that column in the header"
 }
