@@ -5,6 +5,7 @@ import system
 import time { Date }
 import zone
 import ./events
+import ./ledger { Ledger }
 import ./office
 import ./reports
 
@@ -16,16 +17,31 @@ data Options {
 }
 
 type Report =
-  | holdings(folder: cli.File)  // each member's credits, by year
-  | accounts(folder: cli.File)  // each member's totals, with debts offset and still owed
-  | years(folder: cli.File)     // what became of each year's surplus
-  | offers(folder: cli.File)    // what each estate would be paid early
-  | checks(folder: cli.File)    // the checks now due
+  | holdings(folder: cli.File)   // each member's credits, by year
+  | accounts(folder: cli.File)   // each member's totals, with debts offset and still owed
+  | years(folder: cli.File)      // what became of each year's surplus
+  | offers(folder: cli.File)     // what each estate would be paid early
+  | checks(folder: cli.File)     // the checks now due
+  | unclaimed(folder: cli.File)  // the money now due to the state
 
 Options is cli.Cli { as_of as "--as-of DATE", report as "COMMAND" }
 
-data AlreadyIssued { date: Date }
-data BilledLater { date: Date }
+table LaterRow | news: Str {
+  check        | "checks were issued on"
+  bill         | "an unpaid bill is dated"
+}
+
+data TooEarly { row: LaterRow, date: Date }
+
+fn TooEarly.message(self, report: Report) -> Text {
+  subject = match (report, @row) {
+    (:unclaimed(_), _) => "no unclaimed money"
+    (_, :check) => "none"
+    else => "no checks"
+  }
+
+  "{@row.news} {@date}, so {subject} can be listed for an earlier day"
+}
 
 fn read_files(folder: cli.File) -> office.Files {
   path = folder.path()
@@ -42,6 +58,7 @@ fn today() -> Date { zone.local(system.time_zone()).to_local(Clock.now()).date }
 
 fn run(options: Options) -> Text {
   claim never uses reports.checks except [checks_report]
+  claim never uses reports.unclaimed except [unclaimed_report]
 
   date = options.as_of else today()
   match options.report {
@@ -50,21 +67,35 @@ fn run(options: Options) -> Text {
     :years(folder) => reports.years(office.load(read_files(folder), date))
     :offers(folder) => reports.offers(office.load(read_files(folder), date), date)
     :checks(folder) => checks_report(read_files(folder), date)
+    :unclaimed(folder) => unclaimed_report(read_files(folder), date)
   }
 }
 
-// A list for an earlier day could repeat checks that have since been issued, or pay a member who
-// has since been billed.
+// A list for an earlier day could repeat money that has since been sent, or send the money of a
+// member who has since been billed.
+fn load_to_pay(files: office.Files, date: Date) -> Ledger {
+  claim if succeeds { office.has_no_bill_after(files, date) }
+
+  refuse_before(:check, office.last_check_date(files), date)
+  ledger = office.load(files, date)
+  refuse_before(:bill, office.last_bill_date(files), date)
+  ledger
+}
+
+fn refuse_before(row: LaterRow, last_date: Date?, date: Date) {
+  if last_date is some(last) and last > date { fail TooEarly { row, date: last } }
+}
+
 fn checks_report(files: office.Files, date: Date) -> Text {
   claim if succeeds { office.has_no_bill_after(files, date) }
 
-  if office.last_check_date(files) is some(last) and last > date {
-    fail AlreadyIssued { date: last }
-  }
+  reports.checks(load_to_pay(files, date), date)
+}
 
-  ledger = office.load(files, date)
-  if office.last_bill_date(files) is some(last) and last > date { fail BilledLater { date: last } }
-  reports.checks(ledger, date)
+fn unclaimed_report(files: office.Files, date: Date) -> Text {
+  claim if succeeds { office.has_no_bill_after(files, date) }
+
+  reports.unclaimed(load_to_pay(files, date), date)
 }
 
 fn complain(exit_code: u8, message: Str) -> u8 {
@@ -77,12 +108,7 @@ fn main() -> u8 {
     return match failure {
       office.Problem(problem) => complain(1, "{problem}")
       events.Refusal(refusal) => complain(1, "{refusal}")
-      AlreadyIssued(last) =>
-        complain(1, "checks were issued on {last.date}, so none can be listed for an earlier day")
-      BilledLater(last) => complain(
-        1,
-        "an unpaid bill is dated {last.date}, so no checks can be listed for an earlier day",
-      )
+      TooEarly(early) => complain(1, early.message(options.report))
       io.Error(e) => complain(2, "{e}")
       zone.UnknownZone(_) => complain(2, "the local time zone is unknown, so give --as-of")
     }

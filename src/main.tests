@@ -499,3 +499,80 @@ test "a void that is entered twice doesn't cancel another day's check" with scen
     )
   })
 }
+
+const unclaimed_header = "date,member,owner,last_address,since,amount"
+
+// Sets a wait of three years, from 2015.
+fn set_dormancy(remitted: [Str]) {
+  append("board.csv", "2015-01-01,dormancy,,,,3\n")
+  write_rows("remitted.csv", "date,member,amount", remitted)
+}
+
+// Ann and Cy's estate can't be found, and Ann's check has come back.
+fn with_lost_members(remitted: [Str], scene: fn()) {
+  history = [
+    "2020-01-06,3,death,,,,,,",
+    "2022-01-10,3,move,,,,,,",
+    "2022-05-01,1,void,600.00,,,,,2021-11-15",
+    "2022-05-01,1,move,,,,,,",
+    "2022-06-01,1,unpaid_bill,50.00,,,,,",
+  ]
+  with_four_members(history, ["2021-11-15,1,600.00", "2021-11-15,3,15.00"], () => {
+    set_dormancy(remitted)
+    scene()
+  })
+}
+
+test "what checks and bills left of the oldest money is unclaimed on its anniversary"
+    with scenarios {
+  with_lost_members([], () => {
+    expect run_command("unclaimed . --as-of 2022-10-31") == printed(unclaimed_header, [])
+    expect run_command("unclaimed . --as-of 2022-11-01") == printed(unclaimed_header, [
+      "2022-11-01,1,Ann Alder,4 Mill Rd,2019-11-01,190.00",
+      "2022-11-01,3,Estate of Cy Cole,2 Oak St,2019-11-01,25.00",
+    ])
+  })
+}
+
+test "money from February 29 is unclaimed on March 1, and a spouse's waits afresh" with scenarios {
+  history = [
+    "2022-01-10,1,divorce,,4,,25,,",
+    "2022-02-01,1,move,,11,,,7 Hill Rd,",
+    "2022-08-01,11,move,,,,,,",
+  ]
+  with_four_members(history, [], () => {
+    set_dormancy([])
+    correct("board.csv", "2019-11-01", "2020-02-29")
+    expect run_command("unclaimed . --as-of 2023-02-28") == printed(unclaimed_header, [])
+    expect run_command("unclaimed . --as-of 2023-03-01")
+      == printed(unclaimed_header, ["2023-03-01,11,Ann Alder,7 Hill Rd,2020-02-29,90.00"])
+    expect run_command("unclaimed . --as-of 2025-01-10") == printed(unclaimed_header, [
+      "2025-01-10,11,Ann Alder,7 Hill Rd,2020-02-29,450.00",
+      "2025-01-10,4,Di Dunn,,2022-01-10,150.00",
+    ])
+  })
+}
+
+test "the unclaimed report is refused until the board has set a dormancy" with scenarios {
+  with_four_members([], [], () => {
+    no_dormancy = refused("the board hasn't set a dormancy by that day")
+    expect run_command("unclaimed . --as-of 2030-01-01") == no_dormancy
+
+    set_dormancy([])
+    expect run_command("unclaimed . --as-of 2014-12-31") == no_dormancy
+    expect run_command("unclaimed . --as-of 2015-01-01") == printed(unclaimed_header, [])
+  })
+}
+
+test "no money is listed for a day before a check, even a void one, or a bill" with scenarios {
+  with_lost_members([], () => {
+    ending = "can be listed for an earlier day"
+    expect run_command("checks . --as-of 2021-11-14")
+      == refused("checks were issued on 2021-11-15, so none {ending}")
+    expect run_command("unclaimed . --as-of 2021-11-14")
+      == refused("checks were issued on 2021-11-15, so no unclaimed money {ending}")
+    expect run_command("unclaimed . --as-of 2022-05-31")
+      == refused("an unpaid bill is dated 2022-06-01, so no unclaimed money {ending}")
+    expect run_command("unclaimed . --as-of 2022-06-01") == printed(unclaimed_header, [])
+  })
+}

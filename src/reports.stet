@@ -75,6 +75,23 @@ pub fn checks(ledger: Ledger, date: Date) -> Text {
   sheet.take_text()
 }
 
+// The rows can be added to remitted.csv as they are, once the money has gone to the state.
+pub fn unclaimed(ledger: Ledger, date: Date) -> Text {
+  var sheet = new_sheet(["date", "member", "owner", "last_address", "since", "amount"])
+  for row in ledger.unclaimed(date) {
+    sheet.write_row([
+      "{date}",
+      row.member,
+      row.owner,
+      row.last_address,
+      "{row.since}",
+      "{row.amount}",
+    ])
+  }
+
+  sheet.take_text()
+}
+
 fn new_sheet(header: [Text]) -> csv.Writer {
   var sheet = csv.Writer.for_people(',', line_ending: :lf)
   sheet.write_row(header)
