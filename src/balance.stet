@@ -12,11 +12,12 @@ pub type Balance {
   pub readonly payable: Usd = 0,                // Repaid, and not yet sent or offset.
   pub readonly issued: Usd = 0,                 // Sent by checks that aren't void.
   pub readonly offset: Usd = 0,                 // Kept to meet unpaid bills.
+  pub readonly remitted: Usd = 0,               // Sent to the state.
   pub readonly owed: Amount = 0,                // Unpaid bills that are still open.
   pub readonly funds: Funds = Funds.new(),      // What is payable, by the day that it became so.
   pub readonly checks: List<IssuedCheck> = [],  // Those that aren't void, as they were recorded.
 }
-  claim @payable >= 0 and @issued >= 0 and @offset >= 0
+  claim @payable >= 0 and @issued >= 0 and @offset >= 0 and @remitted >= 0
   claim @payable == @funds.total()
   claim @issued == @checks.sum(check => Usd(check.amount))
   claim every check in @checks { check.amount == check.funds.total() }
@@ -27,7 +28,7 @@ pub type Balance {
 pub fn Balance.new() -> Balance { Balance {} }
 
 // All the money that the account has had from its credits.
-pub spec fn Balance.received(self) -> Usd { @payable + @offset + @issued }
+pub spec fn Balance.received(self) -> Usd { @payable + @offset + @issued + @remitted }
 
 // All the bills that the member hasn't paid themselves.
 pub spec fn Balance.net_bills(self) -> Usd { @owed + @offset }
@@ -113,7 +114,15 @@ pub fn Balance.void_check(edit self, at: Size) {
   _ = @funds.take_oldest(offset)
 }
 
-// Gives up some of what is payable, for it to be passed to a spouse or to successors.
+// Records that the oldest of what is payable has gone to the state.
+pub fn Balance.remit(edit self, amount: Amount) {
+  require amount <= @payable
+
+  @release(amount)
+  @remitted += amount
+}
+
+// Gives up the oldest of what is payable, for it to go to someone else.
 pub fn Balance.release(edit self, amount: Usd) {
   require 0 <= amount <= @payable
 

@@ -44,6 +44,8 @@ pub type Event =
   | check(member: MemberNumber, amount: Amount)
   // The office cancels a check that was never cashed.
   | void(member: MemberNumber, amount: Amount, check_date: Date)
+  // The office has sent some of the member's unclaimed money to the state.
+  | remittance(member: MemberNumber, amount: Amount)
 
 pub type Refusal =
   | out_of_order(latest: Date)
@@ -70,6 +72,7 @@ pub type Refusal =
   | no_such_check(amount: Usd, date: Date)
   | reaches_early_estate(MemberNumber)
   | no_dormancy
+  | more_than_unclaimed(unclaimed: Usd)
 
 Refusal is Shown {
   fn text(self) -> Text {
@@ -103,6 +106,7 @@ Refusal is Shown {
       :reaches_early_estate(member) =>
         "the check's money would reach member {member}'s estate, which took early payment"
       :no_dormancy => "the board hasn't set a dormancy by that day"
+      :more_than_unclaimed(unclaimed) => "only {unclaimed} of the member's money is unclaimed"
     }
   }
 }

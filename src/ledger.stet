@@ -55,7 +55,8 @@ pub type Ledger {
   wait: Wait? = none,
   latest: Date? = none,
 }
-  // Every cent that has been paid out of a year's credits is payable, was offset or was sent.
+  // Every cent that has been paid out of a year's credits is in exactly one place: payable, offset,
+  // in a check that isn't void, or remitted.
   claim paid_out(@years) == received(@accounts)
 
   // No year is allocated twice.
@@ -268,6 +269,7 @@ pub fn Ledger.record(edit self, date: Date, event: Event) fails Refusal {
     :bill_payment(member, amount) => @accounts[@id(member)].balance.pay_bill(amount)
     :check(member, amount) => @accounts[@id(member)].balance.issue_check(amount, date)
     :void(member, amount, check_date) => @void(date, @id(member), amount, check_date)
+    :remittance(member, amount) => @remit(date, @id(member), amount)
   }
 
   @latest = date
@@ -318,9 +320,12 @@ pub fn Ledger.checks_due(self) -> List<Check> {
   @accounts.filter_map(account => account.check_due())
 }
 
+fn Account.unclaimed_amount(self, wait: Wait, date: Date) -> Usd {
+  if @address.is_blank() { @balance.funds.dormant(wait, date) } else { 0 }
+}
+
 fn Account.unclaimed(self, wait: Wait, date: Date) -> Unclaimed? {
-  if not @address.is_blank() { return none }
-  amount = @balance.funds.dormant(wait, date)
+  amount = @unclaimed_amount(wait, date)
   if amount == 0 { return none }
   since = @balance.funds.lots[0].since
   Unclaimed { member: @number, owner: @payee(), last_address: @former_address, since, amount }
@@ -660,6 +665,14 @@ fn Ledger.follow_transfers(self, giver: AccountId, amount: Usd) -> List<Payout> 
   }
 
   parts
+}
+
+fn Ledger.remit(edit self, date: Date, id: AccountId, amount: Amount) {
+  claim if fails { identical(self, old self) }
+
+  unclaimed: Usd = if @wait is some(wait) { @accounts[id].unclaimed_amount(wait, date) } else { 0 }
+  if amount > unclaimed { fail Refusal.more_than_unclaimed(unclaimed) }
+  @accounts[id].balance.remit(amount)
 }
 
 // Pays the parts out of the giver's payable money. The giver's own part stays where it is, and so

@@ -463,3 +463,31 @@ test "unclaimed money is listed at the last address that wasn't blank" {
     },
   ]
 }
+
+test "nothing is remitted with no dormancy, or from an account with an address or bills" {
+  var ledger = all_repaid()
+  ledger.on("2022-01-01", :move("ann", "", none))
+  expect ledger.on("2030-01-01", :remittance("ann", 0.01)) fails :more_than_unclaimed(0)
+
+  ledger.on("2030-01-01", :dormancy(3))
+  ledger.on("2030-01-01", :unpaid_bill("ann", 181))
+  member: MemberNumber = each("ann", "bo")
+  expect ledger.on("2030-01-01", :remittance(member, 0.01)) fails :more_than_unclaimed(0)
+  ledger.on("2030-01-01", :remittance(member, 0))
+}
+
+test "a remittance takes the oldest money, and no more than has waited" {
+  var ledger = all_repaid()
+  ledger.on("2022-01-01", :move("ann", "", none))
+  ledger.on("2022-01-01", :dormancy(3))
+  expect ledger.on("2024-05-31", :remittance("ann", 60.01)) fails :more_than_unclaimed(60)
+
+  ledger.on("2024-06-01", :remittance("ann", 70))
+  expect ledger.lots("ann") == ["2021-06-01 110.00"]
+  expect ledger.on("2024-06-01", :check("ann", 110.01)) fails :more_than_payable(110)
+
+  // What was remitted is never offset or passed on.
+  ledger.on("2024-07-01", each(:unpaid_bill("ann", 500), transfer("ann", ["cy"])))
+  expect ledger.balance("ann").offset + ledger.balance("cy").payable == 110
+  expect ledger.balance("ann").remitted == 70
+}

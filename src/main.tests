@@ -74,15 +74,15 @@ test "the example's reports" with scenarios {
 
       """
     expect report("accounts") == """
-      member,name,status,held,payable,issued,offset,owed
-      111,Ann Alder,active,225.00,37.50,80.00,0.00,0.00
-      102,Bo Birch,estate,197.50,0.00,0.00,180.00,20.00
-      103,Cy Cole,closed,0.00,0.00,0.00,0.00,0.00
-      104,Di Dunn,active,0.00,40.00,0.00,0.00,0.00
-      105,Ed Eads,estate,0.00,49.47,0.00,0.00,0.00
-      201,Flo Alder,active,37.50,37.50,80.00,0.00,0.00
-      202,Gus Cole,active,63.33,30.00,53.33,0.00,0.00
-      203,Hal Cole,active,31.67,15.00,26.67,0.00,0.00
+      member,name,status,held,payable,issued,offset,owed,remitted
+      111,Ann Alder,active,225.00,37.50,80.00,0.00,0.00,0.00
+      102,Bo Birch,estate,197.50,0.00,0.00,180.00,20.00,0.00
+      103,Cy Cole,closed,0.00,0.00,0.00,0.00,0.00,0.00
+      104,Di Dunn,active,0.00,40.00,0.00,0.00,0.00,0.00
+      105,Ed Eads,estate,0.00,49.47,0.00,0.00,0.00,0.00
+      201,Flo Alder,active,37.50,37.50,80.00,0.00,0.00,0.00
+      202,Gus Cole,active,63.33,30.00,53.33,0.00,0.00,0.00
+      203,Hal Cole,active,31.67,15.00,26.67,0.00,0.00,0.00
 
       """
     expect report("years") == """
@@ -125,7 +125,7 @@ test "the reports show credits that were taken for bills, down to the last cent 
 
       """
     expect report("holdings").contains("\n104,Di Dunn,2024,0.01\n")
-    expect report("accounts").contains("\n102,Bo Birch,closed,0.00,0.00,0.00,377.49,0.00\n")
+    expect report("accounts").contains("\n102,Bo Birch,closed,0.00,0.00,0.00,377.49,0.00,0.00\n")
   })
 }
 
@@ -199,10 +199,10 @@ test "only the checks report waits for the last bill, and only until its day" wi
     }
 
     expect run_command("accounts . --as-of 2024-11-15").stdout == """
-      member,name,status,held,payable,issued,offset,owed
-      1,Ann Alder,active,300.00,300.00,0.00,0.00,0.00
-      2,Bo Birch,active,150.00,150.00,0.00,0.00,0.00
-      3,Cy Cole,active,50.00,50.00,0.00,0.00,0.00
+      member,name,status,held,payable,issued,offset,owed,remitted
+      1,Ann Alder,active,300.00,300.00,0.00,0.00,0.00,0.00
+      2,Bo Birch,active,150.00,150.00,0.00,0.00,0.00,0.00
+      3,Cy Cole,active,50.00,50.00,0.00,0.00,0.00,0.00
 
       """
     for name in ["holdings", "accounts", "years", "offers"] {
@@ -450,7 +450,7 @@ fn printed(header: Str, rows: [Str]) -> CommandResult {
   CommandResult { exit_code: 0, stdout: "{header}\n" + rows.map(row => "{row}\n").join("") }
 }
 
-const accounts_header = "member,name,status,held,payable,issued,offset,owed"
+const accounts_header = "member,name,status,held,payable,issued,offset,owed,remitted"
 
 // Ann, Bo and Cy hold 600.00, 300.00 and 100.00, of which 40% is repaid on 2019-11-01, and the rest
 // two years later. Di holds nothing, and has no address.
@@ -483,10 +483,10 @@ test "a void leaves a bill that has since been paid alone, and meets one that ha
   ]
   with_four_members(history, ["2019-11-15,1,240.00", "2019-11-15,2,120.00"], () => {
     expect run_command("accounts . --as-of 2020-06-01") == printed(accounts_header, [
-      "1,Ann Alder,active,360.00,0.00,240.00,0.00,0.00",
-      "22,Bo Birch,active,180.00,95.00,0.00,25.00,0.00",
-      "3,Cy Cole,active,60.00,40.00,0.00,0.00,0.00",
-      "4,Di Dunn,active,0.00,0.00,0.00,0.00,0.00",
+      "1,Ann Alder,active,360.00,0.00,240.00,0.00,0.00,0.00",
+      "22,Bo Birch,active,180.00,95.00,0.00,25.00,0.00,0.00",
+      "3,Cy Cole,active,60.00,40.00,0.00,0.00,0.00,0.00",
+      "4,Di Dunn,active,0.00,0.00,0.00,0.00,0.00,0.00",
     ])
   })
 }

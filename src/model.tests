@@ -39,6 +39,7 @@ type Step =
   | bill_payment(Person, Cents)
   | check(Person, Cents)
   | void(Person, Cents, Date)
+  | remit(Person, Cents)
 
 data PastCheck { person: Person, date: Date, cents: List<Date>, is_void: Bool = false }
 
@@ -60,6 +61,7 @@ data Model {
   // The date of each cent that is payable, oldest first.
   dates: List<List<Date>> = List.filled(people, List<Date>()),
   issued: [Int; people] = [0; people],
+  remitted: [Int; people] = [0; people],
   checks: List<PastCheck> = [],
   is_dead: [Bool; people] = [false; people],
   is_closed: [Bool; people] = [false; people],
@@ -306,6 +308,11 @@ fn Model.take_step(edit self, date: Date, step: Step) -> Bool {
       @checks[at].is_void = true
       @dates[person] = (@dates[person] + @checks[at].cents).sorted()
     }
+    :remit(person, cents) => {
+      if cents > @unclaimed_cents(person, date) { return false }
+      @net[person] -= cents
+      @remitted[person] += cents
+    }
   }
 
   @update_dates(date)
@@ -340,6 +347,7 @@ fn event(step: Step, known_as: [Text]) -> Event {
     :bill_payment(person, cents) => :bill_payment(known_as[person], Usd.units(cents))
     :check(person, cents) => :check(known_as[person], Usd.units(cents))
     :void(person, cents, check_date) => :void(known_as[person], Usd.units(cents), check_date)
+    :remit(person, cents) => :remittance(known_as[person], Usd.units(cents))
   }
 }
 
@@ -363,6 +371,7 @@ fn expect_agreement(ledger: Ledger, model: Model, date: Date) {
     expect account.balance.payable.units == max(model.net[id], 0)
     expect account.balance.offset.units == model.net_bills[id] - owed
     expect account.balance.issued.units == model.issued[id]
+    expect account.balance.remitted.units == model.remitted[id]
     expect account.balance.funds.lots.flat_map(lot => List.filled(lot.amount.units, lot.since))
       == model.dates[id]
 
@@ -434,6 +443,7 @@ type AimedStep =
   | repay_more
   | check(Person, WholePercent)
   | void(which: u8)
+  | remit(Person, WholePercent, extra_cents: Few)
   | bill(Person, cents: u8)
   | transfer(Person, [(Person, Weight); 2])
   | early_payment(Person)
@@ -447,6 +457,10 @@ fn Run.aim(edit self, days_later: Size, step: AimedStep) {
     :void(which) => {
       check = @model.checks[which % @model.checks.size]
       @step(days_later, :void(check.person, check.cents.size, check.date))
+    }
+    :remit(person, percent, extra_cents) => {
+      cents = part_of(@model.unclaimed_cents(person, @date) + extra_cents, percent)
+      @step(0, :remit(person, cents))
     }
     :bill(person, cents) => @step(days_later, :bill(person, cents))
     :transfer(giver, heirs) => @step(days_later, :transfer(giver, heirs))

@@ -18,10 +18,19 @@ pub fn holdings(ledger: Ledger) -> Text {
 }
 
 pub fn accounts(ledger: Ledger) -> Text {
-  var sheet = new_sheet(["member", "name", "status", "held", "payable", "issued", "offset", "owed"])
+  var sheet = new_sheet([
+    "member", "name", "status", "held", "payable", "issued", "offset", "owed", "remitted",
+  ])
   for id, account in ledger.accounts {
     balance = account.balance
-    amounts = [ledger.held_by(id), balance.payable, balance.issued, balance.offset, balance.owed]
+    amounts = [
+      ledger.held_by(id),
+      balance.payable,
+      balance.issued,
+      balance.offset,
+      balance.owed,
+      balance.remitted,
+    ]
     sheet.write_row(
       [account.number, account.name, account.status.name] + amounts.map(amount => "{amount}")
     )
