@@ -10,7 +10,7 @@ import ./office
 import ./reports
 
 // Reports on an electric cooperative's capital credits, as CSV. FOLDER has members.csv,
-// billing.csv, board.csv, history.csv and checks.csv.
+// billing.csv, board.csv, history.csv and checks.csv, and remitted.csv if there is a dormancy.
 data Options {
   as_of: Date?,  // report as of the end of this day, in place of today
   report: Report,
@@ -29,6 +29,7 @@ Options is cli.Cli { as_of as "--as-of DATE", report as "COMMAND" }
 table LaterRow | news: Str {
   check        | "checks were issued on"
   bill         | "an unpaid bill is dated"
+  remittance   | "money was remitted on"
 }
 
 data TooEarly { row: LaterRow, date: Date }
@@ -45,13 +46,21 @@ fn TooEarly.message(self, report: Report) -> Text {
 
 fn read_files(folder: cli.File) -> office.Files {
   path = folder.path()
-  office.Files {
+  var files = office.Files {
     members: io.read_text("{path}/members.csv"),
     billing: io.read_text("{path}/billing.csv"),
     board: io.read_text("{path}/board.csv"),
     history: io.read_text("{path}/history.csv"),
     checks: io.read_text("{path}/checks.csv"),
   }
+
+  // Once money can be remitted, carrying on without this file could pay it twice.
+  files.remitted = io.read_text("{path}/remitted.csv") catch e {
+    if e.reason is :missing and not office.has_dormancy(files.board) { return files }
+    fail e
+  }
+
+  files
 }
 
 fn today() -> Date { zone.local(system.time_zone()).to_local(Clock.now()).date }
@@ -79,6 +88,7 @@ fn load_to_pay(files: office.Files, date: Date) -> Ledger {
   refuse_before(:check, office.last_check_date(files), date)
   ledger = office.load(files, date)
   refuse_before(:bill, office.last_bill_date(files), date)
+  refuse_before(:remittance, office.last_remittance_date(files), date)
   ledger
 }
 

@@ -576,3 +576,87 @@ test "no money is listed for a day before a check, even a void one, or a bill" w
     expect run_command("unclaimed . --as-of 2022-06-01") == printed(unclaimed_header, [])
   })
 }
+
+test "a remittance of more than is unclaimed is refused" with scenarios {
+  with_lost_members(["2024-10-31,1,550.00"], () => {
+    expect run_command("accounts . --as-of 2024-10-31")
+      == refused("remitted.csv, line 2: only 190.00 of the member's money is unclaimed")
+  })
+}
+
+test "a day's remittances come after its checks" with scenarios {
+  with_lost_members(["2022-11-01,1,190.00"], () => {
+    append("checks.csv", "2022-11-01,1,0.01\n")
+    expect run_command("accounts . --as-of 2022-11-01")
+      == refused("remitted.csv, line 2: only 189.99 of the member's money is unclaimed")
+  })
+}
+
+test "a member who turns up isn't paid what was remitted" with scenarios {
+  with_lost_members(["2022-11-01,1,190.00"], () => {
+    append("history.csv", "2023-02-01,1,move,,,,,7 Hill Rd,\n")
+    expect run_command("checks . --as-of 2023-02-01")
+      == printed("date,member,payee,address,amount", [
+        "2023-02-01,1,Ann Alder,7 Hill Rd,360.00",
+        "2023-02-01,2,Bo Birch,9 Pond Ln,300.00",
+      ])
+  })
+}
+
+test "no money is listed for a day before the last remittance" with scenarios {
+  with_lost_members(["2022-11-01,1,190.00"], () => {
+    append("remitted.csv", each("", "2022-09-01,2,0.00\n"))
+    for (name, subject) in [("checks", "no checks"), ("unclaimed", "no unclaimed money")] {
+      expect run_command("{name} . --as-of 2022-10-01") == refused(
+        "money was remitted on 2022-11-01, so {subject} can be listed for an earlier day"
+      )
+      expect run_command("{name} . --as-of 2022-11-01").exit_code == 0
+    }
+
+    expect run_command("accounts . --as-of 2022-10-01").exit_code == 0
+  })
+}
+
+test "a voided check goes down a chain of heirs, whose money waits from its arrival"
+    with scenarios {
+  history = [
+    "2019-12-01,1,death,,,,,,",
+    "2020-02-01,1,transfer,,2;3,2;1,,,",
+    "2020-03-01,1,unpaid_bill,40.00,,,,,",
+    "2020-04-01,3,transfer,,4,,,,",
+    "2020-06-01,1,void,240.00,,,,,2019-11-15",
+  ]
+  with_four_members(history, ["2019-11-15,1,240.00"], () => {
+    set_dormancy(["2023-04-01,4,40.00"])
+    expect run_command("accounts . --as-of 2023-04-01") == printed(accounts_header, [
+      "1,Ann Alder,closed,0.00,0.00,0.00,40.00,0.00,0.00",
+      "2,Bo Birch,active,0.00,673.33,0.00,0.00,0.00,0.00",
+      "3,Cy Cole,closed,0.00,0.00,0.00,0.00,0.00,0.00",
+      "4,Di Dunn,active,0.00,246.67,0.00,0.00,0.00,40.00",
+    ])
+    expect run_command("unclaimed . --as-of 2023-05-31") == printed(unclaimed_header, [])
+    expect run_command("unclaimed . --as-of 2023-06-01")
+      == printed(unclaimed_header, ["2023-06-01,4,Di Dunn,,2020-06-01,66.67"])
+  })
+}
+
+test "remitted.csv is needed once board.csv has a dormancy, of any date" with scenarios {
+  with_four_members([], ["2021-11-15,1,600.00"], () => {
+    append("board.csv", "{each(2015, 2090)}-01-01,dormancy,,,,3\n")
+    expect run_command("{each(any_report(), "unclaimed")} . --as-of 2020-01-01") == CommandResult {
+      exit_code: 2,
+      stderr: "credits: \"./remitted.csv\": no such file or folder\n",
+    }
+  })
+}
+
+test "a remitted.csv that is empty or unreadable isn't taken for a missing one" with scenarios {
+  with_four_members([], [], () => {
+    write_file("remitted.csv", "")
+    expect run_command("checks . --as-of 2020-01-01")
+      == refused("remitted.csv, line 1: the header has no column called date")
+
+    write_file("remitted.csv", [u8(0xff)])
+    expect run_command("checks . --as-of 2020-01-01").exit_code == 2
+  })
+}

@@ -8,7 +8,14 @@ import ./ledger { Ledger }
 import ./money { Amount, Percent }
 
 // The text of each file.
-pub data Files { members: Text, billing: Text, board: Text, history: Text, checks: Text }
+pub data Files {
+  members: Text,
+  billing: Text,
+  board: Text,
+  history: Text,
+  checks: Text,
+  remitted: Text? = none,  // A folder with no dormancy needn't have this one.
+}
 
 pub data Problem { file: Text, line: Int, message: Text }
 
@@ -23,7 +30,7 @@ type NewNumber = MemberNumber
 
 data MemberRow is csv.Csv { member: NewNumber, name: Name, address: Text }
 data BillingRow is csv.Csv { year: Year, member: MemberNumber, billed: Amount }
-data CheckRow is csv.Csv { date: Date, member: MemberNumber, amount: Amount }
+data PaymentRow is csv.Csv { date: Date, member: MemberNumber, amount: Amount }
 
 // A row of board.csv or history.csv says what kind it is, and the kind says which other cells it
 // has.
@@ -59,7 +66,7 @@ data BadCell { column: Text, message: Text }
 const cell_options = csv.RecordOptions { trim_cells: true, unescape_formulas: true }
 
 // Returns the ledger as it stood at the end of the day `as_of`. Within a day, the board's decisions
-// come first, then the history and then the checks, each in the order of its file.
+// come first, then the history, the checks and the remittances, each in the order of its file.
 pub fn load(files: Files, as_of: Date) -> Ledger fails Problem {
   claim never uses Ledger.record except [record_entry]
 
@@ -71,6 +78,7 @@ pub fn load(files: Files, as_of: Date) -> Ledger fails Problem {
   var entries = read_board(files.board, read_billing(files.billing))
   entries.append(read_history(files.history))
   entries.append(read_checks(files.checks))
+  entries.append(read_remittances(files.remitted))
   entries.sort_by_int(entry => entry.date.day_number())
   for entry in entries {
     if entry.date > as_of { break }
@@ -148,6 +156,21 @@ pub fn last_bill_date(files: Files) -> Date? fails Problem {
 
   bills = read_history(files.history).filter(entry => entry.event is :unpaid_bill(_, _))
   bills.map(bill => bill.date).max()
+}
+
+pub fn last_remittance_date(files: Files) -> Date? fails Problem {
+  read_remittances(files.remitted).map(entry => entry.date).max()
+}
+
+// Says whether board.csv has a dormancy, of any date. It stops at a row that can't be read, and
+// leaves that for `load` to refuse.
+pub fn has_dormancy(board: Str) -> Bool {
+  var found = false
+  each_row<BoardRow>("board.csv", board, (row, _) => {
+    if row.decision is :dormancy { found = true }
+  }) catch Problem(_) {}
+
+  found
 }
 
 // Says that history.csv can be read, and has no unpaid bill for a later day.
@@ -254,9 +277,20 @@ fn successors(transfer: Transfer) -> Successors {
 
 fn read_checks(text: Str) -> List<Entry> {
   var entries = List<Entry>()
-  each_row<CheckRow>("checks.csv", text, (row, cells) => {
+  each_row<PaymentRow>("checks.csv", text, (row, cells) => {
     event = Event.check(row.member, row.amount)
     entries.push(Entry { date: row.date, event, file: "checks.csv", line: cells.line })
+  })
+
+  entries
+}
+
+fn read_remittances(file: Text?) -> List<Entry> {
+  text = file else return []
+  var entries = List<Entry>()
+  each_row<PaymentRow>("remitted.csv", text, (row, cells) => {
+    event = Event.remittance(row.member, row.amount)
+    entries.push(Entry { date: row.date, event, file: "remitted.csv", line: cells.line })
   })
 
   entries
