@@ -42,7 +42,10 @@ pub fn Funds.add(edit self, amount: Usd, since: Date) {
   }
 
   if amount == 0 { return }
-  at = @lots.partition_point(lot => lot.since < since)
+
+  // Most money is new, so the search starts at the end.
+  var at = @lots.size
+  while at > 0 and @lots[at - 1].since >= since { at -= 1 }
   if at < @lots.size and @lots[at].since == since {
     @lots[at].amount += amount
   } else {
