@@ -103,6 +103,9 @@ pub fn Balance.find_check(self, amount: Amount, date: Date) -> Size {
 // Cancels the check at that position. Its money meets unpaid bills, and the rest is payable again.
 pub fn Balance.void_check(edit self, at: Size) {
   claim @checks == (old @checks).without(at)
+  claim @issued == old @issued - (old @checks)[at].amount
+  claim @offset == old @offset + min((old @checks)[at].amount, old @owed)
+  claim @received() == (old self).received() and @net_bills() == (old self).net_bills()
 
   check = @checks.remove(at)
   offset = min(check.amount, @owed)

@@ -78,6 +78,10 @@ pub type Ledger {
     @divorces.has((day, member, spouse)) == (@times_divided(day, member, spouse) > 0)
   }
 
+  // The closed accounts are those that have a transfer.
+  claim every id, account in @accounts { @transfers.has(id) == (account.status is :closed) }
+  claim every id, at in @transfers { id < @accounts.size and @transfer_giver(at) == id }
+
   // A number never comes to name a different account.
   claim every method {
     every number, id in old @ids { @ids.get(number) == id }
@@ -129,6 +133,9 @@ pub fn Ledger.record(edit self, date: Date, event: Event) fails Refusal {
   claim every id in 0..@accounts.size {
     @accounts[id].balance.issued == (old @accounts)[id].balance.issued
       or (event is :check(_, _) and (old @accounts)[id].balance.owed == 0)
+      or (event is :void(member, amount, _)
+        and @names(member, id)
+        and @accounts[id].balance.issued == (old @accounts)[id].balance.issued - amount)
   }
 
   // A check uses up the money that it's for, so nobody is paid twice.
@@ -182,7 +189,16 @@ pub fn Ledger.record(edit self, date: Date, event: Event) fails Refusal {
     identical(@years, old @years) and every id, before in old @accounts {
       @accounts[id]
         == if (old self).names(member, id) {
-          Account { ..before, address, number: new_number else before.number }
+          Account {
+            ..before,
+            address,
+            former_address: if before.address.is_blank() {
+              before.former_address
+            } else {
+              before.address
+            },
+            number: new_number else before.number,
+          }
         } else {
           before
         }
@@ -196,8 +212,12 @@ pub fn Ledger.record(edit self, date: Date, event: Event) fails Refusal {
       and @accounts[id].number == before.number
   }
 
-  // A death, a bill, a bill payment or new terms move nobody's credits or money.
-  claim if event is :death(_) | :unpaid_bill(_, _) | :bill_payment(_, _) | :early_terms(_) {
+  // A death, a bill, a bill payment, new terms or a dormancy move nobody's credits or money.
+  claim if event is :death(_)
+      | :unpaid_bill(_, _)
+      | :bill_payment(_, _)
+      | :early_terms(_)
+      | :dormancy(_) {
     identical(@years, old @years)
       and every id in 0..@accounts.size { gain(old self, self, id) == 0 }
   }
@@ -631,6 +651,12 @@ fn Ledger.pay_early(edit self, date: Date, member: MemberNumber) {
 
 fn Ledger.void(edit self, date: Date, id: AccountId, amount: Amount, check_date: Date) {
   claim if fails { identical(self, old self) }
+  claim have_same_bills(old @accounts, @accounts)
+  claim settled_estates_gained_nothing(old self, self)
+  claim every other, before in old @accounts {
+    @accounts[other].balance.issued
+      == before.balance.issued - if succeeds and other == id { amount } else { 0 }
+  }
 
   at = @accounts[id].balance.find_check(amount, check_date)
   parts = @follow_transfers(id, amount)
@@ -641,6 +667,14 @@ fn Ledger.void(edit self, date: Date, id: AccountId, amount: Amount, check_date:
 // Returns who ends up with money that comes back to a closed account, and nobody for an open one.
 // Each closed account on the way keeps only what meets its bills.
 fn Ledger.follow_transfers(self, giver: AccountId, amount: Usd) -> List<Payout> {
+  claim if succeeds {
+    every part in result {
+      part.account == giver or not @took_early_payment(part.account)
+    }
+  }
+
+  claim if not @transfers.has(giver) { succeeds and result.is_empty() }
+
   var parts = List<Payout>()
 
   // The money that each transfer has yet to divide. Nothing is given to a closed account, so a
@@ -648,10 +682,24 @@ fn Ledger.follow_transfers(self, giver: AccountId, amount: Usd) -> List<Payout> 
   var undivided = SortedMap<Size, Usd>()
   if @transfers.get(giver) is some(first) { _ = undivided.put(first, amount) }
   while undivided.pop_first() is some(next) {
+    invariant undivided.is_valid()
+    invariant every at: Size {
+      if undivided.has(at) {
+        @transfer_giver(at) is some(id) and (id == giver or not @took_early_payment(id))
+      }
+    }
+
     :transfer(closed, shares) = @successions[next.key] else panic("only transfers are listed")
     offset = min(next.value, Usd(@accounts[closed].balance.owed))
     parts.push(Payout { account: closed, amount: offset })
     for part in divide(next.value - offset, shares) {
+      invariant undivided.is_valid()
+      invariant every at: Size {
+        if undivided.has(at) {
+          @transfer_giver(at) is some(id) and (id == giver or not @took_early_payment(id))
+        }
+      }
+
       if part.amount == 0 { continue }
       if @took_early_payment(part.account) {
         fail Refusal.reaches_early_estate(@accounts[part.account].number)
@@ -669,6 +717,8 @@ fn Ledger.follow_transfers(self, giver: AccountId, amount: Usd) -> List<Payout> 
 
 fn Ledger.remit(edit self, date: Date, id: AccountId, amount: Amount) {
   claim if fails { identical(self, old self) }
+  claim have_same_bills(old @accounts, @accounts)
+  claim settled_estates_gained_nothing(old self, self)
 
   unclaimed: Usd = if @wait is some(wait) { @accounts[id].unclaimed_amount(wait, date) } else { 0 }
   if amount > unclaimed { fail Refusal.more_than_unclaimed(unclaimed) }
@@ -678,6 +728,18 @@ fn Ledger.remit(edit self, date: Date, id: AccountId, amount: Amount) {
 // Pays the parts out of the giver's payable money. The giver's own part stays where it is, and so
 // keeps its dates.
 fn hand_over(date: Date, edit accounts: List<Account>, giver: AccountId, parts: [Payout]) {
+  claim received(accounts) == received(old accounts)
+  claim have_same_bills(old accounts, accounts)
+  claim every id, before in old accounts {
+    id == giver or accounts[id].balance.received() >= before.balance.received()
+  }
+
+  claim every id, before in old accounts {
+    if id == giver or parts.all(part => part.account != id) {
+      accounts[id].balance.received() <= before.balance.received()
+    }
+  }
+
   others = parts.filter(part => part.account != giver)
   accounts[giver].balance.release(others.sum(part => part.amount))
   pay(date, edit accounts, others)
