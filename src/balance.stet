@@ -42,6 +42,18 @@ pub spec fn Balance.is_after_receiving(self, before: Balance, amount: Usd) -> Bo
     and @issued == before.issued
 }
 
+// Says that this is `before` with the check's money back, under its old dates, and that the oldest
+// went to unpaid bills.
+pub spec fn Balance.is_after_voiding(self, before: Balance, check: IssuedCheck) -> Bool {
+  offset = min(Usd(check.amount), Usd(before.owed))
+  @offset == before.offset + offset
+    and @payable == before.payable + check.amount - offset
+    and every day: Date {
+      @funds.as_old_as(day)
+        == max(before.funds.as_old_as(day) + check.funds.as_old_as(day) - offset, 0)
+    }
+}
+
 pub fn Balance.receive(edit self, amount: Usd, date: Date) {
   require amount >= 0
 
@@ -104,7 +116,7 @@ pub fn Balance.find_check(self, amount: Amount, date: Date) -> Size {
 pub fn Balance.void_check(edit self, at: Size) {
   claim @checks == (old @checks).without(at)
   claim @issued == old @issued - (old @checks)[at].amount
-  claim @offset == old @offset + min((old @checks)[at].amount, old @owed)
+  claim @is_after_voiding(old self, (old @checks)[at])
   claim @received() == (old self).received() and @net_bills() == (old self).net_bills()
 
   check = @checks.remove(at)

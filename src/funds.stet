@@ -57,6 +57,7 @@ pub fn Funds.add(edit self, amount: Usd, since: Date) {
 pub fn Funds.take_oldest(edit self, amount: Usd) -> Funds {
   proved require 0 <= amount <= @total()
 
+  claim if amount == 0 { self == old self }
   claim result.total() == amount and @total() == (old self).total() - amount
   claim every day: Date {
     result.as_old_as(day) == min(amount, (old self).as_old_as(day))

@@ -274,6 +274,62 @@ pub fn Ledger.record(edit self, date: Date, event: Event) fails Refusal {
   // holds.
   claim event is :allocate(_, _, _) or settled_estates_gained_nothing(old self, self)
 
+  // A void cancels one check of its member's, which is then gone. Nothing else drops a check, and
+  // only the member's own check adds one, so none can be voided twice.
+  claim every id, before in old @accounts {
+    match event {
+      :check(member, amount) if succeeds and @names(member, id) =>
+        was_issued(before.balance, @accounts[id].balance, amount, date)
+      :void(member, amount, check_date) if succeeds and @names(member, id) =>
+        was_voided(before.balance, @accounts[id].balance, amount, check_date)
+      else => @accounts[id].balance.checks == before.balance.checks
+    }
+  }
+
+  // An open account can void any of its checks, and keeps all of the money, whatever its divorces.
+  claim if event is :void(member, amount, check_date)
+      and (old self).is_in_order(date)
+      and @ids.get(member) is some(id)
+      and (old @accounts)[id].status is not :closed
+      and first_check((old @accounts)[id].balance, amount, check_date) is some(at) {
+    succeeds and was_returned(old @accounts, @accounts, id, at)
+  }
+
+  claim if event is :void(_, _, _) | :remittance(_, _) { identical(@years, old @years) }
+
+  // Money never arrives with an earlier date, unless it's from the account's own voided check.
+  claim every id, before in old @accounts {
+    (event is :void(member, _, _) and @names(member, id))
+      or got_no_old_money(before.balance, @accounts[id].balance, date)
+  }
+
+  // The wait is that of the board's latest dormancy.
+  claim @wait == if succeeds and event is :dormancy(wait) { some(wait) } else { old @wait }
+
+  // What was remitted never comes back, and only the member's own remittance adds to it.
+  claim every id, before in old @accounts {
+    @accounts[id].balance.remitted - before.balance.remitted == match event {
+      :remittance(member, amount) if succeeds and @names(member, id) => Usd(amount)
+      else => 0
+    }
+  }
+
+  // A remittance is accepted for as much as is unclaimed, and no more.
+  claim if event is :remittance(member, amount) {
+    succeeds
+      == ((old self).is_in_order(date)
+        and @ids.get(member) is some(id)
+        and amount <= due_to_state((old @accounts)[id], @wait, date))
+  }
+
+  // No cent is remitted before it has waited the full time, or from an account with an address or
+  // unpaid bills.
+  claim every id, before in old @accounts {
+    if @accounts[id].balance.remitted != before.balance.remitted {
+      could_remit(before, @accounts[id], @wait, date)
+    }
+  }
+
   if @latest is some(latest) and date < latest { fail :out_of_order(latest) }
   match event {
     :allocate(year, surplus, billing) => @allocate(date, year, surplus, billing)
@@ -345,6 +401,11 @@ fn Account.unclaimed_amount(self, wait: Wait, date: Date) -> Usd {
 }
 
 fn Account.unclaimed(self, wait: Wait, date: Date) -> Unclaimed? {
+  claim (result is not none) == (due_to_state(self, wait, date) > 0)
+  claim if result is some(row) {
+    @balance.owed == 0 and row.amount == due_to_state(self, wait, date) and row.member == @number
+  }
+
   amount = @unclaimed_amount(wait, date)
   if amount == 0 { return none }
   since = @balance.funds.lots[0].since
@@ -353,8 +414,35 @@ fn Account.unclaimed(self, wait: Wait, date: Date) -> Unclaimed? {
 
 // Returns the money that is unclaimed on that date, if nothing more happens before then.
 pub fn Ledger.unclaimed(self, date: Date) -> List<Unclaimed> fails Refusal {
+  claim succeeds == (@wait is not none)
+  claim if succeeds {
+    every row in result {
+      any account in @accounts {
+        account.number == row.member
+          and account.balance.owed == 0
+          and row.amount == due_to_state(account, @wait, date)
+          and row.amount > 0
+      }
+    }
+  }
+
+  // Everyone who has unclaimed money is listed once, and nobody else is listed.
+  claim if succeeds {
+    every account in @accounts {
+      result.count(row => row.member == account.number)
+        == if due_to_state(account, @wait, date) > 0 { 1 } else { 0 }
+    }
+  }
+
   wait = @wait else fail :no_dormancy
-  @accounts.filter_map(account => account.unclaimed(wait, date))
+  rows = @accounts.filter_map(account => account.unclaimed(wait, date))
+  prove every account in @accounts {
+    rows.count(row => row.member == account.number) == @accounts.count(
+      other => other.number == account.number and due_to_state(other, wait, date) > 0
+    )
+  }
+
+  rows
 }
 
 // Returns what `early_payment` would pay the estate on that date.
@@ -408,6 +496,7 @@ fn Ledger.took_early_payment(self, id: AccountId) -> Bool {
 fn Ledger.allocate(edit self, date: Date, year: Year, surplus: Amount, billing: [Billing]) {
   claim if fails { identical(self, old self) }
   claim have_same_bills(old @accounts, @accounts)
+  claim nobody_got_old_money(old @accounts, @accounts, date)
   claim if succeeds { was_allocated(old self, self, year, surplus) }
 
   if (date.year, date.month, date.day) < (year, 12, 31) { fail Refusal.year_not_over(year) }
@@ -440,6 +529,7 @@ fn Ledger.billing_by_account(self, billing: [Billing]) -> List<(AccountId, Amoun
 fn Ledger.repay(edit self, date: Date, year: Year, percent: Percent) {
   claim if fails { identical(self, old self) }
   claim have_same_bills(old @accounts, @accounts)
+  claim nobody_got_old_money(old @accounts, @accounts, date)
   claim if succeeds { was_repaid(old self, self, year, percent) }
   claim succeeds
     == any credits in old @years { credits.year == year and credits.repaid_percent < percent }
@@ -484,6 +574,7 @@ fn Ledger.divorce(
 ) {
   claim if fails { identical(self, old self) }
   claim have_same_bills(old @accounts, @accounts)
+  claim nobody_got_old_money(old @accounts, @accounts, date)
   claim settled_estates_gained_nothing(old self, self)
   claim cost_only_the_giver(old self, self, member)
   claim if succeeds {
@@ -504,6 +595,7 @@ fn Ledger.divorce(
 fn Ledger.transfer(edit self, date: Date, giver: AccountId, successors: Successors) {
   claim if fails { identical(self, old self) }
   claim have_same_bills(old @accounts, @accounts)
+  claim nobody_got_old_money(old @accounts, @accounts, date)
   claim every id, before in old @accounts {
     @accounts[id].status == if succeeds and id == giver { Status.closed } else { before.status }
   }
@@ -525,6 +617,7 @@ fn Ledger.transfer(edit self, date: Date, giver: AccountId, successors: Successo
 fn Ledger.pass_on(edit self, date: Date, giver: AccountId, shares: Shares) {
   claim if fails { identical(self, old self) }
   claim have_same_bills(old @accounts, @accounts)
+  claim nobody_got_old_money(old @accounts, @accounts, date)
   claim settled_estates_gained_nothing(old self, self)
   claim cost_only_the_giver(old self, self, giver)
 
@@ -560,6 +653,7 @@ fn follow(
 
   claim received(accounts) - credits.paid_out() == received(old accounts) - (old credits).paid_out()
   claim have_same_bills(old accounts, accounts)
+  claim nobody_got_old_money(old accounts, accounts, date)
   claim only_met_bills(old accounts, accounts)
 
   match succession {
@@ -584,6 +678,7 @@ fn pass_on_year(
 
   claim received(accounts) - credits.paid_out() == received(old accounts) - (old credits).paid_out()
   claim have_same_bills(old accounts, accounts)
+  claim nobody_got_old_money(old accounts, accounts, date)
   claim every id, before in old accounts {
     if shares.all(share => share.account != id) {
       accounts[id].balance.received() + credits.held_by(id)
@@ -616,6 +711,7 @@ fn early_value(credits: CreditYear, estate: AccountId, terms: Terms, date: Date)
 fn Ledger.pay_early(edit self, date: Date, member: MemberNumber) {
   claim if fails { identical(self, old self) }
   claim have_same_bills(old @accounts, @accounts)
+  claim nobody_got_old_money(old @accounts, @accounts, date)
   claim succeeds == (old self).has_offer(member)
   claim if succeeds and @ids.get(member) is some(id) { was_settled(old @years, @years, id) }
   claim if succeeds
@@ -653,6 +749,21 @@ fn Ledger.void(edit self, date: Date, id: AccountId, amount: Amount, check_date:
   claim if fails { identical(self, old self) }
   claim have_same_bills(old @accounts, @accounts)
   claim settled_estates_gained_nothing(old self, self)
+  claim if succeeds {
+    was_voided((old @accounts)[id].balance, @accounts[id].balance, amount, check_date)
+  }
+
+  claim if (old @accounts)[id].status is not :closed
+      and first_check((old @accounts)[id].balance, amount, check_date) is some(at) {
+    succeeds and was_returned(old @accounts, @accounts, id, at)
+  }
+
+  claim every other, before in old @accounts {
+    other == id
+      or (@accounts[other].balance.checks == before.balance.checks
+        and got_no_old_money(before.balance, @accounts[other].balance, date))
+  }
+
   claim every other, before in old @accounts {
     @accounts[other].balance.issued
       == before.balance.issued - if succeeds and other == id { amount } else { 0 }
@@ -719,17 +830,28 @@ fn Ledger.remit(edit self, date: Date, id: AccountId, amount: Amount) {
   claim if fails { identical(self, old self) }
   claim have_same_bills(old @accounts, @accounts)
   claim settled_estates_gained_nothing(old self, self)
+  claim nobody_got_old_money(old @accounts, @accounts, date)
+  claim every other, before in old @accounts {
+    @accounts[other].balance.remitted
+      == before.balance.remitted + if succeeds and other == id { amount } else { 0 }
+  }
 
-  unclaimed: Usd = if @wait is some(wait) { @accounts[id].unclaimed_amount(wait, date) } else { 0 }
+  claim succeeds == (amount <= due_to_state((old @accounts)[id], @wait, date))
+  claim if succeeds and amount > 0 { could_remit((old @accounts)[id], @accounts[id], @wait, date) }
+
+  edit account = @accounts[id]
+  unclaimed: Usd = if @wait is some(wait) { account.unclaimed_amount(wait, date) } else { 0 }
   if amount > unclaimed { fail Refusal.more_than_unclaimed(unclaimed) }
-  @accounts[id].balance.remit(amount)
+  account.balance.remit(amount)
 }
 
 // Pays the parts out of the giver's payable money. The giver's own part stays where it is, and so
 // keeps its dates.
 fn hand_over(date: Date, edit accounts: List<Account>, giver: AccountId, parts: [Payout]) {
   claim received(accounts) == received(old accounts)
+  claim if parts.is_empty() { accounts == old accounts }
   claim have_same_bills(old accounts, accounts)
+  claim nobody_got_old_money(old accounts, accounts, date)
   claim every id, before in old accounts {
     id == giver or accounts[id].balance.received() >= before.balance.received()
   }
@@ -748,6 +870,7 @@ fn hand_over(date: Date, edit accounts: List<Account>, giver: AccountId, parts: 
 fn pay(date: Date, edit accounts: List<Account>, payouts: [Payout]) {
   claim received(accounts) == received(old accounts) + payouts.sum(payout => payout.amount)
   claim have_same_bills(old accounts, accounts)
+  claim nobody_got_old_money(old accounts, accounts, date)
   claim every id, before in old accounts {
     accounts[id].balance.received() == before.balance.received() + paid_to(id, payouts)
   }

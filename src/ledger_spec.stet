@@ -140,6 +140,68 @@ spec fn was_settled(before: [CreditYear], after: [CreditYear], estate: AccountId
   }
 }
 
+spec fn first_check(balance: Balance, amount: Amount, date: Date) -> Int? {
+  balance.checks.find_where(check => check.date == date and check.amount == amount)
+}
+
+// The balance has one more check, which holds what was its oldest money.
+spec fn was_issued(before: Balance, after: Balance, amount: Amount, date: Date) -> Bool {
+  after.checks.last() is some(check)
+    and after.checks == before.checks + [check]
+    and check.date == date
+    and check.amount == amount
+    and every day: Date {
+      check.funds.as_old_as(day) == min(Usd(amount), before.funds.as_old_as(day))
+        and after.funds.as_old_as(day) == before.funds.as_old_as(day) - check.funds.as_old_as(day)
+    }
+}
+
+spec fn was_voided(before: Balance, after: Balance, amount: Amount, check_date: Date) -> Bool {
+  first_check(before, amount, check_date) is some(at)
+    and after.checks == before.checks.without(at)
+    and after.issued == before.issued - amount
+}
+
+// The owner has the money of the check at that position, and no other account has changed.
+spec fn was_returned(before: [Account], after: [Account], owner: AccountId, at: Int) -> Bool {
+  after.size == before.size and every id, account in before {
+    if id == owner {
+      account.balance.checks.get(at) is some(check)
+        and after[id].balance.is_after_voiding(account.balance, check)
+    } else {
+      after[id] == account
+    }
+  }
+}
+
+spec fn got_no_old_money(before: Balance, after: Balance, today: Date) -> Bool {
+  every day: Date {
+    if day < today { after.funds.as_old_as(day) <= before.funds.as_old_as(day) }
+  }
+}
+
+spec fn nobody_got_old_money(before: [Account], after: [Account], today: Date) -> Bool {
+  after.size == before.size
+    and every id, account in before { got_no_old_money(account.balance, after[id].balance, today) }
+}
+
+spec fn due_to_state(account: Account, dormancy: Wait?, date: Date) -> Usd {
+  if account.address.is_blank() and dormancy is some(wait) {
+    account.balance.funds.waited(wait, date)
+  } else {
+    0
+  }
+}
+
+// The account had no address and no bills, and still has all of the money that hadn't waited.
+spec fn could_remit(before: Account, after: Account, dormancy: Wait?, date: Date) -> Bool {
+  before.address.is_blank()
+    and before.balance.owed == 0
+    and dormancy is some(wait)
+    and after.balance.payable - after.balance.funds.waited(wait, date)
+      == before.balance.payable - before.balance.funds.waited(wait, date)
+}
+
 proof fn older_years_come_first(years: [CreditYear], year: Year) {
   require is_oldest_first(years)
 

@@ -84,6 +84,7 @@ fn run(options: Options) -> Text {
 // member who has since been billed.
 fn load_to_pay(files: office.Files, date: Date) -> Ledger {
   claim if succeeds { office.has_no_bill_after(files, date) }
+  claim if succeeds { office.has_nothing_sent_after(files, date) }
 
   refuse_before(:check, office.last_check_date(files), date)
   ledger = office.load(files, date)
@@ -98,12 +99,14 @@ fn refuse_before(row: LaterRow, last_date: Date?, date: Date) {
 
 fn checks_report(files: office.Files, date: Date) -> Text {
   claim if succeeds { office.has_no_bill_after(files, date) }
+  claim if succeeds { office.has_nothing_sent_after(files, date) }
 
   reports.checks(load_to_pay(files, date), date)
 }
 
 fn unclaimed_report(files: office.Files, date: Date) -> Text {
   claim if succeeds { office.has_no_bill_after(files, date) }
+  claim if succeeds { office.has_nothing_sent_after(files, date) }
 
   reports.unclaimed(load_to_pay(files, date), date)
 }

@@ -159,6 +159,14 @@ pub fn last_bill_date(files: Files) -> Date? fails Problem {
 }
 
 pub fn last_remittance_date(files: Files) -> Date? fails Problem {
+  claim if succeeds and read_remittances(files.remitted) returns entries {
+    match result {
+      some(last) =>
+        entries.any(entry => entry.date == last) and entries.all(entry => entry.date <= last)
+      none => entries.is_empty()
+    }
+  }
+
   read_remittances(files.remitted).map(entry => entry.date).max()
 }
 
@@ -177,6 +185,14 @@ pub fn has_dormancy(board: Str) -> Bool {
 pub spec fn has_no_bill_after(files: Files, date: Date) -> Bool {
   read_history(files.history) returns entries
     and entries.all(entry => entry.event is not :unpaid_bill(_, _) or entry.date <= date)
+}
+
+// Says that checks.csv and any remitted.csv can be read, and have no row for a later day.
+pub spec fn has_nothing_sent_after(files: Files, date: Date) -> Bool {
+  read_checks(files.checks) returns checks
+    and checks.all(entry => entry.date <= date)
+    and read_remittances(files.remitted) returns remittances
+    and remittances.all(entry => entry.date <= date)
 }
 
 fn read_billing(text: Str) -> Map<Year, List<Billing>> {
