@@ -482,3 +482,16 @@ test "a ledger agrees with the model once checks have gone out" (steps: [(u8, Ai
   run.step(0, :dormancy(1))
   for (days_later, step) in steps { run.aim(days_later, step) }
 }
+
+test "an heir that took early payment can void its own check" {
+  var run = Run.new()
+  steps: List<AimedStep> = [
+    :repay_more,
+    :check(1, 75),
+    :transfer(0, [(1, 1), (1, 1)]),
+    :early_payment(1),
+    :void(0),
+  ]
+  for step in steps { run.aim(0, step) }
+  expect run.model.was_paid_early[1] and run.model.checks[0].is_void
+}

@@ -30,9 +30,9 @@ def write(name, header, rows):
         file.writelines(row + "\n" for row in rows)
 
 
-def report(name):
+def report(name, as_of="2026-01-15"):
     started = time.monotonic()
-    command = [os.environ["PROGRAM"], name, "office", "--as-of", "2026-01-15"]
+    command = [os.environ["PROGRAM"], name, "office", "--as-of", as_of]
     text = subprocess.run(command, check=True, stdout=subprocess.PIPE, text=True).stdout
     print(f"{name}: {time.monotonic() - started:.1f} s")
     return csv.DictReader(io.StringIO(text))
@@ -129,3 +129,26 @@ assert total(accounts, "payable") == 0
 assert total(accounts, "issued") == total(checks, "amount")
 assert total(accounts, "offset", "owed") == bills
 assert total(accounts, "issued", "offset") == total(years, "repaid", "taken_for_bills", "paid_early")
+
+# Then every check comes back, some to accounts that have closed since, and nobody can be found. The
+# heirs have no bills, so all of that money goes to the state.
+closed = range(MEMBERS // 2, MEMBERS * 3 // 4)
+history = [f"{row}," for row in history]
+for member in closed:
+    first, second = (rng.randrange(member + 1, MEMBERS) for _ in range(2))
+    history.append(f"2026-02-01,{member},transfer,,{first};{second},2;1,,,")
+history += [f"2026-03-01,{c['member']},void,{c['amount']},,,,,{c['date']}" for c in checks]
+history += [f"2026-03-01,{member},move,,,,,," for member in range(MEMBERS)]
+board = [f"{row}," for row in board] + ["2026-01-01,dormancy,,,,,,3"]
+write("board", "date,decision,year,surplus,percent,rate,cycle,wait", board)
+write("history", "date,member,event,amount,to,shares,percent,address,check_date", history)
+write("remitted", "date,member,amount", [])
+
+kept = [c for c in checks if int(c["member"].lstrip("N")) not in closed]
+assert total(report("unclaimed", "2029-02-28"), "amount") == total(kept, "amount")
+
+unclaimed = report("unclaimed", "2029-03-01")
+write("remitted", ",".join(unclaimed.fieldnames), (",".join(row.values()) for row in unclaimed))
+accounts = list(report("accounts", "2029-03-01"))
+assert total(accounts, "issued") == 0
+assert total(accounts, "remitted") == total(checks, "amount")
