@@ -1,21 +1,22 @@
 # Cooperative capital credits
 
-A library, with a small command, that follows each member's share of an electric cooperative's yearly surpluses through moves, divorces, deaths and repayments. It says what is held, what was offset against unpaid bills, and which checks are due. NOTES.md has the policies that were chosen where SPEC.md is silent.
+A library, with a small command, that follows each member's share of an electric cooperative's yearly surpluses through moves, divorces, deaths and repayments. It says what is held, what was offset against unpaid bills, which checks are due, and what is unclaimed and due to the state. NOTES.md has the policies that were chosen where SPEC.md is silent.
 
 ## The command
 
     stet release -o out/credits
     out/credits checks example --as-of 2026-01-15
 
-It reads five CSV files from a folder, and prints a report as CSV. It changes no file. Without `--as-of`, it reports as of today.
+It reads the office's CSV files from a folder, and prints a report as CSV. It changes no file. Without `--as-of`, it reports as of today.
 
 | Report | What it lists |
 |-|-|
 | `holdings` | Each member's credits, by year |
-| `accounts` | Each member's totals: held, payable, issued, offset and still owed |
+| `accounts` | Each member's totals: held, payable, issued, offset, still owed and remitted |
 | `years` | What became of each year's surplus |
 | `offers` | What each estate would get by taking early payment |
 | `checks` | The checks now due |
+| `unclaimed` | The money now due to the state, with each owner's last address and the date of their oldest money. It's refused until there is a dormancy. |
 
 Once the checks are issued, record them, or they stay due:
 
@@ -25,9 +26,32 @@ Once the checks are issued, record them, or they stay due:
 
 For that, checks.csv needs the same five columns as the report, as the example's has. The `echo` is in case its last line wasn't ended.
 
-The checks report is refused for a day before the last `unpaid_bill` row, whoever's bill it is, and even if it has since been paid. The message gives that row's date. The other reports work for any day.
+The checks and unclaimed reports are refused for a day before the last check, `unpaid_bill` or remittance, whoever's it is, and even if that check is void or that bill has since been paid. The message gives that row's date. The other reports work for any day.
 
 It exits with 1 if the records are wrong or the report is refused, and names the file and line of a bad row. It exits with 2 for a bad option or a file that can't be read, and with 3 if the report couldn't be written.
+
+### When a check comes back
+
+In a fresh copy of the example, Hal's check of 2024-11-15 is returned, and the office has no other address for him. Leave its row in checks.csv. Add a `void` to history.csv, and a `move` with a blank address, or he would just be listed for another check:
+
+    echo 2026-02-02,203,void,26.67,,,,,2024-11-15 >> office/history.csv
+    echo 2026-02-02,203,move,,,,,, >> office/history.csv
+
+The 26.67 is payable again, and still dates from 2024-11-01, when the board repaid it. The board's `dormancy` is three years, so unless Hal has an address by 2027-11-01, it's then unclaimed:
+
+    out/credits unclaimed office --as-of 2027-11-01 > unclaimed.csv
+
+That lists Hal, and also Di, who never had an address:
+
+    date,member,owner,last_address,since,amount
+    2027-11-01,104,Di Dunn,,2024-11-01,40.00
+    2027-11-01,203,Hal Cole,"5 Fir Way, Salem",2024-11-01,26.67
+
+Once the money has gone to the state, record that, or it stays unclaimed:
+
+    (echo; tail -n +2 unclaimed.csv) >> office/remitted.csv
+
+For that, remitted.csv needs the same six columns as the report, as the example's has. The 26.67 now shows under `remitted` in the accounts report. It's never paid, offset or passed on, even if Hal turns up.
 
 ## The office's files
 
@@ -39,13 +63,17 @@ example/ has a small set. Dates are written as 2026-01-15, and amounts as 1200.5
 | billing.csv | `year`, `member`, `billed`. A member's rows for one year are added up. |
 | board.csv | `date`, `decision`, and the cells below |
 | history.csv | `date`, `member`, `event`, and the cells below |
-| checks.csv | `date`, `member`, `amount`, for each check that has been issued |
+| checks.csv | `date`, `member`, `amount`, for each check that has been issued, even if it's now void |
+| remitted.csv | `date`, `member`, `amount`, for what was sent to the state. It can't be more than is unclaimed that day. |
+
+remitted.csv may be missing only if board.csv has no `dormancy` row, of any date. A column is needed only once some row's kind uses it.
 
 | Decision | Cells | Meaning |
 |-|-|-|
 | `allocate` | `year`, `surplus` | Shares the surplus in proportion to that year's billing. |
 | `repay` | `year`, `percent` | Repays the year up to this percent **in all**. So 40 and then 100 repays 40% and then 60%. |
 | `early_terms` | `rate`, `cycle` | Estates may now be paid early. A year's credits count as due `cycle` years after it, and are discounted by `rate` percent for each year until then. |
+| `dormancy` | `wait` | While an account's address is blank, its payable money is unclaimed once it's this many whole years old, from 1 to 100. The latest wait applies to all money. February 29 counts as March 1 in other years. |
 
 | Event | Cells | Meaning |
 |-|-|-|
@@ -56,8 +84,11 @@ example/ has a small set. Dates are written as 2026-01-15, and amounts as 1200.5
 | `transfer` | `to`, and perhaps `shares` | Closes the account of a member or an estate, and passes everything to successors, as in `202;203`. They share equally, or by `shares` such as `2;1`. |
 | `unpaid_bill` | `amount` | The member owes this much more. |
 | `bill_payment` | `amount` | The member paid this much of what they owe. |
+| `void` | `amount`, `check_date` | Cancels the account's first check of that date and amount that isn't yet void. The money meets unpaid bills, and the rest is payable again. On a closed account the rest follows its transfer, and its successors' own. The void is refused if any would reach a successor that took early payment. |
 
-Rows are applied in order of date. Within a day, the board's come first, then the history and then the checks, each in the order of its file. So if something happens after a day's checks were issued, date it the next day.
+Payable money is dated the day that it became payable to its account, so a spouse's or a successor's starts afresh. Checks, offsets, remittances and a spouse's part take the oldest first. A voided check's money gets its old dates back, unless it passes on.
+
+Rows are applied in order of date. Within a day, the board's come first, then the history, the checks and the remittances, each in the order of its file. So if something happens after a day's checks were issued, date it the next day.
 
 Each run works everything out afresh, so a row that is added late or corrected changes what came after it. If that would change an early payment from its `amount`, or if the amount is blank, every report for that day or later is refused. The message gives the payment that the records make. **Compare that with what the estate was really paid before you fill it in,** since a late row may already have changed it.
 
@@ -66,6 +97,7 @@ Take care with these, which the command doesn't catch:
 - **Date a final bill before the transfer.** Bills come out of credits before they pass on, and never follow them afterward.
 - **A mistyped billing year.** Billing for a year that isn't allocated is ignored, and the other members get that share.
 - **A divorce that is repeated on another day.** It can't be told from a real one, so it divides the account again.
+- **An unclaimed report for a past day.** It lists a member whose new address is dated after that day. Run it for the day on which you remit.
 - **In a spreadsheet, open member numbers as text.** Otherwise 007 can be saved as 7.
 
 ## The library

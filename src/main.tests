@@ -22,9 +22,10 @@ fn correct(file: Str, wrong: Str, right: Str) {
   write_file(file, before.replace(wrong, right))
 }
 
-// Ann, Bo and Cy hold 600.00, 300.00 and 100.00 of 2020, and then have this history.
+// Ann, Bo and Cy hold 600.00, 300.00 and 100.00 of 2020, and then have this history. The folder
+// is an old one, with no remitted.csv and no columns for voids or dormancy.
 fn with_three_members(history: [Str], scene: fn()) {
-  with_example(() => {
+  scenarios.run(main, autostart: false, () => {
     write_file(
       "members.csv",
       """
@@ -115,7 +116,7 @@ test "the reports show credits that were taken for bills, down to the last cent 
     // Bo's estate holds 197.50 and already owes 20.00, so one cent is left to pass on.
     append(
       "history.csv",
-      "2026-01-02,102,unpaid_bill,177.49,,,,\n2026-01-03,102,transfer,,104,,,\n",
+      "2026-01-02,102,unpaid_bill,177.49,,,,,\n2026-01-03,102,transfer,,104,,,,\n",
     )
     expect report("years") == """
       year,surplus,held,repaid,taken_for_bills,paid_early,discounts
@@ -172,7 +173,7 @@ fn billed_later(date: Str) -> CommandResult {
 
 test "no check is listed for a member whose later bill is on file" with scenarios {
   with_example(() => {
-    append("history.csv", "2026-01-10,201,unpaid_bill,500.00,,,,\n")
+    append("history.csv", "2026-01-10,201,unpaid_bill,500.00,,,,,\n")
     expect run_command("checks . --as-of 2025-12-31") == billed_later("2026-01-10")
     expect not report("checks").contains("Flo Alder")
   })
@@ -253,9 +254,9 @@ test "a row that is entered late doesn't get an estate more from a year that it 
     expect not report("checks").contains("Estate of Ed Eads")
 
     (file, row) = each(
-      ("history.csv", "2025-05-01,202,transfer,,105,,,"),
+      ("history.csv", "2025-05-01,202,transfer,,105,,,,"),
       ("billing.csv", "2024,105,1000"),
-      ("board.csv", "2025-01-01,early_terms,,,,3,20"),
+      ("board.csv", "2025-01-01,early_terms,,,,3,20,"),
     )
     append(file, "{row}\n")
     result = run_command("checks . --as-of 2026-01-15")
@@ -270,7 +271,7 @@ test "an early payment with no amount doesn't get the estate a second check" wit
   with_example(() => {
     correct("history.csv", "early_payment,49.47", "early_payment,")
     append("checks.csv", "2025-06-03,105,,,49.47\n")
-    append("history.csv", "2025-05-01,202,transfer,,105,,,\n")
+    append("history.csv", "2025-05-01,202,transfer,,105,,,,\n")
     expect run_command("checks . --as-of 2026-01-15")
       == refused("history.csv, line 9: {needs_amount} 122.66")
   })
@@ -313,7 +314,7 @@ fn divided_twice(line: Int, spouse: Str) -> CommandResult {
 test "a divorce that is entered twice isn't applied twice" with scenarios {
   with_example(() => {
     write_file("checks.csv", "date,member,amount\n")
-    append("history.csv", "2012-03-01,101,divorce,,201,,50,\n")
+    append("history.csv", "2012-03-01,101,divorce,,201,,50,,\n")
     expect run_command("{any_report()} . --as-of 2026-01-15") == divided_twice(12, "201")
     expect run_command("holdings . --as-of 2013-01-01") == divided_twice(12, "201")
     expect run_command("holdings . --as-of 2012-02-29").exit_code == 0
@@ -361,7 +362,7 @@ test "a check is recorded for a member whose number had to be escaped" with scen
 
 test "every estate that holds credits has an offer, even after one that holds none" with scenarios {
   with_example(() => {
-    append("history.csv", "2026-01-02,201,death,,,,,\n")
+    append("history.csv", "2026-01-02,201,death,,,,,,\n")
     expect report("offers") == """
       member,name,held,payment,offset,net
       102,Bo Birch,197.50,117.13,20.00,97.13
@@ -374,7 +375,7 @@ test "every estate that holds credits has an offer, even after one that holds no
 test "an estate that owes more than its payment is offered a net of nothing" with scenarios {
   with_example(() => {
     // With the 20.00 that Bo already owes, this is below or above the face value.
-    append("history.csv", "2026-01-02,102,unpaid_bill,{each(130, 500)},,,,\n")
+    append("history.csv", "2026-01-02,102,unpaid_bill,{each(130, 500)},,,,,\n")
     expect report("offers") == """
       member,name,held,payment,offset,net
       102,Bo Birch,197.50,117.13,117.13,0.00
@@ -415,7 +416,7 @@ test "no check is listed with nobody's name on it" with scenarios {
 
 test "a move can't give a member a number that looks blank" with scenarios {
   with_example(() => {
-    append("history.csv", "2026-01-02,111,move,,\u{a0},,,1 Main St\n")
+    append("history.csv", "2026-01-02,111,move,,\u{a0},,,1 Main St,\n")
     expect run_command("checks . --as-of 2026-01-15") == CommandResult {
       exit_code: 1,
       stderr: "credits: history.csv, line 12: to: can't be blank\n",
@@ -658,5 +659,26 @@ test "a remitted.csv that is empty or unreadable isn't taken for a missing one" 
 
     write_file("remitted.csv", [u8(0xff)])
     expect run_command("checks . --as-of 2020-01-01").exit_code == 2
+  })
+}
+
+test "README.md's returned check is remitted, and only once" with scenarios {
+  with_example(() => {
+    append("history.csv", "2026-02-02,203,void,26.67,,,,,2024-11-15\n2026-02-02,203,move,,,,,,\n")
+    rows = [
+      "2027-11-01,104,Di Dunn,,2024-11-01,40.00",
+      `2027-11-01,203,Hal Cole,"5 Fir Way, Salem",2024-11-01,26.67`,
+    ]
+    command = "unclaimed . --as-of 2027-11-01"
+    expect run_command(command) == printed(unclaimed_header, rows)
+
+    for row in rows { append("remitted.csv", "{row}\n") }
+    expect run_command(command) == printed(unclaimed_header, [])
+    expect run_command("accounts . --as-of 2027-11-01").stdout
+      .ends_with("\n203,Hal Cole,active,31.67,15.00,0.00,0.00,0.00,26.67\n")
+
+    append("remitted.csv", rows[1])
+    expect run_command(command)
+      == refused("remitted.csv, line 4: only 0.00 of the member's money is unclaimed")
   })
 }

@@ -312,17 +312,17 @@ fn Files.enter(edit self, row: LateRow) {
       @billing.add("{allocated_years[year]},{people[member]},{billed}\n")
     :allocate(month, member, surplus) => {
       @billing.add("2023,{people[member]},1\n")
-      @board.add("2025-0{month}-01,allocate,2023,{surplus},,,\n")
+      @board.add("2025-0{month}-01,allocate,2023,{surplus},,,,\n")
     }
     :repay(month, year, percent) =>
-      @board.add("2025-0{month}-01,repay,{allocated_years[year]},,{percent},,\n")
-    :terms(month, rate, cycle) => @board.add("2025-0{month}-01,early_terms,,,,{rate},{cycle}\n")
+      @board.add("2025-0{month}-01,repay,{allocated_years[year]},,{percent},,,\n")
+    :terms(month, rate, cycle) => @board.add("2025-0{month}-01,early_terms,,,,{rate},{cycle},\n")
     :divorce(month, member, spouse, percent) =>
-      @history.add("2025-0{month}-01,{people[member]},divorce,,{people[spouse]},,{percent},\n")
+      @history.add("2025-0{month}-01,{people[member]},divorce,,{people[spouse]},,{percent},,\n")
     :transfer(month, member, heir) =>
-      @history.add("2025-0{month}-01,{people[member]},transfer,,{people[heir]},,,\n")
+      @history.add("2025-0{month}-01,{people[member]},transfer,,{people[heir]},,,,\n")
     :bill(month, member, amount) =>
-      @history.add("2025-0{month}-01,{people[member]},unpaid_bill,{amount},,,,\n")
+      @history.add("2025-0{month}-01,{people[member]},unpaid_bill,{amount},,,,,\n")
     :remove(0, at) => remove_row(edit @billing, at)
     :remove(1, at) => remove_row(edit @board, at)
     :remove(_, at) => remove_row(edit @history, at)

@@ -1,0 +1,1 @@
+date,member,owner,last_address,since,amount
