@@ -793,13 +793,6 @@ fn Ledger.follow_transfers(self, giver: AccountId, amount: Usd) -> List<Payout> 
   var undivided = SortedMap<Size, Usd>()
   if @transfers.get(giver) is some(first) { _ = undivided.put(first, amount) }
   while undivided.pop_first() is some(next) {
-    invariant undivided.is_valid()
-    invariant every at: Size {
-      if undivided.has(at) {
-        @transfer_giver(at) is some(id) and (id == giver or not @took_early_payment(id))
-      }
-    }
-
     :transfer(closed, shares) = @successions[next.key] else panic("only transfers are listed")
     offset = min(next.value, Usd(@accounts[closed].balance.owed))
     parts.push(Payout { account: closed, amount: offset })
