@@ -126,7 +126,7 @@ fn main() {
 
 ## What's proved and what's tested
 
-These are proved of the library, for every history. They say nothing of what happens when the office changes past records, since that makes a different history. The claims are on `Ledger` and its public methods in src/ledger.stet, and on the types `CreditYear` and `Balance`.
+These are proved of the library, for every history. They say nothing of what happens when the office changes past records, since that makes a different history. The claims are on `Ledger` and its public methods in src/ledger.stet, and on the types `CreditYear`, `Balance` and `Funds`.
 
 - **A year adds up.** An allocation adds one year, with the board's surplus. No year is allocated twice or dropped, and its surplus never changes. What is still held of it, and what was repaid, taken for bills, paid early or kept as a discount, add up to that surplus, to the cent. None of them is negative.
 - **Repayment.** The board can repay more of any allocated year. Each holder then gets exactly their part, rounded down, and holds that much less. No other year changes.
@@ -134,26 +134,33 @@ These are proved of the library, for every history. They say nothing of what hap
 - **Nothing more from those years.** Early payment settles every year that the estate holds. It never holds any of a settled year again, and gets nothing when the board repays one. Nor can it be handed anyone else's credits or uncollected money: the total of what it holds and has had can grow only when a new year is allocated, which moves nothing from the other years.
 - **Bills come first.** Nothing is payable to a member who has unpaid bills, and no check is listed or accepted for them. What was offset and what is still owed add up to the member's own bills, less their payments.
 - **Checks.** Each member who has money payable and an address is listed exactly once, for that amount and at that address, and nobody else is. The check is made out to them or their estate, by a name that isn't blank. A check is accepted if the member owes nothing and at least that much is payable, and it lowers what is payable by its amount.
-- **No money is lost or paid twice.** The money that has been paid out of all years equals what is payable, was offset or was sent, over all accounts.
+- **No money is lost or paid twice.** The money that has been paid out of all years equals what is payable, was offset, is in checks that aren't void or was remitted, over all accounts.
+- **Voids.** A void cancels the account's first check of that date and amount that isn't yet void, and takes exactly that much out of what was issued. It's refused if there is none, so no check is voided twice. An open account can void any of its checks. The money then gets its old dates back and meets its bills, the rest is payable, and no other account changes.
+- **Money's age.** No money reaches an account dated before the day that it arrives, except from its own voided check. A check takes the oldest first.
+- **Remittances.** No cent is remitted before the anniversary that the board's latest dormancy sets, or from an account with an address or unpaid bills. A remittance is accepted for as much as is unclaimed, and no more. What was remitted never comes back.
+- **Unclaimed money.** Once there is a dormancy, each account with unclaimed money is listed exactly once, for that amount, and no other is.
 - **Moves.** A move changes only that member's address and number, and nothing else changes them. A number never comes to name another account. Only a member's own death or transfer changes their status, a death is never undone, and a closed account is never reopened.
-- **Other members are left alone.** A death, a bill, a bill payment or new terms move nobody's credits or money to anyone else. In a divorce or a transfer, only the member whose account is divided can end up with less in all.
+- **Other members are left alone.** A death, a bill, a bill payment, new terms or a dormancy move nobody's credits or money to anyone else. In a divorce or a transfer, only the member whose account is divided can end up with less in all.
 - **A divorce counts once.** Two divorces on one day from the same account to the same spouse are never both accepted, whatever their percents, and under any of their numbers.
 - **Refusals.** An event that is refused changes nothing. One that is dated before the last recorded event is always refused, even where this list says that it's accepted.
 
 These are proved of the command, for any rows that it has read, however late they were entered:
 
 - **An early payment is what its row says.** A row is applied only if it has an amount, and the estate then gets exactly that much, counting what goes to its bills. The claims are on `load` and `record_entry` in src/office.stet.
-- **No checks before a bill.** Checks are never listed for a day before an unpaid bill in history.csv. The claims are on `run` and `checks_report` in src/main.stet.
+- **Nothing is listed too early.** Neither checks nor unclaimed money are ever listed for a day before a check, an unpaid bill or a remittance that's on file. The claims are on `run`, `checks_report` and `unclaimed_report` in src/main.stet.
 
 The proofs stop there, and these are only tested:
 
 - Who gets how much of a surplus, including its spare cents, and of a divorce or a transfer. That includes taking bills out of credits before they pass on, and applying a divorce or a transfer to a later allocation.
+- Who gets how much of a closed account's voided check, that the account keeps none of it as payable, and when such a void is accepted. That none of it ends up with a successor that took early payment is proved.
+- That new money is dated no later than the day that it arrives, and that a new bill, a remittance and a spouse's part take the oldest first.
+- The owner, last address and `since` of unclaimed money.
 - The size of a discount, and which of the board's terms apply. The offer and the payment are worked out by the same function, so the proof shows that they agree, and not that the amount is right.
-- Apart from a repeated divorce, which allocations, terms, moves, divorces, deaths, transfers, bills and bill payments are accepted.
+- Apart from a repeated divorce, which allocations, terms, dormancies, moves, divorces, deaths, transfers, bills and bill payments are accepted.
 - The two `held_by` functions, which look up an account's credits. The claims use them too.
-- That an early payment's row is accepted when its `amount` is right, and that checks are listed for the day of the last bill or later.
-- Reading the files, the order of a day's rows, the messages and the printed reports. The date of the last check is proved to be the latest of the rows that were read, but refusing a checks report for an earlier day is only tested.
+- That an early payment's row is accepted when its `amount` is right, and that checks and unclaimed money are listed from the day of the last check, bill or remittance on.
+- Reading the files, when remitted.csv may be missing, the order of a day's rows, the messages and the printed reports.
 
 The library is tested by examples, and against a plain model over generated histories. The command is tested by examples, and on a large generated cooperative. That the ledger never overflows or looks up a missing account is checked at run time, and the proofs say nothing of a call that such a check stops.
 
-The command works everything out afresh on each run. With 300,000 members and 40 years of billing, a report took up to 15 seconds and 1.7 GB of memory.
+The command works everything out afresh on each run. With 300,000 members, 40 years of billing and 260,000 voided checks, a report took up to 13 seconds and 2.3 GB of memory.
