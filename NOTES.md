@@ -1,21 +1,22 @@
 # Notes
 
 ## Open questions
-- **Should a later move stop the unclaimed report?** Only checks, unpaid bills and remittances do. So a report for an earlier day lists a member whose new address is on file with a later date, and a remittance for that earlier day is accepted.
-- **May an old folder keep its own notes in a column called `wait` or `check_date`?** Those columns of board.csv and history.csv used to be ignored. A value there is now refused in a row that doesn't use it, as in the other columns, so the office would have to rename its own.
+- **May a check be reissued to a member who has unpaid bills?** The ticket doesn't list that as a refusal, but a replacement is a check, and SPEC.md offsets bills before any check is issued (rule 3). A reissue can't offset them, since it changes no totals (rule 12). So it's refused, and the office voids the check instead, which meets the bills and makes the rest due.
 
 ## Rules that must always hold
 1. A year's credits add up to that year's surplus, to the cent, whoever holds them and however much has been paid.
 2. An estate that took early payment gets nothing more from those years.
-3. Nobody gets a check while they have unpaid bills, and no more is offset than they owe.
+3. Nobody gets a check, even a replacement, while they have unpaid bills, and no more is offset than they owe.
 4. Every cent that leaves a year's credits is in exactly one place, apart from an estate's discount: payable, offset, in a check that isn't void, or remitted. Nobody is paid twice.
 5. Early payment never pays more than the credits' face value.
 6. An event that is refused changes nothing.
 7. No row that is entered late or corrected changes what an estate was paid early, unless the office changes that payment's own row.
-8. No check or unclaimed money is listed for a day before a check (void or not), an unpaid bill or a remittance that's on file.
+8. No check or unclaimed money is listed for a day before a check (void or not), a reissue, an unpaid bill or a remittance that's on file.
 9. One day's divorce divides an account only once for that spouse.
 10. A void returns exactly one recorded check's amount, and no check is voided twice.
 11. No cent is remitted before it has waited the full time, or from an account with an address or unpaid bills.
+12. A reissue changes nobody's totals in the accounts report.
+13. Of a check and its replacements, at most one stands at any time.
 
 ## Other rules
 - Years are calendar years. A year is allocated once, on or after its last day, and only if someone was billed in it. Billing for a year that the board hasn't allocated is ignored, so under a mistyped year the other members get that share.
@@ -40,16 +41,21 @@
 - A closed account can't give or receive credits, and an estate can't be the member in a divorce.
 - A member's number and name can't be blank, even if no check is due to them. In the office's files, a number can't begin or end with a line break.
 - A file needs a column for every cell that its kinds of row can use, even a blank one.
+- An office that keeps its own notes under `wait` in board.csv, or `check_date` in history.csv, renames that column. A value there is refused in a row that doesn't use it.
 - If remitted.csv is there, it's read and needs its header, even if the board has set no dormancy.
 - When an early payment is refused for its `amount`, reports for earlier days still work. If the estate has no offer, the message says why, whatever the amount is.
 - A check to an estate is made out to "Estate of" the member. There is no minimum check. A recorded check may be for less than is payable, and the rest stays due.
-- A void cancels a whole check, and the check's row stays. It has to be dated after the check, since a day's history comes before its checks.
+- A void or a reissue cancels a whole check, and the check's row stays. It has to be dated after a check in checks.csv, since a day's history comes before its checks. A replacement can be voided or reissued on its own day, by a later row.
+- A replacement counts as recorded at its row. So of the checks with its date and amount, it comes after earlier rows' replacements, and before those in checks.csv.
+- A reissue is refused for the bills that are open at its row, so not for one in a later row of the same day. If there is no such check, the message says that, even on a closed account or one with bills.
 - A voided check's money meets the bills that are open on the day of the void. It doesn't restore credits that were taken for bills in the meantime, and a divorce since the check doesn't divide it.
 - On a closed account, a voided check's money follows the transfers in the order that they happened. What reaches a closed successor by several routes is added up before it meets their bills and is divided.
 - A void is refused if even a cent would reach a successor that took early payment, though it would only meet their bills or pass through. A share that comes to 0.00 doesn't count. An estate that took early payment can void its own checks.
 - Payable money is dated the day that it became payable to its account, and the oldest leaves first. So in a divorce the member keeps the newest, with its dates. A death or a move changes no date, and the wait doesn't depend on how long the address has been blank.
 - A new dormancy applies to all money from its day on, and leaves earlier remittances alone. Nothing undoes a remittance. One of 0.00 is accepted for any member.
-- Apart from checks, unpaid bills and remittances, even of 0.00, no later row stops the checks or the unclaimed report, not even a void. The offers report is refused if an estate holds credits and the board has set no terms.
+- Apart from checks, reissues, unpaid bills and remittances, even of 0.00, no later row stops the checks or the unclaimed report, not even a void. If a reissue is among several that do, the message gives the last reissue's date.
+- A later move doesn't stop the unclaimed report. So one for an earlier day lists a member whose new address is on file with a later date, and a remittance for that earlier day is accepted.
+- The offers report is refused if an estate holds credits and the board has set no terms.
 - The offers report offsets an estate's bills against its payment, up to the whole payment. The rest stays owed.
 - Reports aren't guarded against Excel, which would turn member 007 into 7 and garble accented names. Only a cell that would run as a formula is escaped.
 - Rows dated after the day of a report have to be well formed, but aren't applied. A value in a cell that its kind of row doesn't use is refused.
