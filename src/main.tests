@@ -604,6 +604,14 @@ test "a member who turns up isn't paid what was remitted" with scenarios {
   })
 }
 
+test "a later move stops neither the unclaimed report nor a remittance" with scenarios {
+  with_lost_members(["2022-11-01,1,190.00"], () => {
+    append("history.csv", "2023-02-01,1,move,,,,,7 Hill Rd,\n2023-02-01,3,move,,,,,8 Ash Ct,\n")
+    expect run_command("unclaimed . --as-of 2022-11-01")
+      == printed(unclaimed_header, ["2022-11-01,3,Estate of Cy Cole,2 Oak St,2019-11-01,25.00"])
+  })
+}
+
 test "no money is listed for a day before the last remittance" with scenarios {
   with_lost_members(["2022-11-01,1,190.00"], () => {
     append("remitted.csv", each("", "2022-09-01,2,0.00\n"))
@@ -645,6 +653,16 @@ test "remitted.csv is needed once board.csv has a dormancy, of any date" with sc
   with_four_members([], ["2021-11-15,1,600.00"], () => {
     append("board.csv", "{each(2015, 2090)}-01-01,dormancy,,,,3\n")
     expect run_command("{each(any_report(), "unclaimed")} . --as-of 2020-01-01") == CommandResult {
+      exit_code: 2,
+      stderr: "credits: \"./remitted.csv\": no such file or folder\n",
+    }
+  })
+}
+
+test "remitted.csv is needed even when the dormancy isn't the board's last row" with scenarios {
+  with_four_members([], ["2019-11-15,1,240.00"], () => {
+    correct("board.csv", "2019-11-01", "2015-01-01,dormancy,,,,3\n2019-11-01")
+    expect run_command("checks . --as-of 2020-01-10") == CommandResult {
       exit_code: 2,
       stderr: "credits: \"./remitted.csv\": no such file or folder\n",
     }
