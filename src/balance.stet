@@ -15,7 +15,7 @@ pub type Balance {
   pub readonly remitted: Usd = 0,               // Sent to the state.
   pub readonly owed: Amount = 0,                // Unpaid bills that are still open.
   pub readonly funds: Funds = Funds.new(),      // What is payable, by the day that it became so.
-  pub readonly checks: List<IssuedCheck> = [],  // Those that aren't void, as they were recorded.
+  pub readonly checks: List<IssuedCheck> = [],  // Those that still stand, as they were recorded.
 }
   claim @payable >= 0 and @issued >= 0 and @offset >= 0 and @remitted >= 0
   claim @payable == @funds.total()
@@ -127,6 +127,14 @@ pub fn Balance.void_check(edit self, at: Size) {
   @payable += check.amount - offset
   @funds.merge(check.funds)
   _ = @funds.take_oldest(offset)
+}
+
+// Replaces the check at that position with one of that date, which holds the same money.
+pub fn Balance.reissue_check(edit self, at: Size, date: Date) {
+  if @owed > 0 { fail Refusal.bills_unpaid(@owed) }
+  var check = @checks.remove(at)
+  check.date = date
+  @checks.push(check)
 }
 
 // Records that the oldest of what is payable has gone to the state.

@@ -44,6 +44,8 @@ pub type Event =
   | check(member: MemberNumber, amount: Amount)
   // The office cancels a check that was never cashed.
   | void(member: MemberNumber, amount: Amount, check_date: Date)
+  // The office cancels a lost check, and writes another for the same money.
+  | reissue(member: MemberNumber, amount: Amount, check_date: Date)
   // The office has sent some of the member's unclaimed money to the state.
   | remittance(member: MemberNumber, amount: Amount)
 
@@ -71,6 +73,7 @@ pub type Refusal =
   | more_than_payable(payable: Usd)
   | no_such_check(amount: Usd, date: Date)
   | reaches_early_estate(MemberNumber)
+  | reissue_when_closed(MemberNumber)
   | no_dormancy
   | more_than_unclaimed(unclaimed: Usd)
 
@@ -105,6 +108,8 @@ Refusal is Shown {
         "so far the member has no check of {amount} dated {date} that isn't void"
       :reaches_early_estate(member) =>
         "the check's money would reach member {member}'s estate, which took early payment"
+      :reissue_when_closed(member) =>
+        "member {member}'s account has been transferred and closed, so void the check instead"
       :no_dormancy => "the board hasn't set a dormancy by that day"
       :more_than_unclaimed(unclaimed) => "only {unclaimed} of the member's money is unclaimed"
     }

@@ -345,6 +345,7 @@ pub fn Ledger.record(edit self, date: Date, event: Event) fails Refusal {
     :bill_payment(member, amount) => @accounts[@id(member)].balance.pay_bill(amount)
     :check(member, amount) => @accounts[@id(member)].balance.issue_check(amount, date)
     :void(member, amount, check_date) => @void(date, @id(member), amount, check_date)
+    :reissue(member, amount, check_date) => @reissue(date, member, amount, check_date)
     :remittance(member, amount) => @remit(date, @id(member), amount)
   }
 
@@ -817,6 +818,15 @@ fn Ledger.follow_transfers(self, giver: AccountId, amount: Usd) -> List<Payout> 
   }
 
   parts
+}
+
+fn Ledger.reissue(edit self, date: Date, member: MemberNumber, amount: Amount, check_date: Date) {
+  edit account = @accounts[@id(member)]
+
+  // This comes first, since only a check that is there can be voided instead.
+  at = account.balance.find_check(amount, check_date)
+  if account.status is :closed { fail Refusal.reissue_when_closed(member) }
+  account.balance.reissue_check(at, date)
 }
 
 fn Ledger.remit(edit self, date: Date, id: AccountId, amount: Amount) {

@@ -412,6 +412,69 @@ test "an estate that took early payment can void its own check, even once it has
   expect ledger.balance(owner).payable == 133.33
 }
 
+fn reissue(member: MemberNumber, amount: Amount) -> Event {
+  :reissue(member, amount, day("2021-07-01"))
+}
+
+test "a replacement holds the old check's money, and only the latest can be cancelled" {
+  var ledger = with_check()
+  ledger.on("2021-08-01", :move("ann", "", "ann-2"))
+  ledger.on("2021-08-01", reissue(each("ann", "ann-2"), 100))
+  ledger.on("2021-09-01", :reissue("ann", 100, day("2021-08-01")))
+  expect ledger.balance("ann").issued == 100 and ledger.lots("ann") == ["2021-06-01 80.00"]
+
+  replaced = day(each("2021-07-01", "2021-08-01"))
+  again: Event = each(:void("ann", 100, replaced), :reissue("ann", 100, replaced))
+  expect ledger.on("2021-09-01", again) fails :no_such_check(100, replaced)
+
+  ledger.on("2021-09-01", :void("ann", 100, day("2021-09-01")))
+  expect ledger.balance("ann") == all_repaid().balance("ann")
+}
+
+test "a reissue leaves older payable money out of the replacement" {
+  var ledger = all_repaid()
+  for amount in [Amount(60), 120] { ledger.on("2021-07-01", :check("ann", amount)) }
+  ledger.on("2021-08-01", void("ann", 60))
+  ledger.on("2021-08-01", reissue("ann", 120))
+  expect ledger.lots("ann") == ["2020-02-29 60.00"]
+}
+
+test "of checks that look alike the first is reissued, and its replacement counts as the last" {
+  var ledger = all_repaid()
+  for _ in 0..2 { ledger.on("2021-07-01", :check("ann", 90)) }
+  ledger.on("2021-07-01", reissue("ann", 90))
+  ledger.on("2022-01-01", void("ann", 90))
+  expect ledger.lots("ann") == ["2021-06-01 90.00"]
+}
+
+test "an estate's check can be reissued, even once it has taken early payment" {
+  var ledger = with_estate()
+  ledger.on("2019-03-01", :early_payment("ann"))
+  ledger.on("2021-07-01", :check("ann", 133.33))
+  ledger.on("2022-01-01", reissue("ann", 133.33))
+  expect ledger.balance("ann").checks.map(check => check.date) == [day("2022-01-01")]
+}
+
+test "a closed account's check has to be voided, and can't be reissued" {
+  var ledger = with_check()
+  ledger.on("2021-08-01", transfer("ann", ["cy"]))
+  ledger.on("2021-08-01", :unpaid_bill("ann", each(0, 5)))
+  expect ledger.on("2022-01-01", reissue("ann", 100)) fails :reissue_when_closed("ann")
+  expect ledger.on("2022-01-01", reissue("ann", 99)) fails :no_such_check(_, _)
+  ledger.on("2022-01-01", void("ann", 100))
+}
+
+test "no check is reissued while the member has unpaid bills" {
+  var ledger = with_check()
+
+  // The 80.00 that is still payable meets all but a cent.
+  ledger.on("2021-08-01", :unpaid_bill("ann", 80.01))
+  expect ledger.on("2022-01-01", reissue("ann", 100)) fails :bills_unpaid(0.01)
+
+  ledger.on("2022-01-01", :bill_payment("ann", 0.01))
+  ledger.on("2022-01-01", reissue("ann", 100))
+}
+
 fn Ledger.unclaimed_on(self, date: Str) -> List<Usd> {
   @unclaimed(day(date)).map(row => row.amount)
 }

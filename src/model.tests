@@ -3,6 +3,7 @@
 import time { Date }
 import ./discount { Terms }
 import ./events { Billing, Event, MemberNumber, Successor }
+import ./funds { Funds }
 import ./ledger { Check, Ledger, Offer, Unclaimed }
 import ./money { Percent, Usd }
 
@@ -39,6 +40,7 @@ type Step =
   | bill_payment(Person, Cents)
   | check(Person, Cents)
   | void(Person, Cents, Date)
+  | reissue(Person, Cents, Date)
   | remit(Person, Cents)
 
 data PastCheck { person: Person, date: Date, cents: List<Date>, is_void: Bool = false }
@@ -190,6 +192,12 @@ fn Model.unclaimed(self, today: Date) -> List<Unclaimed> {
   rows
 }
 
+fn Model.standing_check(self, person: Int, cents: Int, date: Date) -> Int? {
+  @checks.find_where(check => {
+    (check.person, check.cents.size, check.date, check.is_void) == (person, cents, date, false)
+  })
+}
+
 // Returns what each person gets from a voided check, or none if the void should be refused.
 fn Model.gains_from_void(self, person: Int, cents: Int) -> List<Int>? {
   var gains = List.filled(people, 0)
@@ -298,15 +306,17 @@ fn Model.take_step(edit self, date: Date, step: Step) -> Bool {
       @checks.push(PastCheck { person, date, cents: copy @dates[person][..cents] })
     }
     :void(person, cents, check_date) => {
-      at = @checks.find_where(check => {
-        (check.person, check.cents.size, check.date, check.is_void)
-          == (person, cents, check_date, false)
-      }) else return false
-
+      at = @standing_check(person, cents, check_date) else return false
       for other, gain in (@gains_from_void(person, cents) else return false) { @net[other] += gain }
       @issued[person] -= cents
       @checks[at].is_void = true
       @dates[person] = (@dates[person] + @checks[at].cents).sorted()
+    }
+    :reissue(person, cents, check_date) => {
+      at = @standing_check(person, cents, check_date) else return false
+      if @is_closed[person] or @owed(person) > 0 { return false }
+      @checks[at].is_void = true
+      @checks.push(PastCheck { person, date, cents: @checks[at].cents })
     }
     :remit(person, cents) => {
       if cents > @unclaimed_cents(person, date) { return false }
@@ -347,8 +357,13 @@ fn event(step: Step, known_as: [Text]) -> Event {
     :bill_payment(person, cents) => :bill_payment(known_as[person], Usd.units(cents))
     :check(person, cents) => :check(known_as[person], Usd.units(cents))
     :void(person, cents, check_date) => :void(known_as[person], Usd.units(cents), check_date)
+    :reissue(person, cents, check_date) => :reissue(known_as[person], Usd.units(cents), check_date)
     :remit(person, cents) => :remittance(known_as[person], Usd.units(cents))
   }
+}
+
+fn cent_dates(funds: Funds) -> List<Date> {
+  funds.lots.flat_map(lot => List.filled(lot.amount.units, lot.since))
 }
 
 fn expect_agreement(ledger: Ledger, model: Model, date: Date) {
@@ -372,8 +387,11 @@ fn expect_agreement(ledger: Ledger, model: Model, date: Date) {
     expect account.balance.offset.units == model.net_bills[id] - owed
     expect account.balance.issued.units == model.issued[id]
     expect account.balance.remitted.units == model.remitted[id]
-    expect account.balance.funds.lots.flat_map(lot => List.filled(lot.amount.units, lot.since))
-      == model.dates[id]
+    expect cent_dates(account.balance.funds) == model.dates[id]
+
+    standing = model.checks.filter(check => check.person == id and not check.is_void)
+    expect account.balance.checks.map(check => (check.date, cent_dates(check.funds)))
+      == standing.map(check => (check.date, check.cents))
 
     expect account.number == model.number(id) and account.address == addresses[model.address[id]]
     expect model.numbers[id].all(number => ledger.id(number) == id)
@@ -443,6 +461,7 @@ type AimedStep =
   | repay_more
   | check(Person, WholePercent)
   | void(which: u8)
+  | reissue(which: u8)
   | remit(Person, WholePercent, extra_cents: Few)
   | bill(Person, cents: u8)
   | transfer(Person, [(Person, Weight); 2])
@@ -457,6 +476,10 @@ fn Run.aim(edit self, days_later: Size, step: AimedStep) {
     :void(which) => {
       check = @model.checks[which % @model.checks.size]
       @step(days_later, :void(check.person, check.cents.size, check.date))
+    }
+    :reissue(which) => {
+      check = @model.checks[which % @model.checks.size]
+      @step(days_later, :reissue(check.person, check.cents.size, check.date))
     }
     :remit(person, percent, extra_cents) => {
       cents = part_of(@model.unclaimed_cents(person, @date) + extra_cents, percent)
