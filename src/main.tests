@@ -700,3 +700,110 @@ test "README.md's returned check is remitted, and only once" with scenarios {
       == refused("remitted.csv, line 4: only 0.00 of the member's money is unclaimed")
   })
 }
+
+const checks_header = "date,member,payee,address,amount"
+
+test "a replacement isn't listed as a check, and other money stays due" with scenarios {
+  history = ["2020-01-10,1,reissue,240.00,,,,,2019-11-15"]
+  with_four_members(history, ["2019-11-15,1,240.00", "2019-11-15,2,100.00"], () => {
+    set_dormancy([])
+    expect run_command("checks . --as-of 2020-01-10") == printed(checks_header, [
+      "2020-01-10,2,Bo Birch,9 Pond Ln,20.00",
+      "2020-01-10,3,Cy Cole,2 Oak St,40.00",
+    ])
+  })
+}
+
+test "a reissue changes no totals, after a divorce, a move or a death" with scenarios {
+  history = [
+    "2020-01-06,1,divorce,,4,,50,,",
+    "2020-02-03,1,move,,11,,,,",
+    "2020-03-02,3,death,,,,,,",
+    "2020-06-01,1,reissue,200.00,,,,,2019-11-15",
+    "2020-06-01,3,reissue,40.00,,,,,2019-11-15",
+  ]
+  with_four_members(history, ["2019-11-15,1,200.00", "2019-11-15,3,40.00"], () => {
+    set_dormancy([])
+    for date in ["2020-05-31", "2020-07-01"] {
+      expect run_command("accounts . --as-of {date}") == printed(accounts_header, [
+        "11,Ann Alder,active,180.00,20.00,200.00,0.00,0.00,0.00",
+        "2,Bo Birch,active,180.00,120.00,0.00,0.00,0.00,0.00",
+        "3,Cy Cole,estate,60.00,0.00,40.00,0.00,0.00,0.00",
+        "4,Di Dunn,active,180.00,20.00,0.00,0.00,0.00,0.00",
+      ])
+    }
+  })
+}
+
+test "a check that was replaced can't be voided or reissued" with scenarios {
+  history = ["2020-01-10,1,reissue,240.00,,,,,2019-11-15"]
+  with_four_members(history, ["2019-11-15,1,240.00"], () => {
+    set_dormancy([])
+    append("history.csv", "2020-06-01,1,{each("void", "reissue")},240.00,,,,,2019-11-15\n")
+    expect run_command("accounts . --as-of 2020-07-01") == refused(
+      "history.csv, line 3: so far the member has no check of 240.00 dated 2019-11-15 that isn't void"
+    )
+  })
+}
+
+test "a replacement can be voided on its own day, and its money is as old as ever" with scenarios {
+  history = [
+    "2020-01-10,1,reissue,240.00,,,,,2019-11-15",
+    "2022-03-01,1,reissue,240.00,,,,,2020-01-10",
+    "2022-03-01,1,void,240.00,,,,,2022-03-01",
+    "2022-03-01,1,move,,,,,,",
+  ]
+  with_four_members(history, ["2019-11-15,1,240.00"], () => {
+    set_dormancy([])
+    expect run_command("unclaimed . --as-of 2022-11-01")
+      == printed(unclaimed_header, ["2022-11-01,1,Ann Alder,4 Mill Rd,2019-11-01,240.00"])
+  })
+}
+
+test "a reissue leaves older payable money to become unclaimed" with scenarios {
+  history = [
+    "2022-01-10,2,void,120.00,,,,,2019-11-15",
+    "2022-02-01,2,reissue,180.00,,,,,2021-11-15",
+    "2022-06-01,2,move,,,,,,",
+  ]
+  with_four_members(history, ["2019-11-15,2,120.00", "2021-11-15,2,180.00"], () => {
+    set_dormancy([])
+    expect run_command("unclaimed . --as-of 2022-11-01")
+      == printed(unclaimed_header, ["2022-11-01,2,Bo Birch,9 Pond Ln,2019-11-01,120.00"])
+  })
+}
+
+test "a reissue on a closed account is told to void the check" with scenarios {
+  history = ["2020-01-06,3,transfer,,1;2,,,,", "2020-06-01,3,reissue,40.00,,,,,2019-11-15"]
+  with_four_members(history, ["2019-11-15,3,40.00"], () => {
+    set_dormancy([])
+    expect run_command("accounts . --as-of 2020-07-01") == refused(
+      "history.csv, line 3: member 3's account has been transferred and closed, so void the check instead"
+    )
+  })
+}
+
+test "a member with unpaid bills gets no replacement, and a void meets the bills" with scenarios {
+  history = ["2020-01-06,3,unpaid_bill,15.00,,,,,", "2020-06-01,3,reissue,40.00,,,,,2019-11-15"]
+  with_four_members(history, ["2019-11-15,3,40.00"], () => {
+    command = "checks . --as-of 2020-07-01"
+    expect run_command(command)
+      == refused("history.csv, line 3: no check can be issued while the member owes 15.00")
+
+    correct("history.csv", "reissue", "void")
+    expect run_command(command).stdout.ends_with("\n2020-07-01,3,Cy Cole,2 Oak St,25.00\n")
+  })
+}
+
+test "a replacement comes before a check of its day that looks the same" with scenarios {
+  history = [
+    "2021-11-15,2,reissue,120.00,,,,,2019-11-15",
+    "2022-01-10,2,void,120.00,,,,,2021-11-15",
+    "2022-01-10,2,move,,,,,,",
+  ]
+  with_four_members(history, ["2019-11-15,2,120.00", "2021-11-15,2,120.00"], () => {
+    set_dormancy([])
+    expect run_command("unclaimed . --as-of 2022-11-01")
+      == printed(unclaimed_header, ["2022-11-01,2,Bo Birch,9 Pond Ln,2019-11-01,120.00"])
+  })
+}

@@ -42,7 +42,17 @@ data Repayment is csv.Csv { year: Year, percent: Percent }
 data EarlyTerms is csv.Csv { rate: Percent, cycle: Cycle }
 data Dormancy is csv.Csv { wait: Wait }
 
-type Change = move | divorce | death | early_payment | transfer | unpaid_bill | bill_payment | void
+type Change =
+  | move
+  | divorce
+  | death
+  | early_payment
+  | transfer
+  | unpaid_bill
+  | bill_payment
+  | void
+  | reissue
+
 data HistoryRow is csv.Csv { date: Date, member: MemberNumber, event: Change }
 const history_details: List<Text> = ["amount", "to", "shares", "percent", "address", "check_date"]
 data Move is csv.Csv { address: Text, to: NewNumber? }
@@ -50,7 +60,7 @@ data Divorce is csv.Csv { to: MemberNumber, percent: Percent }
 data EarlyPayment is csv.Csv { amount: Amount? }  // A blank is refused only once its day has come.
 data Transfer is csv.Csv { to: Text, shares: Text? }
 data Bill is csv.Csv { amount: Amount }
-data Void is csv.Csv { amount: Amount, check_date: Date }
+data OldCheck is csv.Csv { amount: Amount, check_date: Date }
 
 // An event, and the row that it came from.
 data Entry {
@@ -255,8 +265,12 @@ fn read_history(text: Str) -> List<Entry> {
       :unpaid_bill => :unpaid_bill(member, details<Bill>(cells, history_details).amount)
       :bill_payment => :bill_payment(member, details<Bill>(cells, history_details).amount)
       :void => {
-        Void { amount, check_date } = details<Void>(cells, history_details)
+        OldCheck { amount, check_date } = details<OldCheck>(cells, history_details)
         :void(member, amount, check_date)
+      }
+      :reissue => {
+        OldCheck { amount, check_date } = details<OldCheck>(cells, history_details)
+        :reissue(member, amount, check_date)
       }
     }
 

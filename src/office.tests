@@ -370,15 +370,17 @@ fn void_problem(row: Str) -> Text {
   problem(Files { ..sample, history: "date,member,event,amount,check_date\n{row}\n" })
 }
 
-test "a void needs its check's amount and date, and has to come after that day" {
-  expect void_problem("2020-06-02,007,void,50,2020-06-01") == "no problem"
-  expect void_problem("2020-06-01,007,void,50,2020-06-01")
+test "a void or a reissue needs its check's amount and date, and has to come after that day" {
+  event = each("void", "reissue")
+  expect void_problem("2020-06-02,007,{event},50,2020-06-01") == "no problem"
+  expect void_problem("2020-06-01,007,{event},50,2020-06-01")
     == "history.csv, line 2: so far the member has no check of 50.00 dated 2020-06-01 that isn't void"
-  expect void_problem("2020-06-02,007,void,,2020-06-01").starts_with("history.csv, line 2: amount:")
-  expect void_problem("2020-06-02,007,void,50,").starts_with("history.csv, line 2: check_date:")
+  expect void_problem("2020-06-02,007,{event},,2020-06-01")
+    .starts_with("history.csv, line 2: amount:")
+  expect void_problem("2020-06-02,007,{event},50,").starts_with("history.csv, line 2: check_date:")
   expect void_problem("2020-06-02,007,unpaid_bill,50,2020-06-01")
     == "history.csv, line 2: check_date: must be blank in this kind of row"
-  expect problem(Files { ..sample, history: "{sample.history}2020-06-02,007,void,50,\n" })
+  expect problem(Files { ..sample, history: "{sample.history}2020-06-02,007,{event},50,\n" })
     == "history.csv, line 3: check_date: this kind of row needs that column in the header"
 }
 
