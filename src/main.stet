@@ -28,6 +28,7 @@ Options is cli.Cli { as_of as "--as-of DATE", report as "COMMAND" }
 
 table LaterRow | news: Str {
   check        | "checks were issued on"
+  reissue      | "a check was reissued on"
   bill         | "an unpaid bill is dated"
   remittance   | "money was remitted on"
 }
@@ -86,9 +87,12 @@ fn load_to_pay(files: office.Files, date: Date) -> Ledger {
   claim if succeeds { office.has_no_bill_after(files, date) }
   claim if succeeds { office.has_nothing_sent_after(files, date) }
 
+  // A history that can't be read is left for `load` to refuse.
+  last = office.last_history_dates(files) catch _ { office.HistoryDates {} }
+  refuse_before(:reissue, last.reissue, date)
   refuse_before(:check, office.last_check_date(files), date)
   ledger = office.load(files, date)
-  refuse_before(:bill, office.last_bill_date(files), date)
+  refuse_before(:bill, last.bill, date)
   refuse_before(:remittance, office.last_remittance_date(files), date)
   ledger
 }

@@ -807,3 +807,38 @@ test "a replacement comes before a check of its day that looks the same" with sc
       == printed(unclaimed_header, ["2022-11-01,2,Bo Birch,9 Pond Ln,2019-11-01,120.00"])
   })
 }
+
+test "no money is listed for a day before the last reissue, and the message gives its date"
+    with scenarios {
+  history = [
+    "2020-01-10,1,reissue,240.00,,,,,2019-11-15",
+    "2019-12-20,3,unpaid_bill,5.00,,,,,",
+    "2019-12-01,2,reissue,120.00,,,,,2019-11-15",
+    "2020-06-01,1,void,240.00,,,,,2020-01-10",
+  ]
+  with_four_members(history, ["2019-11-15,1,240.00", "2019-11-15,2,120.00"], () => {
+    set_dormancy([])
+
+    // These are before the checks, before the bill, and before nothing but the last reissue.
+    date = each("2019-11-14", "2019-12-19", "2020-01-09")
+    for (name, subject) in [("checks", "no checks"), ("unclaimed", "no unclaimed money")] {
+      expect run_command("{name} . --as-of {date}") == refused(
+        "a check was reissued on 2020-01-10, so {subject} can be listed for an earlier day"
+      )
+      expect run_command("{name} . --as-of 2020-01-10").exit_code == 0
+    }
+
+    for name in ["holdings", "accounts", "years", "offers"] {
+      expect run_command("{name} . --as-of {date}").exit_code == 0
+    }
+  })
+}
+
+test "no money is listed if a later reissue can't be read" with scenarios {
+  with_four_members(["2020-01-10,1,reissue,240.00,,,,,"], ["2019-11-15,1,240.00"], () => {
+    set_dormancy([])
+    result = run_command("{each("checks", "unclaimed")} . --as-of 2020-01-09")
+    expect result.exit_code == 1 and result.stdout == ""
+    expect result.stderr.starts_with("credits: history.csv, line 2: check_date: ")
+  })
+}

@@ -154,18 +154,25 @@ pub fn last_check_date(files: Files) -> Date? fails Problem {
   read_checks(files.checks).map(entry => entry.date).max()
 }
 
-// Returns the date of the latest unpaid bill, even if it has since been paid.
-pub fn last_bill_date(files: Files) -> Date? fails Problem {
+// The dates of the latest unpaid bill, even if it has since been paid, and of the latest reissue.
+pub data HistoryDates { bill: Date? = none, reissue: Date? = none }
+
+pub fn last_history_dates(files: Files) -> HistoryDates fails Problem {
   claim if succeeds and read_history(files.history) returns entries {
-    match result {
+    match result.bill {
       some(last) => entries.any(entry => entry.event is :unpaid_bill(_, _) and entry.date == last)
         and has_no_bill_after(files, last)
       none => entries.all(entry => entry.event is not :unpaid_bill(_, _))
     }
   }
 
-  bills = read_history(files.history).filter(entry => entry.event is :unpaid_bill(_, _))
-  bills.map(bill => bill.date).max()
+  history = read_history(files.history)
+  bills = history.filter(entry => entry.event is :unpaid_bill(_, _))
+  reissues = history.filter(entry => entry.event is :reissue(_, _, _))
+  HistoryDates {
+    bill: bills.map(bill => bill.date).max(),
+    reissue: reissues.map(reissue => reissue.date).max(),
+  }
 }
 
 pub fn last_remittance_date(files: Files) -> Date? fails Problem {
