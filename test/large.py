@@ -130,10 +130,18 @@ assert total(accounts, "issued") == total(checks, "amount")
 assert total(accounts, "offset", "owed") == bills
 assert total(accounts, "issued", "offset") == total(years, "repaid", "taken_for_bills", "paid_early")
 
+# Then every other check is lost, and is replaced.
+history = [f"{row}," for row in history]
+for check in checks[::2]:
+    history.append(f"2026-01-20,{check['member']},reissue,{check['amount']},,,,,{check['date']}")
+    check["date"] = "2026-01-20"
+write("history", "date,member,event,amount,to,shares,percent,address,check_date", history)
+assert list(report("accounts", "2026-01-20")) == accounts
+assert not list(report("checks", "2026-01-20"))
+
 # Then every check comes back, some to accounts that have closed since, and nobody can be found. The
 # heirs have no bills, so all of that money goes to the state.
 closed = range(MEMBERS // 2, MEMBERS * 3 // 4)
-history = [f"{row}," for row in history]
 for member in closed:
     first, second = (rng.randrange(member + 1, MEMBERS) for _ in range(2))
     history.append(f"2026-02-01,{member},transfer,,{first};{second},2;1,,,")
