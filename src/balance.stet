@@ -54,6 +54,16 @@ pub spec fn Balance.is_after_voiding(self, before: Balance, check: IssuedCheck) 
     }
 }
 
+// Says that this is `before` in everything but which checks stand.
+pub spec fn Balance.has_same_money(self, before: Balance) -> Bool {
+  @payable == before.payable
+    and @issued == before.issued
+    and @offset == before.offset
+    and @remitted == before.remitted
+    and @owed == before.owed
+    and @funds == before.funds
+}
+
 pub fn Balance.receive(edit self, amount: Usd, date: Date) {
   require amount >= 0
 
@@ -73,6 +83,7 @@ pub fn Balance.add_bill(edit self, amount: Amount) {
   claim if old @owed + amount <= 1_000_000_000_000 { succeeds }
   claim @received() == (old self).received() and @issued == old @issued
   claim if succeeds { @owed + @offset == old @owed + old @offset + amount }
+  claim every day: Date { @funds.as_old_as(day) <= (old @funds).as_old_as(day) }
 
   offset = min(Usd(amount), @payable)
   @owed = Amount.of(@owed + amount - offset) else fail Refusal.debt_too_large
@@ -131,6 +142,13 @@ pub fn Balance.void_check(edit self, at: Size) {
 
 // Replaces the check at that position with one of that date, which holds the same money.
 pub fn Balance.reissue_check(edit self, at: Size, date: Date) {
+  claim succeeds == (old @owed == 0)
+  claim if fails { self == old self }
+  claim @has_same_money(old self)
+  claim if succeeds {
+    @checks == (old @checks).without(at) + [IssuedCheck { ..(old @checks)[at], date }]
+  }
+
   if @owed > 0 { fail Refusal.bills_unpaid(@owed) }
   var check = @checks.remove(at)
   check.date = date

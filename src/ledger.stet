@@ -274,15 +274,43 @@ pub fn Ledger.record(edit self, date: Date, event: Event) fails Refusal {
   // holds.
   claim event is :allocate(_, _, _) or settled_estates_gained_nothing(old self, self)
 
-  // A void cancels one check of its member's, which is then gone. Nothing else drops a check, and
-  // only the member's own check adds one, so none can be voided twice.
+  // A void or a reissue cancels one check of its member's, which is then gone. Nothing else drops a
+  // check, and only the member's own check or reissue adds one, so none can be cancelled twice.
   claim every id, before in old @accounts {
     match event {
       :check(member, amount) if succeeds and @names(member, id) =>
         was_issued(before.balance, @accounts[id].balance, amount, date)
       :void(member, amount, check_date) if succeeds and @names(member, id) =>
         was_voided(before.balance, @accounts[id].balance, amount, check_date)
+      :reissue(member, amount, check_date) if succeeds and @names(member, id) =>
+        was_reissued(before.balance, @accounts[id].balance, amount, check_date, date)
       else => @accounts[id].balance.checks == before.balance.checks
+    }
+  }
+
+  // An open account that owes nothing can have any of its checks reissued, and no other can.
+  claim if event is :reissue(member, amount, check_date) {
+    succeeds
+      == ((old self).is_in_order(date)
+        and @ids.get(member) is some(id)
+        and can_reissue((old @accounts)[id], amount, check_date))
+  }
+
+  // A reissue changes nobody's totals, nor the dates of anyone's payable money.
+  claim if event is :reissue(_, _, _) {
+    identical(@years, old @years)
+      and every id, before in old @accounts { @accounts[id].balance.has_same_money(before.balance) }
+  }
+
+  // A replacement never stands beside the check that it replaces.
+  claim event is :check(_, _) or every id, before in old @accounts {
+    @accounts[id].balance.checks.size <= before.balance.checks.size
+  }
+
+  // Whatever the event, a member who has unpaid bills gets no check that they didn't have.
+  claim every id, before in old @accounts {
+    if before.balance.owed > 0 {
+      every check in @accounts[id].balance.checks { before.balance.checks.has(check) }
     }
   }
 

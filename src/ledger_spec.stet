@@ -162,6 +162,28 @@ spec fn was_voided(before: Balance, after: Balance, amount: Amount, check_date: 
     and after.issued == before.issued - amount
 }
 
+// The old check is gone, and there is one new one, which differs from it only in its date.
+spec fn was_reissued(
+  before: Balance,
+  after: Balance,
+  amount: Amount,
+  check_date: Date,
+  date: Date,
+) -> Bool {
+  first_check(before, amount, check_date) is some(at)
+    and after.checks.last() is some(replacement)
+    and after.checks == before.checks.without(at) + [replacement]
+    and replacement.date == date
+    and replacement.amount == amount
+    and replacement.funds == before.checks[at].funds
+}
+
+spec fn can_reissue(account: Account, amount: Amount, check_date: Date) -> Bool {
+  account.status is not :closed
+    and account.balance.owed == 0
+    and first_check(account.balance, amount, check_date) is not none
+}
+
 // The owner has the money of the check at that position, and no other account has changed.
 spec fn was_returned(before: [Account], after: [Account], owner: AccountId, at: Int) -> Bool {
   after.size == before.size and every id, account in before {

@@ -85,6 +85,7 @@ fn run(options: Options) -> Text {
 // member who has since been billed.
 fn load_to_pay(files: office.Files, date: Date) -> Ledger {
   claim if succeeds { office.has_no_bill_after(files, date) }
+  claim if succeeds { office.has_no_reissue_after(files, date) }
   claim if succeeds { office.has_nothing_sent_after(files, date) }
 
   // A history that can't be read is left for `load` to refuse.
@@ -103,6 +104,7 @@ fn refuse_before(row: LaterRow, last_date: Date?, date: Date) {
 
 fn checks_report(files: office.Files, date: Date) -> Text {
   claim if succeeds { office.has_no_bill_after(files, date) }
+  claim if succeeds { office.has_no_reissue_after(files, date) }
   claim if succeeds { office.has_nothing_sent_after(files, date) }
 
   reports.checks(load_to_pay(files, date), date)
@@ -110,6 +112,7 @@ fn checks_report(files: office.Files, date: Date) -> Text {
 
 fn unclaimed_report(files: office.Files, date: Date) -> Text {
   claim if succeeds { office.has_no_bill_after(files, date) }
+  claim if succeeds { office.has_no_reissue_after(files, date) }
   claim if succeeds { office.has_nothing_sent_after(files, date) }
 
   reports.unclaimed(load_to_pay(files, date), date)

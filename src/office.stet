@@ -79,6 +79,7 @@ const cell_options = csv.RecordOptions { trim_cells: true, unescape_formulas: tr
 // come first, then the history, the checks and the remittances, each in the order of its file.
 pub fn load(files: Files, as_of: Date) -> Ledger fails Problem {
   claim never uses Ledger.record except [record_entry]
+  claim if succeeds { read_history(files.history) returns _ }
 
   var ledger = Ledger.new()
   each_row<MemberRow>("members.csv", files.members, (row, _) => {
@@ -166,6 +167,15 @@ pub fn last_history_dates(files: Files) -> HistoryDates fails Problem {
     }
   }
 
+  claim succeeds == (read_history(files.history) returns _)
+  claim if succeeds and read_history(files.history) returns entries {
+    match result.reissue {
+      some(last) => entries.any(entry => entry.event is :reissue(_, _, _) and entry.date == last)
+        and has_no_reissue_after(files, last)
+      none => entries.all(entry => entry.event is not :reissue(_, _, _))
+    }
+  }
+
   history = read_history(files.history)
   bills = history.filter(entry => entry.event is :unpaid_bill(_, _))
   reissues = history.filter(entry => entry.event is :reissue(_, _, _))
@@ -202,6 +212,12 @@ pub fn has_dormancy(board: Str) -> Bool {
 pub spec fn has_no_bill_after(files: Files, date: Date) -> Bool {
   read_history(files.history) returns entries
     and entries.all(entry => entry.event is not :unpaid_bill(_, _) or entry.date <= date)
+}
+
+// Says that history.csv can be read, and has no reissue for a later day.
+pub spec fn has_no_reissue_after(files: Files, date: Date) -> Bool {
+  read_history(files.history) returns entries
+    and entries.all(entry => entry.event is not :reissue(_, _, _) or entry.date <= date)
 }
 
 // Says that checks.csv and any remitted.csv can be read, and have no row for a later day.
