@@ -26,9 +26,24 @@ Once the checks are issued, record them, or they stay due:
 
 For that, checks.csv needs the same five columns as the report, as the example's has. The `echo` is in case its last line wasn't ended.
 
-The checks and unclaimed reports are refused for a day before the last check, `unpaid_bill` or remittance, whoever's it is, and even if that check is void or that bill has since been paid. The message gives that row's date. The other reports work for any day.
+The checks and unclaimed reports are refused for a day before the last check, `reissue`, `unpaid_bill` or remittance, whoever's it is, and even if that check is void or that bill has since been paid. The message gives that row's date. The other reports work for any day.
 
 It exits with 1 if the records are wrong or the report is refused, and names the file and line of a bad row. It exits with 2 for a bad option or a file that can't be read, and with 3 if the report couldn't be written.
+
+### When a check is lost
+
+In a fresh copy of the example, Gus says that his check of 2024-11-15 never came, and the office writes him another on 2026-02-02. Add one row to history.csv:
+
+    echo 2026-02-02,202,reissue,53.33,,,,,2024-11-15 >> office/history.csv
+    out/credits accounts office --as-of 2026-02-02
+
+His totals are as they were, with 53.33 issued and 30.00 payable:
+
+    202,Gus Cole,active,63.33,30.00,53.33,0.00,0.00,0.00
+
+Leave the old check's row in checks.csv, and **add none for the replacement,** or that would count as another check. The checks report doesn't list the replacement, and goes on listing his other 30.00. If the replacement is lost too, or comes back, reissue or void it with 2026-02-02 as its `check_date`.
+
+A reissue is refused if the account is closed or has unpaid bills, so run a report before you send the replacement. In those cases `void` the check instead, and the checks report lists whatever is then due.
 
 ### When a check comes back
 
@@ -63,7 +78,7 @@ example/ has a small set. Dates are written as 2026-01-15, and amounts as 1200.5
 | billing.csv | `year`, `member`, `billed`. A member's rows for one year are added up. |
 | board.csv | `date`, `decision`, and the cells below |
 | history.csv | `date`, `member`, `event`, and the cells below |
-| checks.csv | `date`, `member`, `amount`, for each check that has been issued, even if it's now void |
+| checks.csv | `date`, `member`, `amount`, for each check that has been issued, even if it's now void or replaced. A replacement has no row here. |
 | remitted.csv | `date`, `member`, `amount`, for what was sent to the state. It can't be more than is unclaimed that day. |
 
 remitted.csv may be missing only if board.csv has no `dormancy` row, of any date. A column is needed only once some row's kind uses it.
@@ -85,6 +100,7 @@ remitted.csv may be missing only if board.csv has no `dormancy` row, of any date
 | `unpaid_bill` | `amount` | The member owes this much more. |
 | `bill_payment` | `amount` | The member paid this much of what they owe. |
 | `void` | `amount`, `check_date` | Cancels the account's first check of that date and amount that isn't yet void. The money meets unpaid bills, and the rest is payable again. On a closed account the rest follows its transfer, and its successors' own. The void is refused if any would reach a successor that took early payment. |
+| `reissue` | `amount`, `check_date` | Cancels the check that a `void` would, and records a replacement that is dated this row's day and holds the same money, with the same dates. It's refused on a closed account, or one with unpaid bills. An estate or a blank address is no obstacle. |
 
 Payable money is dated the day that it became payable to its account, so a spouse's or a successor's starts afresh. Checks, offsets, remittances and a spouse's part take the oldest first. A voided check's money gets its old dates back, unless it passes on.
 
@@ -132,11 +148,12 @@ These are proved of the library, for every history. They say nothing of what hap
 - **Repayment.** The board can repay more of any allocated year. Each holder then gets exactly their part, rounded down, and holds that much less. No other year changes.
 - **Early payment.** An estate that holds credits has an offer once there are terms, and can take it. It is then paid exactly what that day's offer says, with the same offset and net. The payment is never more than the credits' face value, and the net is never negative.
 - **Nothing more from those years.** Early payment settles every year that the estate holds. It never holds any of a settled year again, and gets nothing when the board repays one. Nor can it be handed anyone else's credits or uncollected money: the total of what it holds and has had can grow only when a new year is allocated, which moves nothing from the other years.
-- **Bills come first.** Nothing is payable to a member who has unpaid bills, and no check is listed or accepted for them. What was offset and what is still owed add up to the member's own bills, less their payments.
+- **Bills come first.** Nothing is payable to a member who has unpaid bills, and no check is listed, accepted or reissued for them. What was offset and what is still owed add up to the member's own bills, less their payments.
 - **Checks.** Each member who has money payable and an address is listed exactly once, for that amount and at that address, and nobody else is. The check is made out to them or their estate, by a name that isn't blank. A check is accepted if the member owes nothing and at least that much is payable, and it lowers what is payable by its amount.
 - **No money is lost or paid twice.** The money that has been paid out of all years equals what is payable, was offset, is in checks that aren't void or was remitted, over all accounts.
 - **Voids.** A void cancels the account's first check of that date and amount that isn't yet void, and takes exactly that much out of what was issued. It's refused if there is none, so no check is voided twice. An open account can void any of its checks. The money then gets its old dates back and meets its bills, the rest is payable, and no other account changes.
-- **Money's age.** No money reaches an account dated before the day that it arrives, except from its own voided check. A check takes the oldest first.
+- **Reissues.** A reissue cancels the check that a void would, and adds one replacement, dated that day, with the same amount and the same dates for its money. So of a check and its replacements, at most one stands. It changes nobody's credits or totals, nor the dates of their payable money. It's accepted just when there is such a check, and the account isn't closed and owes nothing.
+- **Money's age.** No money reaches an account dated before the day that it arrives, except from its own voided check. A check that isn't a replacement takes the oldest first.
 - **Remittances.** No cent is remitted before the anniversary that the board's latest dormancy sets, or from an account with an address or unpaid bills. A remittance is accepted for as much as is unclaimed, and no more. What was remitted never comes back.
 - **Unclaimed money.** Once there is a dormancy, each account with unclaimed money is listed exactly once, for that amount, and no other is.
 - **Moves.** A move changes only that member's address and number, and nothing else changes them. A number never comes to name another account. Only a member's own death or transfer changes their status, a death is never undone, and a closed account is never reopened.
@@ -147,7 +164,7 @@ These are proved of the library, for every history. They say nothing of what hap
 These are proved of the command, for any rows that it has read, however late they were entered:
 
 - **An early payment is what its row says.** A row is applied only if it has an amount, and the estate then gets exactly that much, counting what goes to its bills. The claims are on `load` and `record_entry` in src/office.stet.
-- **Nothing is listed too early.** Neither checks nor unclaimed money are ever listed for a day before a check, an unpaid bill or a remittance that's on file. The claims are on `run`, `checks_report` and `unclaimed_report` in src/main.stet.
+- **Nothing is listed too early.** Neither checks nor unclaimed money are ever listed for a day before a check, a reissue, an unpaid bill or a remittance that's on file. The claims are on `run`, `checks_report` and `unclaimed_report` in src/main.stet.
 
 The proofs stop there, and these are only tested:
 
@@ -158,9 +175,9 @@ The proofs stop there, and these are only tested:
 - The size of a discount, and which of the board's terms apply. The offer and the payment are worked out by the same function, so the proof shows that they agree, and not that the amount is right.
 - Apart from a repeated divorce, which allocations, terms, dormancies, moves, divorces, deaths, transfers, bills and bill payments are accepted.
 - The two `held_by` functions, which look up an account's credits. The claims use them too.
-- That an early payment's row is accepted when its `amount` is right, and that checks and unclaimed money are listed from the day of the last check, bill or remittance on.
+- That an early payment's row is accepted when its `amount` is right, and that checks and unclaimed money are listed from the day of the last check, reissue, bill or remittance on.
 - Reading the files, when remitted.csv may be missing, the order of a day's rows, the messages and the printed reports.
 
 The library is tested by examples, and against a plain model over generated histories. The command is tested by examples, and on a large generated cooperative. That the ledger never overflows or looks up a missing account is checked at run time, and the proofs say nothing of a call that such a check stops.
 
-The command works everything out afresh on each run. With 300,000 members, 40 years of billing and 260,000 voided checks, a report took up to 13 seconds and 2.3 GB of memory.
+The command works everything out afresh on each run. With 300,000 members, 40 years of billing, 130,000 reissues and 260,000 voided checks, a report took up to 14 seconds and 2.3 GB of memory.

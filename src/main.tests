@@ -842,3 +842,15 @@ test "no money is listed if a later reissue can't be read" with scenarios {
     expect result.stderr.starts_with("credits: history.csv, line 2: check_date: ")
   })
 }
+
+test "README.md's lost check is replaced, and isn't listed again" with scenarios {
+  with_example(() => {
+    commands = ["accounts . --as-of 2026-02-02", "checks . --as-of 2026-02-02"]
+    before = commands.map(command => run_command(command))
+    expect before[0].stdout.contains("\n202,Gus Cole,active,63.33,30.00,53.33,0.00,0.00,0.00\n")
+    expect before[1].stdout.contains(`202,Gus Cole,"8 Ash Ct, Salem",30.00`)
+
+    append("history.csv", "2026-02-02,202,reissue,53.33,,,,,2024-11-15\n")
+    expect commands.map(command => run_command(command)) == before
+  })
+}
