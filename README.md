@@ -142,35 +142,36 @@ fn main() {
 
 ## What's proved and what's tested
 
-These are proved of the library, for every history. They say nothing of what happens when the office changes past records, since that makes a different history. The claims are on `Ledger` and its public methods in src/ledger.stet, and on the types `CreditYear`, `Balance` and `Funds`.
+These are proved of the library, for every history. They cover only what is recorded, so a check that was sent but never recorded is listed again. They say nothing of what happens when the office changes past records, since that makes a different history. The claims are on `Ledger` and its public methods in src/ledger.stet, and on the types `CreditYear`, `Balance` and `Funds`.
 
 - **A year adds up.** An allocation adds one year, with the board's surplus. No year is allocated twice or dropped, and its surplus never changes. What is still held of it, and what was repaid, taken for bills, paid early or kept as a discount, add up to that surplus, to the cent. None of them is negative.
 - **Repayment.** The board can repay more of any allocated year. Each holder then gets exactly their part, rounded down, and holds that much less. No other year changes.
-- **Early payment.** An estate that holds credits has an offer once there are terms, and can take it. It is then paid exactly what that day's offer says, with the same offset and net. The payment is never more than the credits' face value, and the net is never negative.
-- **Nothing more from those years.** Early payment settles every year that the estate holds. It never holds any of a settled year again, and gets nothing when the board repays one. Nor can it be handed anyone else's credits or uncollected money: the total of what it holds and has had can grow only when a new year is allocated, which moves nothing from the other years.
+- **Early payment.** An estate that holds credits has an offer once there are terms, and can take it. It then gets exactly what that day's offer says, both toward its bills and as payable money. Neither part is negative, and together they are never more than the credits' face value.
+- **Nothing more from those years.** Early payment settles every year that the estate holds. It never holds any of a settled year again, and gets nothing when the board repays one. No later divorce, transfer or void gives it anyone else's credits or money. It can gain only from a year that is allocated afterward, whether by its own billing or through an earlier divorce or transfer.
 - **Bills come first.** Nothing is payable to a member who has unpaid bills, and no check is listed, accepted or reissued for them. What was offset and what is still owed add up to the member's own bills, less their payments.
 - **Checks.** Each member who has money payable and an address is listed exactly once, for that amount and at that address, and nobody else is. The check is made out to them or their estate, by a name that isn't blank. A check is accepted if the member owes nothing and at least that much is payable, and it lowers what is payable by its amount.
-- **No money is lost or paid twice.** The money that has been paid out of all years equals what is payable, was offset, is in checks that aren't void or was remitted, over all accounts.
+- **The totals agree.** Over the whole cooperative, the money that has been paid out of all years equals what is payable, was offset, is in checks that aren't void or was remitted.
 - **Voids.** A void cancels the account's first check of that date and amount that isn't yet void, and takes exactly that much out of what was issued. It's refused if there is none, so no check is voided twice. An open account can void any of its checks. The money then gets its old dates back and meets its bills, the rest is payable, and no other account changes.
 - **Reissues.** A reissue cancels the check that a void would, and adds one replacement, dated that day, with the same amount and the same dates for its money. So of a check and its replacements, at most one stands. It changes nobody's credits or totals, nor the dates of their payable money. It's accepted just when there is such a check, and the account isn't closed and owes nothing.
-- **Money's age.** No money reaches an account dated before the day that it arrives, except from its own voided check. A check that isn't a replacement takes the oldest first.
+- **Money's age.** Money is never dated earlier than the day that it reaches an account, unless it's from that account's own voided check. A check that isn't a replacement takes the oldest first.
 - **Remittances.** No cent is remitted before the anniversary that the board's latest dormancy sets, or from an account with an address or unpaid bills. A remittance is accepted for as much as is unclaimed, and no more. What was remitted never comes back.
 - **Unclaimed money.** Once there is a dormancy, each account with unclaimed money is listed exactly once, for that amount, and no other is.
 - **Moves.** A move changes only that member's address and number, and nothing else changes them. A number never comes to name another account. Only a member's own death or transfer changes their status, a death is never undone, and a closed account is never reopened.
-- **Other members are left alone.** A death, a bill, a bill payment, new terms or a dormancy move nobody's credits or money to anyone else. In a divorce or a transfer, only the member whose account is divided can end up with less in all.
+- **Other members lose nothing.** A death, a bill, a bill payment, new terms or a dormancy move nobody's credits or money to anyone else. In a divorce or a transfer, only the member whose account is divided can end up with less in all.
 - **A divorce counts once.** Two divorces on one day from the same account to the same spouse are never both accepted, whatever their percents, and under any of their numbers.
-- **Refusals.** An event that is refused changes nothing. One that is dated before the last recorded event is always refused, even where this list says that it's accepted.
+- **Refusals.** An event that is refused changes nothing. Events have to be recorded in order of date, so one that is dated before the last is refused, whatever else this list says.
 
 These are proved of the command, for any rows that it has read, however late they were entered:
 
-- **An early payment is what its row says.** A row is applied only if it has an amount, and the estate then gets exactly that much, counting what goes to its bills. The claims are on `load` and `record_entry` in src/office.stet.
-- **Nothing is listed too early.** Neither checks nor unclaimed money are ever listed for a day before a check, a reissue, an unpaid bill or a remittance that's on file. The claims are on `run`, `checks_report` and `unclaimed_report` in src/main.stet.
+- **An early payment is what its row says.** An `early_payment` row is applied only if it has an amount, and the estate then gets exactly that much, counting what goes to its bills. The claims are on `load` and `record_entry` in src/office.stet.
+- **Later payments and bills stop a list.** Neither checks nor unclaimed money are ever listed for a day before a check, a reissue, an unpaid bill or a remittance that's on file. Other later rows, such as a move or a transfer, don't stop a list. The claims are on `run`, `checks_report` and `unclaimed_report` in src/main.stet.
 
 The proofs stop there, and these are only tested:
 
-- Who gets how much of a surplus, including its spare cents, and of a divorce or a transfer. That includes taking bills out of credits before they pass on, and applying a divorce or a transfer to a later allocation.
+- Who gets how much of a surplus, including its spare cents, and of a divorce or a transfer. That includes giving only to the named spouse or successors, taking bills out of credits before they pass on, and applying a divorce or a transfer to a later allocation.
 - Who gets how much of a closed account's voided check, that the account keeps none of it as payable, and when such a void is accepted. That none of it ends up with a successor that took early payment is proved.
-- That new money is dated no later than the day that it arrives, and that a new bill, a remittance and a spouse's part take the oldest first.
+- That money isn't dated too late, when it arrives or while it waits, and that a new bill, a remittance and a spouse's part take the oldest first.
+- That a remittance lowers what is payable to its own member, and to nobody else.
 - The owner, last address and `since` of unclaimed money.
 - The size of a discount, and which of the board's terms apply. The offer and the payment are worked out by the same function, so the proof shows that they agree, and not that the amount is right.
 - Apart from a repeated divorce, which allocations, terms, dormancies, moves, divorces, deaths, transfers, bills and bill payments are accepted.
@@ -178,6 +179,6 @@ The proofs stop there, and these are only tested:
 - That an early payment's row is accepted when its `amount` is right, and that checks and unclaimed money are listed from the day of the last check, reissue, bill or remittance on.
 - Reading the files, when remitted.csv may be missing, the order of a day's rows, the messages and the printed reports.
 
-The library is tested by examples, and against a plain model over generated histories. The command is tested by examples, and on a large generated cooperative. That the ledger never overflows or looks up a missing account is checked at run time, and the proofs say nothing of a call that such a check stops.
+The library is tested by examples, and against a plain model over generated histories. The command is tested by examples, and on a large generated cooperative. An overflow or a lookup of a missing account would stop the program, and the proofs don't rule those out.
 
 The command works everything out afresh on each run. With 300,000 members, 40 years of billing, 130,000 reissues and 260,000 voided checks, a report took up to 14 seconds and 2.3 GB of memory.
