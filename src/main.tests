@@ -854,3 +854,17 @@ test "README.md's lost check is replaced, and isn't listed again" with scenarios
     expect commands.map(command => run_command(command)) == before
   })
 }
+
+fn needs_address(line: Int) -> CommandResult {
+  refused(
+    "history.csv, line {line}: give the address with the new number, or blank it in an earlier row"
+  )
+}
+
+test "a new number with no address is refused, and earlier reports still work" with scenarios {
+  with_four_members(["2023-01-01,1,move,,{each("11", "7 Hill Rd")},,,,"], [], () => {
+    set_dormancy([])
+    expect run_command("unclaimed . --as-of 2023-01-01") == needs_address(2)
+    expect run_command("unclaimed . --as-of 2022-12-31") == printed(unclaimed_header, [])
+  })
+}
