@@ -87,6 +87,16 @@ pub type Ledger {
     every number, id in old @ids { @ids.get(number) == id }
   }
 
+  // A new number never costs a member their address.
+  claim every method {
+    every id, before in old @accounts {
+      id < @accounts.size
+        and if @accounts[id].number != before.number and not before.address.is_blank() {
+          not @accounts[id].address.is_blank()
+        }
+    }
+  }
+
   // A death is never undone, and a closed account is never reopened.
   claim every method {
     every id, before in old @accounts {
