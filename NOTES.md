@@ -17,6 +17,7 @@
 11. No cent is remitted before it has waited the full time, or from an account with an address or unpaid bills.
 12. A reissue changes nobody's totals in the accounts report.
 13. Of a check and its replacements, at most one stands at any time.
+14. A new number never costs a member their address.
 
 ## Other rules
 - Years are calendar years. A year is allocated once, on or after its last day, and only if someone was billed in it. Billing for a year that the board hasn't allocated is ignored, so under a mistyped year the other members get that share.
@@ -37,6 +38,7 @@
 - A bill never follows credits that have been passed on. One that they didn't cover, or that is dated afterward, stays with the account, and a successor can be paid while it's open. On a closed account it is taken out of later allocations. After a divorce it is offset only against the member's part.
 - Bills are offset as soon as there is money to meet them. A bill payment of more than is still owed is refused, as is paying a bill that was already offset. That row stops every report from its day on, so the office takes it out and refunds the money through billing.
 - A move doesn't change an account's status, so an estate or a closed account can have one too.
+- Anything under a move's `to` counts as a new number, even one that the account has or had, so the row needs the address. If the number is someone else's, the message says that instead.
 - An old member number goes on naming its account, and can't be given to anyone else.
 - A closed account can't give or receive credits, and an estate can't be the member in a divorce.
 - A member's number and name can't be blank, even if no check is due to them. In the office's files, a number can't begin or end with a line break.

@@ -92,7 +92,7 @@ remitted.csv may be missing only if board.csv has no `dormancy` row, of any date
 
 | Event | Cells | Meaning |
 |-|-|-|
-| `move` | `address`, and perhaps `to` | The member has a new address, and a new number if `to` is given. While the address is blank, their checks wait. |
+| `move` | `address`, and perhaps `to` | The member has a new address, and a new number if `to` is given. While the address is blank, their checks wait. A new number with a blank address is refused if the account has an address, so give it again. To record both changes, blank the address in an earlier row. |
 | `divorce` | `to`, `percent` | The spouse gets this percent of what the account has earned so far. The member keeps the account. A second one on the same day, from that account to that spouse, is refused, whatever its percent or their numbers. |
 | `death` | | The account belongs to the estate, which is repaid as the member would have been. |
 | `early_payment` | `amount` | The estate takes its offer, for every year that it holds. The amount is the offer's `payment`, before any bill is offset, even if that is 0.00. |
@@ -156,7 +156,7 @@ These are proved of the library, for every history. They cover only what is reco
 - **Money's age.** Money is never dated earlier than the day that it reaches an account, unless it's from that account's own voided check. A check that isn't a replacement takes the oldest first.
 - **Remittances.** No cent is remitted before the anniversary that the board's latest dormancy sets, or from an account with an address or unpaid bills. A remittance is accepted for as much as is unclaimed, and no more. What was remitted never comes back.
 - **Unclaimed money.** Once there is a dormancy, each account with unclaimed money is listed exactly once, for that amount, and no other is.
-- **Moves.** A move changes only that member's address and number, and nothing else changes them. A number never comes to name another account. Only a member's own death or transfer changes their status, a death is never undone, and a closed account is never reopened.
+- **Moves.** A move changes only that member's address and number, and nothing else changes them. A new number never costs a member their address. A member's move is refused just when it gives someone else's number, or gives a number and would blank their address. A number never comes to name another account. Only a member's own death or transfer changes their status, a death is never undone, and a closed account is never reopened.
 - **Other members lose nothing.** A death, a bill, a bill payment, new terms or a dormancy move nobody's credits or money to anyone else. In a divorce or a transfer, only the member whose account is divided can end up with less in all.
 - **A divorce counts once.** Two divorces on one day from the same account to the same spouse are never both accepted, whatever their percents, and under any of their numbers.
 - **Refusals.** An event that is refused changes nothing. Events have to be recorded in order of date, so one that is dated before the last is refused, whatever else this list says.
@@ -174,7 +174,7 @@ The proofs stop there, and these are only tested:
 - That a remittance lowers what is payable to its own member, and to nobody else.
 - The owner, last address and `since` of unclaimed money.
 - The size of a discount, and which of the board's terms apply. The offer and the payment are worked out by the same function, so the proof shows that they agree, and not that the amount is right.
-- Apart from a repeated divorce, which allocations, terms, dormancies, moves, divorces, deaths, transfers, bills and bill payments are accepted.
+- Apart from a repeated divorce, which allocations, terms, dormancies, divorces, deaths, transfers, bills and bill payments are accepted.
 - The two `held_by` functions, which look up an account's credits. The claims use them too.
 - That an early payment's row is accepted when its `amount` is right, and that checks and unclaimed money are listed from the day of the last check, reissue, bill or remittance on.
 - Reading the files, when remitted.csv may be missing, the order of a day's rows, the messages and the printed reports.

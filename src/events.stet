@@ -27,7 +27,8 @@ pub type Event =
   | early_terms(terms: Terms)
   // The board sets how long all money waits, old and new, before it can be unclaimed.
   | dormancy(wait: Wait)
-  // The member has a new address, which is blank if it's unknown, and perhaps a new number.
+  // The member has a new address, which is blank if it's unknown, and perhaps a new number. One
+  // move can't both give a number and blank an address.
   | move(member: MemberNumber, address: Text, new_number: MemberNumber?)
   // The member keeps the account, and the spouse gets this much of what it has earned so far.
   | divorce(member: MemberNumber, spouse: MemberNumber, percent: Percent)
@@ -53,6 +54,7 @@ pub type Refusal =
   | out_of_order(latest: Date)
   | unknown_member(MemberNumber)
   | number_in_use(MemberNumber)
+  | address_needed
   | year_not_over(Year)
   | already_allocated(Year)
   | nobody_billed(Year)
@@ -83,6 +85,7 @@ Refusal is Shown {
       :out_of_order(latest) => "the ledger already has events up to {latest}"
       :unknown_member(member) => "there is no member {member}"
       :number_in_use(member) => "member number {member} is already in use"
+      :address_needed => "give the address with the new number, or blank it in an earlier row"
       :year_not_over(year) => "{year} can't be allocated before its last day"
       :already_allocated(year) => "{year} has already been allocated"
       :nobody_billed(year) => "nobody was billed in {year}"

@@ -194,6 +194,18 @@ pub fn Ledger.record(edit self, date: Date, event: Event) fails Refusal {
     }
   }
 
+  // A move is accepted unless it gives a number that is someone else's, or that would cost the
+  // member their address.
+  claim if event is :move(member, address, new_number) {
+    succeeds
+      == ((old self).is_in_order(date)
+        and @ids.get(member) is some(id)
+        and if new_number is some(number) {
+          ((old @ids).get(number) else id) == id
+            and ((old @accounts)[id].address.is_blank() or not address.is_blank())
+        })
+  }
+
   // A move changes one account's address and number, and nothing that anyone holds or is owed.
   claim if succeeds and event is :move(member, address, new_number) {
     identical(@years, old @years) and every id, before in old @accounts {
@@ -595,6 +607,7 @@ fn Ledger.move(edit self, id: AccountId, address: Str, new_number: MemberNumber?
 
   if new_number is some(number) {
     if @ids.get(number) is some(owner) and owner != id { fail Refusal.number_in_use(number) }
+    if address.is_blank() and not @accounts[id].address.is_blank() { fail Refusal.address_needed }
     @ids[number] = id
     @accounts[id].number = number
   }

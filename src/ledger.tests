@@ -106,6 +106,16 @@ test "credits, billing and bills follow a member to a new number" {
   expect ledger.on("2020-01-02", :move("bo", "", "ann")) fails :number_in_use("ann")
 }
 
+test "a move that gives a number needs an address, unless the account has none" {
+  var ledger = cooperative()
+  renumbering = Event.move("ann", each("", " "), each("ann-2", "ann"))
+  expect ledger.on("2002-07-01", renumbering) fails :address_needed
+  expect ledger.id("ann-2") fails :unknown_member("ann-2")
+
+  ledger.on("2002-07-01", :move("ann", each("", " "), none))
+  ledger.on("2002-07-01", renumbering)
+}
+
 test "a check waits while the member's address is unknown" {
   var ledger = cooperative()
   ledger.on("2002-07-01", :move("bo", "", none))
@@ -181,7 +191,7 @@ test "a later allocation meets the final bill, and follows a chain of heirs" {
 
 test "credits can't pass to or from a closed account, or back to the giver" {
   var ledger = cooperative()
-  ledger.on("2010-01-01", :move("ann", "", "ann-2"))
+  ledger.on("2010-01-01", :move("ann", "1 Main St", "ann-2"))
   expect ledger.on("2010-01-01", transfer("ann", ["bo", "ann-2"])) fails :own_successor("ann-2")
 
   ledger.on("2010-01-01", transfer("ann", ["bo"]))
@@ -228,7 +238,7 @@ test "one day's divorce divides an account once for each spouse, in later alloca
   var ledger = cooperative()
   ledger.on("2010-01-01", :divorce("ann", "cy", 50))
   ledger.on("2010-01-01", :divorce("ann", "di", 50))
-  ledger.on("2010-01-01", :move("cy", "", "cy-2"))
+  ledger.on("2010-01-01", :move("cy", "1 Main St", "cy-2"))
   spouse = each("cy", "cy-2")
   expect ledger.on("2010-01-01", :divorce("ann", spouse, each(0, 50))) fails :already_divorced(
     spouse
@@ -328,7 +338,7 @@ fn Ledger.payable(self) -> List<Usd> { @accounts.map(account => account.balance.
 
 test "a check is voided once, under any number, and its money gets its dates back" {
   var ledger = with_check()
-  ledger.on("2022-01-01", :move("ann", "", "ann-2"))
+  ledger.on("2022-01-01", :move("ann", "1 Main St", "ann-2"))
   wrong = each(void("ann", 99), void("bo", 100), :void("ann", 100, day("2021-07-02")))
   expect ledger.on("2022-01-01", wrong) fails :no_such_check(_, _)
 
@@ -418,6 +428,7 @@ fn reissue(member: MemberNumber, amount: Amount) -> Event {
 
 test "a replacement holds the old check's money, and only the latest can be cancelled" {
   var ledger = with_check()
+  ledger.on("2021-08-01", :move("ann", "", none))
   ledger.on("2021-08-01", :move("ann", "", "ann-2"))
   ledger.on("2021-08-01", reissue(each("ann", "ann-2"), 100))
   ledger.on("2021-09-01", :reissue("ann", 100, day("2021-08-01")))
@@ -512,6 +523,7 @@ test "unclaimed money is listed at the last address that wasn't blank" {
   ledger.on("2022-01-01", :dormancy(1))
   ledger.on("2022-01-01", :death("ann"))
   for address in ["", "7 Hill Rd", " ", ""] {
+    ledger.on("2022-01-01", :move("ann", address, none))
     ledger.on("2022-01-01", :move("ann", address, "ann-2"))
   }
 

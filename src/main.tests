@@ -717,10 +717,13 @@ test "a replacement isn't listed as a check, and other money stays due" with sce
 test "a reissue changes no totals, after a divorce, a move or a death" with scenarios {
   history = [
     "2020-01-06,1,divorce,,4,,50,,",
+    "2020-02-03,1,move,,,,,,",
     "2020-02-03,1,move,,11,,,,",
+    "2020-02-04,4,move,,44,,,,",
     "2020-03-02,3,death,,,,,,",
     "2020-06-01,1,reissue,200.00,,,,,2019-11-15",
     "2020-06-01,3,reissue,40.00,,,,,2019-11-15",
+    "2020-07-02,2,move,,22,,,,",  // This would be refused, but comes after both reports.
   ]
   with_four_members(history, ["2019-11-15,1,200.00", "2019-11-15,3,40.00"], () => {
     set_dormancy([])
@@ -729,9 +732,12 @@ test "a reissue changes no totals, after a divorce, a move or a death" with scen
         "11,Ann Alder,active,180.00,20.00,200.00,0.00,0.00,0.00",
         "2,Bo Birch,active,180.00,120.00,0.00,0.00,0.00,0.00",
         "3,Cy Cole,estate,60.00,0.00,40.00,0.00,0.00,0.00",
-        "4,Di Dunn,active,180.00,20.00,0.00,0.00,0.00,0.00",
+        "44,Di Dunn,active,180.00,20.00,0.00,0.00,0.00,0.00",
       ])
     }
+
+    correct("history.csv", "2020-02-03,1,move,,,,,,\n", "")
+    expect run_command("accounts . --as-of 2020-07-01") == needs_address(3)
   })
 }
 

@@ -256,6 +256,7 @@ fn Model.take_step(edit self, date: Date, step: Step) -> Bool {
           if other != person and had.has(numbers[at]) { return false }
         }
 
+        if addresses[address] is "" | " " and not @is_lost(person) { return false }
         @numbers[person].push(numbers[at])
       }
 
