@@ -874,3 +874,16 @@ test "a new number with no address is refused, and earlier reports still work" w
     expect run_command("unclaimed . --as-of 2022-12-31") == printed(unclaimed_header, [])
   })
 }
+
+test "a check that a thousands comma has split isn't counted as 1.00" with scenarios {
+  with_four_members([], [], () => {
+    set_dormancy([])
+    correct("board.csv", "1000.00", "10000.00")
+    write_rows("checks.csv", "date,member,amount,note", [
+      "2019-11-15,3,400.00,mailed", "2019-11-15,2,1,200.00",
+    ])
+    expect run_command("checks . --as-of 2020-01-10") == refused(
+      "checks.csv, line 3: amount: leave out the comma in 1,200.00, or write the amount with its cents if these are two numbers"
+    )
+  })
+}
