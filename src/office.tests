@@ -398,3 +398,76 @@ test "a dormancy needs a wait of 1 to 100 whole years, and no other decision tak
   expect board_problem("2015-01-01,dormancy,,,")
     == "board.csv, line 4: wait: this kind of row needs that column in the header"
 }
+
+// Each file that has money in it, with the columns and cells that come before a row's amount.
+table MoneyFile | column: Str | columns_before: Str  | cells_before: Str {
+  billing       | "billed"    | "year,member"        | "2030,007"
+  board         | "surplus"   | "date,decision,year" | "2031-04-01,allocate,2030"
+  history       | "amount"    | "date,member,event"  | "2030-01-01,007,unpaid_bill"
+  checks        | "amount"    | "date,member"        | "2030-01-01,007"
+  remitted      | "amount"    | "date,member"        | "2030-01-01,007"
+}
+
+// Reads a file whose one row ends in `cells`, under its amount and the headings that follow it. The
+// row is for a later day, so only how it's written can be wrong.
+fn amount_problem(file: MoneyFile, headings: Str, cells: Str) -> Text {
+  text = "{file.columns_before}, {file.column},{headings}\n{file.cells_before},{cells}\n"
+  files = Files { ..sample, board: "date,decision\n", checks: "date,member,amount\n" }
+  problem(match file {
+    :billing => Files { ..files, billing: text }
+    :board => Files { ..files, board: text }
+    :history => Files { ..files, history: text }
+    :checks => Files { ..files, checks: text }
+    :remitted => Files { ..files, remitted: text }
+  })
+}
+
+// Some of these mean something in other files.
+fn spare_heading(file: MoneyFile) -> Text {
+  each(
+    "note",
+    "",
+    if file is :history { "wait" } else { "address" },
+    if file is :billing { "amount" } else { "billed" },
+  )
+}
+
+type CentsWithOneComma = Int where 100_000 <= it <= 99_999_999
+
+test "an amount with cents and a thousands comma is never read as less" (cents: CentsWithOneComma) {
+  file = each(MoneyFile.all)
+  typed = "{(cents / 100).with_commas()}.{(cents % 100).zero_pad(2)}"
+  expect amount_problem(file, spare_heading(file), typed.replace(",", each(",", " , ")))
+    == "{file.name}.csv, line 2: {file.column}: leave out the comma in {typed}, or write the amount with its cents if these are two numbers"
+}
+
+test "an amount and a note that a comma with cents can't explain are two cells" {
+  file = each(MoneyFile.all)
+  cells = each(
+    "1.00,200.00",
+    "1.5,200.00",
+    "1000,200.00",
+    "1,200",
+    "1,20.00",
+    "1,2000.00",
+    "1,200.0",
+    "1,200.000",
+    "1,2x0.00",
+    "1,200.0x",
+    "1,200-00",
+    "1,200.00 paid",
+    "1,",
+  )
+  expect amount_problem(file, spare_heading(file), cells) == "no problem"
+  expect amount_problem(file, "note,other", "1,,200.00") == "no problem"
+}
+
+test "only a column that is read can be split, and only into one that isn't" {
+  members = "member,name,address,amount,note\n007,Ann,1 Main St,1,200.00\n8,Bo,,,\n200.00,Cy,,,\n"
+  billing = "year,billed,member\n2000,600,007\n2000,400,200.00\n"
+  expect load_on("2010-01-01", Files { ..sample, members, billing }).held_by(2) == 40
+  expect amount_problem(:board, "percent", "1,100.00")
+    == "board.csv, line 2: percent: must be blank in this kind of row"
+  expect amount_problem(:history, "address", "1,200.00")
+    == "history.csv, line 2: address: must be blank in this kind of row"
+}
