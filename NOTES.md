@@ -44,6 +44,7 @@
 - A member's number and name can't be blank, even if no check is due to them. In the office's files, a number can't begin or end with a line break.
 - A file needs a column for every cell that its kinds of row can use, even a blank one.
 - An office that keeps its own notes under `wait` in board.csv, or `check_date` in history.csv, renames that column. A value there is refused in a row that doesn't use it.
+- A thousands comma is looked for only in the amount that its file uses, and spaces around it don't hide it. So a spare `amount` column in members.csv is ignored like any other. If the comma gives the row too many cells, the message says that instead.
 - If remitted.csv is there, it's read and needs its header, even if the board has set no dormancy.
 - When an early payment is refused for its `amount`, reports for earlier days still work. If the estate has no offer, the message says why, whatever the amount is.
 - A check to an estate is made out to "Estate of" the member. There is no minimum check. A recorded check may be for less than is payable, and the rest stays due.

@@ -72,6 +72,8 @@ For that, remitted.csv needs the same six columns as the report, as the example'
 
 example/ has a small set. Dates are written as 2026-01-15, and amounts as 1200.50. Columns are found by name, and others are ignored, as are blank rows.
 
+Write amounts with no thousands comma. A row of any date is refused if its `amount`, `billed` or `surplus` is just one to three digits, and the next cell is like `200.00`, in a column that is ignored. If those really are two numbers, write the amount with its cents.
+
 | File | Columns |
 |-|-|
 | members.csv | `member` (a number, or any text without a semicolon), `name`, `address`. List heirs and former spouses too. |
@@ -111,6 +113,7 @@ Each run works everything out afresh, so a row that is added late or corrected c
 Take care with these, which the command doesn't catch:
 
 - **Date a final bill before the transfer.** Bills come out of credits before they pass on, and never follow them afterward.
+- **A thousands comma with no cents.** If the next column is one that's ignored, `1,200` is read as 1.00. So is `1,200.5`, and with two such columns, `1,200,000.00`.
 - **A mistyped billing year.** Billing for a year that isn't allocated is ignored, and the other members get that share.
 - **A divorce that is repeated on another day.** It can't be told from a real one, so it divides the account again.
 - **An unclaimed report for a past day.** It lists a member whose new address is dated after that day. Run it for the day on which you remit.

@@ -82,7 +82,7 @@ pub fn load(files: Files, as_of: Date) -> Ledger fails Problem {
   claim if succeeds { read_history(files.history) returns _ }
 
   var ledger = Ledger.new()
-  each_row<MemberRow>("members.csv", files.members, (row, _) => {
+  each_row<MemberRow>("members.csv", files.members, [], (row, _) => {
     ledger.add_member(row.member, row.name, row.address)
   })
 
@@ -136,7 +136,7 @@ fn check_early_payment(ledger: Ledger, entry: Entry) fails Problem {
 // row for the year. The file is read again, which saves keeping a line for millions of good rows.
 fn blame_billing(text: Str, year: Year, refusal: Refusal) fails Problem {
   if refusal is :unknown_member(member) | :billed_too_much(member) {
-    each_row<BillingRow>("billing.csv", text, (row, _) => {
+    each_row<BillingRow>("billing.csv", text, [], (row, _) => {
       if row.year == year and row.member == member { fail refusal }
     })
   }
@@ -201,7 +201,7 @@ pub fn last_remittance_date(files: Files) -> Date? fails Problem {
 // leaves that for `load` to refuse.
 pub fn has_dormancy(board: Str) -> Bool {
   var found = false
-  each_row<BoardRow>("board.csv", board, (row, _) => {
+  each_row<BoardRow>("board.csv", board, board_details, (row, _) => {
     if row.decision is :dormancy { found = true }
   }) catch Problem(_) {}
 
@@ -230,7 +230,7 @@ pub spec fn has_nothing_sent_after(files: Files, date: Date) -> Bool {
 
 fn read_billing(text: Str) -> Map<Year, List<Billing>> {
   var by_year = Map<Year, List<Billing>>()
-  each_row<BillingRow>("billing.csv", text, (row, _) => {
+  each_row<BillingRow>("billing.csv", text, [], (row, _) => {
     by_year.get_or_insert(row.year, []).push(Billing { member: row.member, billed: row.billed })
   })
 
@@ -239,7 +239,7 @@ fn read_billing(text: Str) -> Map<Year, List<Billing>> {
 
 fn read_board(text: Str, take billing: Map<Year, List<Billing>>) -> List<Entry> {
   var entries = List<Entry>()
-  each_row<BoardRow>("board.csv", text, (row, cells) => {
+  each_row<BoardRow>("board.csv", text, board_details, (row, cells) => {
     event: Event = match row.decision {
       :allocate => {
         Allocation { year, surplus } = details<Allocation>(cells, board_details)
@@ -264,7 +264,7 @@ fn read_board(text: Str, take billing: Map<Year, List<Billing>>) -> List<Entry> 
 
 fn read_history(text: Str) -> List<Entry> {
   var entries = List<Entry>()
-  each_row<HistoryRow>("history.csv", text, (row, cells) => {
+  each_row<HistoryRow>("history.csv", text, history_details, (row, cells) => {
     member = row.member
     var taken: Amount? = none
     event: Event = match row.event {
@@ -330,7 +330,7 @@ fn successors(transfer: Transfer) -> Successors {
 
 fn read_checks(text: Str) -> List<Entry> {
   var entries = List<Entry>()
-  each_row<PaymentRow>("checks.csv", text, (row, cells) => {
+  each_row<PaymentRow>("checks.csv", text, [], (row, cells) => {
     event = Event.check(row.member, row.amount)
     entries.push(Entry { date: row.date, event, file: "checks.csv", line: cells.line })
   })
@@ -341,7 +341,7 @@ fn read_checks(text: Str) -> List<Entry> {
 fn read_remittances(file: Text?) -> List<Entry> {
   text = file else return []
   var entries = List<Entry>()
-  each_row<PaymentRow>("remitted.csv", text, (row, cells) => {
+  each_row<PaymentRow>("remitted.csv", text, [], (row, cells) => {
     event = Event.remittance(row.member, row.amount)
     entries.push(Entry { date: row.date, event, file: "remitted.csv", line: cells.line })
   })
@@ -374,9 +374,38 @@ fn require_blank(cells: csv.Reader, columns: [Text]) {
   }
 }
 
+const money_columns: List<Text> = ["amount", "billed", "surplus"]
+
+// Returns the position of the file's money column, if the column after it is ignored. A row whose
+// amount is split by a comma would then look well formed.
+fn splittable_column(header: [Text], used: [Text]) -> Size? {
+  at = try header.find_where(name => money_columns.has(name) and used.has(name))
+  if used.has(try header.get(at + 1)) { none } else { at }
+}
+
+// Refuses 1,200.00, which would be read as 1.00. Without cents, it can't be told from an amount
+// that is followed by a check's number.
+fn require_unsplit(cells: csv.Reader, at: Size) {
+  thousands = cells.row[at].trim()
+  rest = cells.row[at + 1].trim()
+  (dollars, some(cents)) = rest.cut('.') else return
+  if is_digits(thousands, 1, 3) and is_digits(dollars, 3, 3) and is_digits(cents, 2, 2) {
+    fail BadCell {
+      column: cells.names[at],
+      message: "leave out the comma in {thousands},{rest}, or write the amount with its cents if these are two numbers",
+    }
+  }
+}
+
+fn is_digits(text: Str, fewest: Size, most: Size) -> Bool {
+  fewest <= text.size <= most and text.bytes.all(byte => byte.is_digit())
+}
+
+// `detail_columns` are those that only some kinds of row use.
 fn each_row<Row: csv.Csv + Owned>(
   file: Str,
   text: Str,
+  detail_columns: [Text],
   read_row: fn(Row, csv.Reader) fails csv.RecordError | BadCell | Refusal,
 ) fails Problem {
   var rows = csv.named_reader(text, ',') catch e { fail malformed(file, e) }
@@ -389,11 +418,15 @@ fn each_row<Row: csv.Csv + Owned>(
     }
   }
 
+  splittable = splittable_column(rows.names, csv.column_names<Row>() + detail_columns)
   while (rows.next() catch e { fail malformed(file, e) }) {
     // This is how a spreadsheet saves a blank line.
     if rows.row.all(cell => cell.is_blank()) { continue }
 
-    read_row(rows.decode<Row>(cell_options), rows) catch failure {
+    {
+      if splittable is some(at) { require_unsplit(rows, at) }
+      read_row(rows.decode<Row>(cell_options), rows)
+    } catch failure {
       message = match failure {
         csv.RecordError(e) if e.hint.is_empty() => "{e.column}: {e.message}"
         csv.RecordError(e) => "{e.column}: {e.message} ({e.hint})"
