@@ -887,3 +887,42 @@ test "a check that a thousands comma has split isn't counted as 1.00" with scena
     )
   })
 }
+
+// The four members have this history, and only this billing and these decisions.
+fn with_records(billing: [Str], board: [Str], history: [Str], scene: fn()) {
+  with_four_members(history, [], () => {
+    write_rows("billing.csv", "year,member,billed", billing)
+    write_rows("board.csv", "date,decision,year,surplus,percent,wait", board)
+    scene()
+  })
+}
+
+test "a bill doesn't escape through a divorce, whenever the year is allocated" with scenarios {
+  board = ["2025-{each("01", "04")}-15,allocate,2024,732.00,,"[..], "2025-11-01,repay,2024,,100,"]
+  history = ["2025-01-10,1,unpaid_bill,100.00,,,,,", "2025-02-01,1,divorce,,2,,100,,"]
+  with_records(["2024,1,1000.00"], board, history, () => {
+    expect run_command("checks . --as-of 2025-11-15")
+      == printed(checks_header, ["2025-11-15,2,Bo Birch,9 Pond Ln,632.00"])
+  })
+}
+
+test "the year of a divorce meets what is left of the earlier bills, and a later year doesn't"
+    with scenarios {
+  history = [
+    "2023-05-01,3,unpaid_bill,25.00,,,,,",
+    "2023-06-01,3,divorce,,4,,50,,",
+    "2024-06-10,1,unpaid_bill,100.00,,,,,",
+    "2024-07-02,1,divorce,,2,,50,,",
+    "2024-07-02,1,unpaid_bill,40.00,,,,,",
+    "2024-10-01,1,bill_payment,30.00,,,,,",
+  ]
+  billing = ["2024,1,1000.00", "2024,3,500.00"]
+  with_records(billing, ["2025-04-15,allocate,2024,1098.00,,"], history, () => {
+    expect run_command("accounts . --as-of 2025-05-01") == printed(accounts_header, [
+      "1,Ann Alder,active,496.50,0.00,0.00,70.00,40.00,0.00",
+      "2,Bo Birch,active,165.50,0.00,0.00,0.00,0.00,0.00",
+      "3,Cy Cole,active,366.00,0.00,0.00,0.00,25.00,0.00",
+      "4,Di Dunn,active,0.00,0.00,0.00,0.00,0.00,0.00",
+    ])
+  })
+}
