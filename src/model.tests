@@ -60,6 +60,9 @@ data Model {
   net: [Int; people] = [0; people],
   net_bills: [Int; people] = [0; people],
 
+  // For each cent that is owed, oldest first, the position of its bill in `past`.
+  debts: List<List<Int>> = List.filled(people, List<Int>()),
+
   // The date of each cent that is payable, oldest first.
   dates: List<List<Date>> = List.filled(people, List<Date>()),
   issued: [Int; people] = [0; people],
@@ -103,17 +106,22 @@ fn Model.number(self, person: Int) -> Text {
 
 fn Model.owed(self, person: Int) -> Int { max(-@net[person], 0) }
 
+// What the person still owes of the bills that came before that position in `past`.
+fn Model.owed_from_before(self, person: Int, position: Int) -> Int {
+  @debts[person].last_items(@owed(person)).count(bill => bill < position)
+}
+
 fn Model.is_lost(self, person: Int) -> Bool { addresses[@address[person]] is "" | " " }
 
-fn Model.meet_bills(edit self, year: Int, person: Int) {
-  taken = min(@owed(person), @held[year][person])
+fn Model.meet_bills(edit self, year: Int, person: Int, cents: Int) {
+  taken = min(cents, @held[year][person])
   @held[year][person] -= taken
   @net[person] += taken
 }
 
 fn Model.pass_on(edit self, giver: Int, shares: [(Int, Int)]) {
   for year in 0..year_count {
-    @meet_bills(year, giver)
+    @meet_bills(year, giver, @owed(giver))
     spread(edit @held[year], giver, shares)
   }
 
@@ -125,13 +133,14 @@ fn Model.can_succeed(self, person: Int, giver: Int) -> Bool {
 }
 
 fn Model.follow_past(edit self, year: Int) {
-  for (date, step) in copy @past {
+  for position, (date, step) in copy @past {
     if step is :transfer(giver, heirs) {
-      @meet_bills(year, giver)
+      @meet_bills(year, giver, @owed(giver))
       spread(edit @held[year], giver, heirs.map(((heir, weight)) => (Int(heir), Int(weight))))
     }
 
-    if step is :divorce(member, spouse, percent) {
+    if step is :divorce(member, spouse, percent) and new_year(year) <= date {
+      @meet_bills(year, member, @owed_from_before(member, position))
       days = new_year(year).through(new_year(year + 1))
       whole = days.size - 1
       spouse_part = percent * days[..whole].count(day => day < date)
@@ -221,6 +230,15 @@ fn Model.update_dates(edit self, today: Date) {
     payable = max(@net[person], 0)
     dates = copy dates.last_items(payable)
     dates.grow_to(payable, today)
+  }
+}
+
+// Whatever a step met of a person's bills was the oldest, and whatever it added is its own.
+fn Model.update_debts(edit self) {
+  for person in 0..people {
+    owed = @owed(person)
+    @debts[person] = copy @debts[person].last_items(owed)
+    @debts[person].grow_to(owed, @past.size)
   }
 }
 
@@ -327,6 +345,7 @@ fn Model.take_step(edit self, date: Date, step: Step) -> Bool {
   }
 
   @update_dates(date)
+  @update_debts()
   @past.push((date, step))
   true
 }
@@ -518,4 +537,92 @@ test "an heir that took early payment can void its own check" {
   ]
   for step in steps { run.aim(0, step) }
   expect run.model.was_paid_early[1] and run.model.checks[0].is_void
+}
+
+type SmallBill = Int where 0 <= it <= 5_000
+type Gap = Int where 0 <= it <= 60
+
+// These are among three people, so that one account often has several bills and divorces.
+type DebtStep =
+  | bill(Few, SmallBill)
+  | bill_payment(Few, WholePercent)
+  | divorce(Few, to_next: Bool, WholePercent)
+  | repay_more
+  | inherit(Few, from_last: Bool)
+  | allocate_second_year
+
+fn divorce_step(member: Few, to_next: Bool, percent: WholePercent) -> Step {
+  :divorce(member, (member + if to_next { 1 } else { 2 }) % 3, percent)
+}
+
+// Returns a run that ends before 2002 does, and has allocated no year after 2001.
+fn run_with_debts(steps: [(Gap, DebtStep); 12]) -> Run {
+  var run = Run.new()
+  for (days_later, step) in steps {
+    run.aim(days_later, match step {
+      :bill(person, cents) => :other(:bill(person, cents))
+      :bill_payment(person, percent) =>
+        :other(:bill_payment(person, part_of(run.model.owed(person), percent)))
+      :divorce(member, to_next, percent) => :other(divorce_step(member, to_next, percent))
+      :repay_more => :repay_more
+      :inherit(heir, from_last) => :transfer(if from_last { 4 } else { 3 }, [(heir, 1); 2])
+      :allocate_second_year => :other(:allocate(1, 2_000, [1; people]))
+    })
+  }
+
+  run
+}
+
+test "a ledger agrees with the model when bills come before and after divorces" (
+  steps: [(Gap, DebtStep); 12],
+  surplus: Cents,
+) {
+  var run = run_with_debts(steps)
+  run.date = new_year(year_count)
+  for year in each([1, 2, 3], [3, 2, 1]) { run.step(0, :allocate(year, surplus, [1; people])) }
+}
+
+// What is still owed from before each of the divorces that have a part in that year.
+fn Model.owed_at_divorces(self, year: Int, step_count: Size) -> List<Int> {
+  List.filled_by(step_count, position => match @past[position] {
+    (date, :divorce(member, _, _)) if date >= new_year(year) => @owed_from_before(member, position)
+    else => 0
+  })
+}
+
+test "the newest year is shared alike, whether it's allocated just before or just after a divorce" (
+  steps: [(Gap, DebtStep); 12],
+  member: Few,
+  to_next: Bool,
+  percent: WholePercent,
+  surplus: Cents,
+) {
+  year = 2
+  var start = run_with_debts(steps)
+  start.date = new_year(year + 1)
+  divorce = divorce_step(member, to_next, percent)
+  allocation = Step.allocate(year, surplus, [3, 2, 1, 1, 1])
+
+  var divorced_first = copy start, allocated_first = copy start
+  divorced_first.step(0, divorce)
+
+  // NOTES.md's open question: this divorce met bills that the year would have met for an earlier
+  // one.
+  count = start.model.past.size
+  if divorced_first.model.owed_at_divorces(year, count)
+      != start.model.owed_at_divorces(year, count) {
+    return
+  }
+
+  divorced_first.step(0, allocation)
+  for step in [allocation, divorce] { allocated_first.step(0, step) }
+  expect credits_and_bills(divorced_first.ledger) == credits_and_bills(allocated_first.ledger)
+}
+
+fn credits_and_bills(ledger: Ledger) -> List<List<Usd>> {
+  List.filled_by(people, id => {
+    balance = ledger.accounts[id].balance
+    ledger.years.map(credits => credits.held_by(id))
+      + [balance.owed, balance.offset, balance.payable]
+  })
 }
