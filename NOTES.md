@@ -2,6 +2,7 @@
 
 ## Open questions
 - **May a check be reissued to a member who has unpaid bills?** The ticket doesn't list that as a refusal, but a replacement is a check, and SPEC.md offsets bills before any check is issued (rule 3). A reissue can't offset them, since it changes no totals (rule 12). So it's refused, and the office voids the check instead, which meets the bills and makes the rest due.
+- **If two divorces come before a year is allocated, which credits should meet a bill from before the first?** The ticket takes only what is "still owed" out of the year, but also wants the order of the year and a divorce not to matter (rule 15). The two clash if the second divorce itself meets some of that bill, out of older credits that the member has gained since the first, or out of payable money that it gives them. Say that Cy owes 100.00, gives Di 50%, inherits 120.00 and divorces again. Of Cy's 300.00 for the year, Di gets 100.00 if it's allocated before the second divorce, and 150.00 if after, since the inheritance has then met the bill. The program takes what is still owed, so the bill is met just once. Making the two agree would mean undoing an offset.
 
 ## Rules that must always hold
 1. A year's credits add up to that year's surplus, to the cent, whoever holds them and however much has been paid.
@@ -18,6 +19,7 @@
 12. A reissue changes nobody's totals in the accounts report.
 13. Of a check and its replacements, at most one stands at any time.
 14. A new number never costs a member their address.
+15. With nothing else in between, allocating the newest year just after a divorce leaves everyone the same credits and bills as allocating it just before. The open question has the one exception.
 
 ## Other rules
 - Years are calendar years. A year is allocated once, on or after its last day, and only if someone was billed in it. Billing for a year that the board hasn't allocated is ignored, so under a mistyped year the other members get that share.
@@ -35,7 +37,9 @@
 - A year that is allocated after a divorce or a transfer follows them, in the order that they happened. A closed account's later billing goes to its successors, whatever the year.
 - Money that is waiting for a check is divided along with the credits.
 - Unpaid bills come out of credits before they pass on, at face value and oldest year first, even in a 0% divorce. Early payment offsets only the discounted amount, so it can leave a debt that a transfer would have cleared.
-- A bill never follows credits that have been passed on. One that they didn't cover, or that is dated afterward, stays with the account, and a successor can be paid while it's open. On a closed account it is taken out of later allocations. After a divorce it is offset only against the member's part.
+- A bill never follows credits that have been passed on. One that they didn't cover, or that is dated afterward, stays with the account, and a successor can be paid while it's open. On a closed account it is taken out of later allocations.
+- When the year of a divorce, or an earlier one, is allocated after it, what is still owed of the bills from before the divorce comes out of the member's credits for that year, at face value, and then the rest is divided. That's so even at 0%, or on January 1. For this, payments and offsets count against the oldest bills first. Nothing is taken out of a later year.
+- A bill that comes after a divorce's row, even on the same day, is offset only against the member's part.
 - Bills are offset as soon as there is money to meet them. A bill payment of more than is still owed is refused, as is paying a bill that was already offset. That row stops every report from its day on, so the office takes it out and refunds the money through billing.
 - A move doesn't change an account's status, so an estate or a closed account can have one too.
 - Anything under a move's `to` counts as a new number, even one that the account has or had, so the row needs the address. If the number is someone else's, the message says that instead.

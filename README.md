@@ -95,7 +95,7 @@ remitted.csv may be missing only if board.csv has no `dormancy` row, of any date
 | Event | Cells | Meaning |
 |-|-|-|
 | `move` | `address`, and perhaps `to` | The member has a new address, and a new number if `to` is given. While the address is blank, their checks wait. A new number with a blank address is refused if the account has an address, so give it again. To record both changes, blank the address in an earlier row. |
-| `divorce` | `to`, `percent` | The spouse gets this percent of what the account has earned so far. The member keeps the account. A second one on the same day, from that account to that spouse, is refused, whatever its percent or their numbers. |
+| `divorce` | `to`, `percent` | The spouse gets this percent of what the account has earned so far, once its unpaid bills have come out. That includes a year that is allocated later. The member keeps the account. A second one on the same day, from that account to that spouse, is refused, whatever its percent or their numbers. |
 | `death` | | The account belongs to the estate, which is repaid as the member would have been. |
 | `early_payment` | `amount` | The estate takes its offer, for every year that it holds. The amount is the offer's `payment`, before any bill is offset, even if that is 0.00. |
 | `transfer` | `to`, and perhaps `shares` | Closes the account of a member or an estate, and passes everything to successors, as in `202;203`. They share equally, or by `shares` such as `2;1`. |

@@ -1,9 +1,16 @@
 // How a divorce divides an account's credits.
 import time { Date, Year }
+import ./balance { BillTotal }
 import ./credit_year { AccountId, Share, Shares }
 import ./money { Percent }
 
-pub data Divorce { date: Date, member: AccountId, spouse: AccountId, percent: Percent }
+pub data Divorce {
+  date: Date,
+  member: AccountId,
+  spouse: AccountId,
+  percent: Percent,
+  billed: BillTotal,  // The member's bills up to the divorce.
+}
 
 // The shares of what the account has on the day.
 pub fn Divorce.shares(self) -> Shares { @shares_of_part(1, 1) }

@@ -630,12 +630,14 @@ fn Ledger.divorce(
   claim settled_estates_gained_nothing(old self, self)
   claim cost_only_the_giver(old self, self, member)
   claim if succeeds {
+    billed = (old @accounts)[member].balance.billed
     @ids.get(spouse) is some(id)
       and @successions
-        == old @successions + [:divorce(Divorce { date, member, spouse: id, percent })]
+        == old @successions + [:divorce(Divorce { date, member, spouse: id, percent, billed })]
   }
 
-  divorce = Divorce { date, member, spouse: @successor_id(spouse, member), percent }
+  billed = @accounts[member].balance.billed
+  divorce = Divorce { date, member, spouse: @successor_id(spouse, member), percent, billed }
   key = (date, member, divorce.spouse)
   if @divorces.has(key) { fail Refusal.already_divorced(spouse) }
 
@@ -687,7 +689,7 @@ fn Ledger.pass_on(edit self, date: Date, giver: AccountId, shares: Shares) {
       }
     }
 
-    pass_on_year(date, edit credits, edit @accounts, giver, shares)
+    pass_on_year(date, edit credits, edit @accounts, giver, @accounts[giver].balance.owed, shares)
   }
 
   parts = divide(@accounts[giver].balance.payable, shares)
@@ -709,21 +711,23 @@ fn follow(
   claim only_met_bills(old accounts, accounts)
 
   match succession {
-    // By now the member's bills may be from after the divorce, so the spouse's part doesn't meet
-    // them.
+    // The spouse's part doesn't meet bills from after the divorce.
     :divorce(divorce) => if divorce.shares_of_year(credits.year) is some(shares) {
-      credits.pass_on(divorce.member, shares)
+      bills = accounts[divorce.member].balance.still_owed(divorce.billed)
+      pass_on_year(date, edit credits, edit accounts, divorce.member, bills, shares)
     }
-    :transfer(giver, shares) => pass_on_year(date, edit credits, edit accounts, giver, shares)
+    :transfer(giver, shares) =>
+      pass_on_year(date, edit credits, edit accounts, giver, accounts[giver].balance.owed, shares)
   }
 }
 
-// The giver's unpaid bills come out first, or passing credits on would be a way to escape them.
+// The giver's unpaid `bills` come out first, or passing credits on would be a way to escape them.
 fn pass_on_year(
   date: Date,
   edit credits: CreditYear,
   edit accounts: List<Account>,
   giver: AccountId,
+  bills: Amount,
   shares: Shares,
 ) {
   proved require every share in shares { not credits.settled.has(share.account) }
@@ -742,8 +746,7 @@ fn pass_on_year(
     id == giver or (accounts[id] == before and credits.held_by(id) >= (old credits).held_by(id))
   }
 
-  edit balance = accounts[giver].balance
-  balance.receive(credits.take_for_bills(giver, balance.owed), date)
+  accounts[giver].balance.receive(credits.take_for_bills(giver, bills), date)
   credits.pass_on(giver, shares)
 }
 

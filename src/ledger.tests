@@ -218,6 +218,30 @@ test "a spouse shares in later allocations for the days before the divorce" {
   expect ledger.held("cy") == [30, 60, 50, 25, 0]
 }
 
+test "the year of a divorce meets the earlier bills, even if the spouse has no part of it" {
+  var ledger = cooperative()
+  ledger.on("2003-01-01", :unpaid_bill("cy", 30))
+  ledger.on("2003-01-01", :divorce("cy", "di", each(0, 50)))
+  ledger.on("2003-01-01", :unpaid_bill("cy", 5))
+  ledger.on("2004-04-01", allocation(2003, 100, [("cy", 1)]))
+  expect ledger.held("cy") == [0, 0, 70] and ledger.balance("cy").owed == 5
+  expect ledger.years[2].taken_for_bills == 30
+}
+
+// This is NOTES.md's open question.
+test "a bill that a second divorce has met isn't taken again for the first" {
+  var ledger = cooperative()
+  ledger.on("2003-01-10", :unpaid_bill("cy", 100))
+  ledger.on("2003-02-01", :divorce("cy", "di", 50))
+  ledger.on("2003-03-01", transfer("bo", ["cy"]))
+  year = allocation(2002, 300, [("cy", 1)])
+  divorce = Event.divorce("cy", "ann", 50)
+  (events, first_spouse_gets) = each(([year, divorce], Usd(100)), ([divorce, year], Usd(150)))
+  for event in events { ledger.on("2003-04-01", event) }
+  expect ledger.held("di") == [0, 0, first_spouse_gets]
+  expect ledger.balance("cy").offset == 100 and ledger.balance("cy").owed == 0
+}
+
 test "a later allocation follows a divorce and a death in the order that they happened" {
   var ledger = cooperative()
   ledger.on("2003-01-10", :divorce("ann", "cy", 50))
