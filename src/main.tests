@@ -926,3 +926,24 @@ test "the year of a divorce meets what is left of the earlier bills, and a later
     ])
   })
 }
+
+test "a divorce on December 31 divides 365 of 366 days, whenever the year is allocated"
+    with scenarios {
+  board = [
+    "2024-04-15,allocate,2023,100.00,,"[..],
+    "{each("2024-12-31", "2025-01-01")},allocate,2024,732.00,,",
+  ]
+  with_records(
+    ["2023,1,900.00", "2024,1,1000.00"],
+    board,
+    ["2024-12-31,1,divorce,,2,,50,,"],
+    () => {
+      expect run_command("holdings . --as-of 2025-01-15") == printed("member,name,year,held", [
+        "1,Ann Alder,2023,50.00",
+        "1,Ann Alder,2024,367.00",
+        "2,Bo Birch,2023,50.00",
+        "2,Bo Birch,2024,365.00",
+      ])
+    },
+  )
+}
