@@ -228,6 +228,16 @@ test "the year of a divorce meets the earlier bills, even if the spouse has no p
   expect ledger.years[2].taken_for_bills == 30
 }
 
+test "on December 31 bills still come out first, and payable money is divided whole" {
+  var ledger = cooperative()
+  ledger.on("2004-12-31", allocation(2004, 1564, [("cy", 1)]))
+  ledger.on("2004-12-31", :repay(2004, 50))
+  (bill, payable, held) = each((Amount(0), Usd(391), Usd(389.93)), (Amount(832), Usd(0), Usd(365)))
+  ledger.on("2004-12-31", :unpaid_bill("cy", bill))
+  ledger.on("2004-12-31", :divorce("cy", "di", 50))
+  expect ledger.balance("di").payable == payable and ledger.held("di") == [0, 0, held]
+}
+
 // This is NOTES.md's open question.
 test "a bill that a second divorce has met isn't taken again for the first" {
   var ledger = cooperative()

@@ -128,6 +128,14 @@ fn Model.pass_on(edit self, giver: Int, shares: [(Int, Int)]) {
   spread(edit @net, giver, shares)
 }
 
+// The spouse gets their percent of the year's days that came before the divorce.
+fn Model.divide_year(edit self, year: Int, date: Date, member: Int, spouse: Int, percent: Int) {
+  days = new_year(year).through(new_year(year + 1))
+  whole = days.size - 1
+  spouse_part = percent * days[..whole].count(day => day < date)
+  spread(edit @held[year], member, [(member, 100 * whole - spouse_part), (spouse, spouse_part)])
+}
+
 fn Model.can_succeed(self, person: Int, giver: Int) -> Bool {
   person != giver and not @is_closed[person] and not @was_paid_early[person]
 }
@@ -141,10 +149,7 @@ fn Model.follow_past(edit self, year: Int) {
 
     if step is :divorce(member, spouse, percent) and new_year(year) <= date {
       @meet_bills(year, member, @owed_from_before(member, position))
-      days = new_year(year).through(new_year(year + 1))
-      whole = days.size - 1
-      spouse_part = percent * days[..whole].count(day => day < date)
-      spread(edit @held[year], member, [(member, 100 * whole - spouse_part), (spouse, spouse_part)])
+      @divide_year(year, date, member, spouse, percent)
     }
   }
 }
@@ -291,7 +296,12 @@ fn Model.take_step(edit self, date: Date, step: Step) -> Bool {
         }
       }
 
-      @pass_on(member, [(member, 100 - percent), (spouse, percent)])
+      for year in 0..year_count {
+        @meet_bills(year, member, @owed(member))
+        @divide_year(year, date, member, spouse, percent)
+      }
+
+      spread(edit @net, member, [(member, 100 - percent), (spouse, percent)])
     }
     :death(person) => {
       if @is_dead[person] or @is_closed[person] { return false }
@@ -599,7 +609,7 @@ test "the newest year is shared alike, whether it's allocated just before or jus
 ) {
   year = 2
   var start = run_with_debts(steps)
-  start.date = new_year(year + 1)
+  start.date = each(Date { year: first_year + year, month: 12, day: 31 }, new_year(year + 1))
   divorce = divorce_step(member, to_next, percent)
   allocation = Step.allocate(year, surplus, [3, 2, 1, 1, 1])
 
