@@ -32,7 +32,7 @@
 - An early payment fixes only its total. Late rows that leave its `amount` the same are accepted, and count as coming before it, even if they make other money payable to the estate from a year that it settled.
 - A year that is allocated after an early payment isn't one of "those years". The estate is credited with it, and can take early payment again.
 - An estate that took early payment can't inherit. The office has to name that estate's own heirs instead.
-- The year of a divorce goes by days. Only the part of that year before the divorce is divided, even if all of its billing came before.
+- The year of a divorce goes by days. Only the part of that year before the divorce is divided, even if all of its billing came before. The day of the divorce doesn't count, even on December 31 of a year that is already allocated. What has been repaid of that year is divided like any payable money.
 - A divorce that is repeated on another day is accepted. Two spouses may each divide their own account on one day, in the order of their rows, so the second divides what the first gave too.
 - A year that is allocated after a divorce or a transfer follows them, in the order that they happened. A closed account's later billing goes to its successors, whatever the year.
 - Money that is waiting for a check is divided along with the credits.

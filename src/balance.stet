@@ -101,6 +101,8 @@ pub fn Balance.add_bill(edit self, amount: Amount) {
 // Returns what is still owed of the bills that there were when `billed` was `billed_then`. Payments
 // and offsets count against the oldest bills first, so the later ones are the last to be met.
 pub fn Balance.still_owed(self, billed_then: BillTotal) -> Amount {
+  require billed_then <= @billed
+
   later_bills = @billed - billed_then
   if later_bills >= @owed.units { 0 } else { @owed - Usd.units(Int(later_bills)) }
 }

@@ -12,11 +12,11 @@ pub data Divorce {
   billed: BillTotal,  // The member's bills up to the divorce.
 }
 
-// The shares of what the account has on the day.
+// The shares of payable money, and of a year that ended before the divorce.
 pub fn Divorce.shares(self) -> Shares { @shares_of_part(1, 1) }
 
-// The shares of a year that is allocated after the divorce, or none if the spouse has no part in
-// it. Billing comes as yearly totals, so the year of the divorce is divided by its days.
+// The shares of a year's credits, or none if it began after the divorce. Billing comes as yearly
+// totals, so the year of the divorce is divided by its days.
 pub fn Divorce.shares_of_year(self, year: Year) -> Shares? {
   if year > @date.year { return none }
   if year < @date.year { return @shares() }

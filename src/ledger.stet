@@ -44,6 +44,14 @@ pub fn Offer.net(self) -> Usd { @payment - @offset }
 // passed their credits on. So each succession is kept, and applied to later allocations too.
 type Succession = divorce(Divorce) | transfer(giver: AccountId, shares: Shares)
 
+// Returns whose account is divided, and the shares of their payable money.
+fn Succession.division(self) -> (AccountId, Shares) {
+  match self {
+    :divorce(divorce) => (divorce.member, divorce.shares())
+    :transfer(giver, shares) => (giver, shares)
+  }
+}
+
 pub type Ledger {
   pub readonly accounts: List<Account> = [],
   pub readonly years: List<CreditYear> = [],  // Oldest first.
@@ -641,7 +649,7 @@ fn Ledger.divorce(
   key = (date, member, divorce.spouse)
   if @divorces.has(key) { fail Refusal.already_divorced(spouse) }
 
-  @pass_on(date, member, divorce.shares())
+  @pass_on(date, :divorce(divorce))
   @successions.push(:divorce(divorce))
   @divorces.add(key)
 }
@@ -661,54 +669,74 @@ fn Ledger.transfer(edit self, date: Date, giver: AccountId, successors: Successo
     Share { account: @successor_id(successor.member, giver), weight: successor.weight }
   })
 
-  @pass_on(date, giver, shares)
+  @pass_on(date, :transfer(giver, shares))
   @accounts[giver].status = :closed
   @transfers[giver] = @successions.size
   @successions.push(:transfer(giver, shares))
 }
 
 // Divides the giver's credits, and any money that is waiting for a check.
-fn Ledger.pass_on(edit self, date: Date, giver: AccountId, shares: Shares) {
+fn Ledger.pass_on(edit self, date: Date, succession: Succession) {
   claim if fails { identical(self, old self) }
   claim have_same_bills(old @accounts, @accounts)
   claim nobody_got_old_money(old @accounts, @accounts, date)
   claim settled_estates_gained_nothing(old self, self)
-  claim cost_only_the_giver(old self, self, giver)
+  claim cost_only_the_giver(old self, self, succession.division().0)
+
+  (giver, shares) = succession.division()
 
   // Even money that is waiting for a check may be from a year that such an estate has settled.
-  for share in shares {
+  for at, share in shares {
+    invariant every earlier in shares[..at] { not @took_early_payment(earlier.account) }
+
     if @took_early_payment(share.account) {
       fail Refusal.took_early_payment(@accounts[share.account].number)
     }
   }
 
   for edit credits in @years {
+    invariant every share in shares { not @years.any(other => other.settled.has(share.account)) }
     invariant every id in 0..@accounts.size {
       if shares.all(share => share.account != id) {
         worth(@accounts, @years, id) <= worth(old @accounts, old @years, id)
       }
     }
 
-    pass_on_year(date, edit credits, edit @accounts, giver, @accounts[giver].balance.owed, shares)
+    invariant every id in 0..@accounts.size {
+      id == giver or worth(@accounts, @years, id) >= worth(old @accounts, old @years, id)
+    }
+
+    follow(date, succession, edit credits, edit @accounts)
   }
 
   parts = divide(@accounts[giver].balance.payable, shares)
   hand_over(date, edit @accounts, giver, parts)
 }
 
-// Applies an earlier succession to a year that has just been allocated.
+// Applies a succession to one year, in the same way whichever of the two was recorded first.
 fn follow(
   date: Date,
   succession: Succession,
   edit credits: CreditYear,
   edit accounts: List<Account>,
 ) {
-  proved require credits.settled.is_empty()
+  proved require every share in succession.division().1 { not credits.settled.has(share.account) }
 
   claim received(accounts) - credits.paid_out() == received(old accounts) - (old credits).paid_out()
   claim have_same_bills(old accounts, accounts)
   claim nobody_got_old_money(old accounts, accounts, date)
   claim only_met_bills(old accounts, accounts)
+  claim every id, before in old accounts {
+    if succession.division().1.all(share => share.account != id) {
+      accounts[id].balance.received() + credits.held_by(id)
+        <= before.balance.received() + (old credits).held_by(id)
+    }
+  }
+
+  claim every id, before in old accounts {
+    id == succession.division().0
+      or (accounts[id] == before and credits.held_by(id) >= (old credits).held_by(id))
+  }
 
   match succession {
     // The spouse's part doesn't meet bills from after the divorce.
