@@ -947,3 +947,28 @@ test "a divorce on December 31 divides 365 of 366 days, whenever the year is all
     },
   )
 }
+
+test "lines that only look blank don't stop a report" with scenarios {
+  with_four_members([",,", ",,,,,,,,,,,,"], [], () => {
+    set_dormancy([])
+    correct("members.csv", "member,name", ",,\nmember,name")
+    append("billing.csv", " \n")
+    append("board.csv", "\t\n")
+    append("remitted.csv", " ")
+    write_rows("checks.csv", "date,member,amount,note", [
+      "2019-11-15,1,240.00,105.50", " , ", "2019-11-15,2,100,105",
+    ])
+    expect run_command("checks . --as-of 2020-01-10") == printed(checks_header, [
+      "2020-01-10,2,Bo Birch,9 Pond Ln,20.00",
+      "2020-01-10,3,Cy Cole,2 Oak St,40.00",
+    ])
+  })
+}
+
+test "a short row is refused at its own line, after blank ones" with scenarios {
+  with_four_members([], [" ", "2019-11-15,1,240.00", ",", "2019-11-15,2"], () => {
+    set_dormancy([])
+    expect run_command("checks . --as-of 2020-01-10")
+      == refused("checks.csv, line 5: a row has a different number of cells than the header")
+  })
+}
