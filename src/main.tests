@@ -972,3 +972,53 @@ test "a short row is refused at its own line, after blank ones" with scenarios {
       == refused("checks.csv, line 5: a row has a different number of cells than the header")
   })
 }
+
+const blank_cells: List<Text> = ["", " ", "\t", "\u{a0}", `""`, `" "`, "\" \n \""]
+
+type BlankCell = Int where 0 <= it < 7
+data BlankRow { file: u8, line: u8, cells: List<BlankCell>, ends_in_cr_lf: Bool }
+
+fn BlankRow.text(self) -> Text {
+  @cells.map(at => blank_cells[at]).join(",") + if @ends_in_cr_lf { "\r\n" } else { "\n" }
+}
+
+// Puts each row into one of the example's files, anywhere from above the header to the very end.
+fn add_blank_rows(rows: [BlankRow]) {
+  for at, (file, _) in example {
+    text = read_file(file) else panic("the example has every file")
+    var lines: List<Text> = text.lines().map(line => "{line}\n")
+    for row in rows {
+      if row.file % example.size == at { lines.insert(row.line % (lines.size + 1), row.text()) }
+    }
+
+    write_file(file, lines.join(""))
+  }
+}
+
+test "blank rows change no report" (rows: [BlankRow; 6]) with scenarios {
+  with_example(() => {
+    names = ["holdings", "accounts", "years", "offers", "checks", "unclaimed"]
+    commands = names.map(name => "{name} . --as-of 2028-01-01")
+    before = commands.map(command => run_command(command))
+    expect before.all(result => result.exit_code == 0)
+
+    add_blank_rows(rows)
+    expect commands.map(command => run_command(command)) == before
+  })
+}
+
+test "blank rows count toward the line of a row that is refused" (rows: [BlankRow; 12])
+    with scenarios {
+  (file, bad_row, message) = each(
+    ("billing.csv", "2004,999,1", "there is no member 999"),
+    ("checks.csv", ",5", "a row has a different number of cells than the header"),
+  )
+  with_example(() => {
+    append(file, "{bad_row}\n")
+    add_blank_rows(rows)
+    text = read_file(file) else panic("the example has every file")
+    index = text.lines().find(bad_row) else panic("the row was added")
+    expect run_command("years . --as-of 2028-01-01")
+      == refused("{file}, line {index + 1}: {message}")
+  })
+}

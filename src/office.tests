@@ -86,6 +86,30 @@ test "a row that has anything in it is never skipped" {
   expect problem(with_row_in_any_file("", "5")) != "no problem"
 }
 
+test "a line that looks blank is kept inside a quoted cell" {
+  address = "PO Box 1\r\n{each("", " ", ",,", `""`)}\r\nElkton"
+  members = ",\n{sample.members}9,Cy,\"{address}\"\n \n"
+  expect load_on("2010-01-01", Files { ..sample, members }).accounts[2].address
+    == address.replace(`""`, `"`)
+}
+
+test "a row that isn't blank is refused, though it has only commas, quotes and spaces" {
+  row = each(`","`, `""""`, `" `, ` ""`)
+  expect board_problem(row).starts_with("board.csv, line 4: ")
+}
+
+test "a file of blank rows has no header" {
+  checks = each(" ", ",,\n", "\n \n,\n", ",,\n2020-06-01,007,50\n")
+  message = problem(Files { ..sample, checks })
+  expect message.starts_with("checks.csv, line ")
+  expect message.ends_with(": the header has no column called date")
+}
+
+test "a byte-order mark may begin a blank row above the header" {
+  checks = "\u{feff}{each("", ",", `"",""`)}\r\n{sample.checks}"
+  expect load_on("2020-06-01", Files { ..sample, checks }).accounts[0].balance.issued == 50
+}
+
 test "a bad row is reported with its file and line" {
   expect board_problem("2021-01-01,repay,2000,,")
     == "board.csv, line 4: percent: is empty, but must be a number with at most 2 decimal places"
