@@ -20,6 +20,7 @@
 13. Of a check and its replacements, at most one stands at any time.
 14. A new number never costs a member their address.
 15. With nothing else in between, allocating the newest year just after a divorce leaves everyone the same credits and bills as allocating it just before. The open question has the one exception.
+16. A blank row changes no report.
 
 ## Other rules
 - Years are calendar years. A year is allocated once, on or after its last day, and only if someone was billed in it. Billing for a year that the board hasn't allocated is ignored, so under a mistyped year the other members get that share.

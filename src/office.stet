@@ -1,6 +1,7 @@
 // Reads the office's CSV files, and records what they say in a ledger.
 import csv
 import time { Date, Year }
+import ./blank_rows { empty_blank_rows }
 import ./discount { Cycle, Terms }
 import ./dormancy { Wait }
 import ./events { Billing, Event, MemberNumber, Name, Refusal, Successor, Successors, Weight }
@@ -408,7 +409,8 @@ fn each_row<Row: csv.Csv + Owned>(
   detail_columns: [Text],
   read_row: fn(Row, csv.Reader) fails csv.RecordError | BadCell | Refusal,
 ) fails Problem {
-  var rows = csv.named_reader(text, ',') catch e { fail malformed(file, e) }
+  cleaned = empty_blank_rows(text)
+  var rows = csv.named_reader(cleaned, ',') catch e { fail malformed(file, e) }
   rows.rename_columns(name => name.trim()) catch e { fail malformed(file, e) }
 
   // Otherwise an emptied checks.csv would have no rows, and everyone would be paid again.
@@ -420,9 +422,6 @@ fn each_row<Row: csv.Csv + Owned>(
 
   splittable = splittable_column(rows.names, csv.column_names<Row>() + detail_columns)
   while (rows.next() catch e { fail malformed(file, e) }) {
-    // This is how a spreadsheet saves a blank line.
-    if rows.row.all(cell => cell.is_blank()) { continue }
-
     {
       if splittable is some(at) { require_unsplit(rows, at) }
       read_row(rows.decode<Row>(cell_options), rows)
