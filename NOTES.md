@@ -1,7 +1,6 @@
 # Notes
 
 ## Open questions
-- **May a check be reissued to a member who has unpaid bills?** The ticket doesn't list that as a refusal, but a replacement is a check, and SPEC.md offsets bills before any check is issued (rule 3). A reissue can't offset them, since it changes no totals (rule 12). So it's refused, and the office voids the check instead, which meets the bills and makes the rest due.
 - **If two divorces come before a year is allocated, which credits should meet a bill from before the first?** The ticket takes only what is "still owed" out of the year, but also wants the order of the year and a divorce not to matter (rule 15). The two clash if the second divorce itself meets some of that bill, out of older credits that the member has gained since the first, or out of payable money that it gives them. Say that Cy owes 100.00, gives Di 50%, inherits 120.00 and divorces again. Of Cy's 300.00 for the year, Di gets 100.00 if it's allocated before the second divorce, and 150.00 if after, since the inheritance has then met the bill. The program takes what is still owed, so the bill is met just once. Making the two agree would mean undoing an offset.
 
 ## Rules that must always hold
@@ -55,7 +54,7 @@
 - A check to an estate is made out to "Estate of" the member. There is no minimum check. A recorded check may be for less than is payable, and the rest stays due.
 - A void or a reissue cancels a whole check, and the check's row stays. It has to be dated after a check in checks.csv, since a day's history comes before its checks. A replacement can be voided or reissued on its own day, by a later row.
 - A replacement counts as recorded at its row. So of the checks with its date and amount, it comes after earlier rows' replacements, and before those in checks.csv.
-- A reissue is refused for the bills that are open at its row, so not for one in a later row of the same day. If there is no such check, the message says that, even on a closed account or one with bills.
+- A reissue is refused while the member has unpaid bills. Those are the bills that are open at its row, so not one in a later row of the same day. If there is no such check, the message says that, even on a closed account or one with bills.
 - A voided check's money meets the bills that are open on the day of the void. It doesn't restore credits that were taken for bills in the meantime, and a divorce since the check doesn't divide it.
 - On a closed account, a voided check's money follows the transfers in the order that they happened. What reaches a closed successor by several routes is added up before it meets their bills and is divided.
 - A void is refused if even a cent would reach a successor that took early payment, though it would only meet their bills or pass through. A share that comes to 0.00 doesn't count. An estate that took early payment can void its own checks.

@@ -70,7 +70,7 @@ For that, remitted.csv needs the same six columns as the report, as the example'
 
 ## The office's files
 
-example/ has a small set. Dates are written as 2026-01-15, and amounts as 1200.50. Columns are found by name, and others are ignored. A row whose cells are all blank is ignored, however many it has and even above the header, but counts in line numbers. Every file needs its header, and every other row needs a cell for each column.
+example/ has a small set. Dates are written as 2026-01-15, and amounts as 1200.50. Columns are found by name, and others are ignored. Two columns with the same heading are refused, even unused ones, unless the heading is blank. A row whose cells are all blank is ignored, however many it has and even above the header, but counts in line numbers. Every file needs its header, and every other row needs a cell for each column.
 
 Write amounts with no thousands comma. A row of any date is refused if its `amount`, `billed` or `surplus` is just one to three digits, and the next cell is like `200.00`, in a column that is ignored. If those really are two numbers, write the amount with its cents.
 

@@ -110,6 +110,13 @@ test "a byte-order mark may begin a blank row above the header" {
   expect load_on("2020-06-01", Files { ..sample, checks }).accounts[0].balance.issued == 50
 }
 
+test "two columns with the same heading are refused, even unused ones, unless it's blank" {
+  headings = each("note,note", "note, note", "amount,note")
+  expect problem(Files { ..sample, checks: ",\ndate,member,amount,{headings}\n" })
+    == "checks.csv, line 2: two columns have the same name"
+  expect problem(Files { ..sample, checks: "date,member,amount,,\n" }) == "no problem"
+}
+
 test "a bad row is reported with its file and line" {
   expect board_problem("2021-01-01,repay,2000,,")
     == "board.csv, line 4: percent: is empty, but must be a number with at most 2 decimal places"
