@@ -172,6 +172,7 @@ These are proved of the command, for any rows that it has read, however late the
 The proofs stop there, and these are only tested:
 
 - Who gets how much of a surplus, including its spare cents, and of a divorce or a transfer. That includes giving only to the named spouse or successors, taking bills out of credits before they pass on, and applying a divorce or a transfer to a later allocation.
+- Which bills a later allocation meets for a divorce, and that allocating the newest year just before a divorce or just after it comes to the same. NOTES.md's open question has the one exception.
 - Who gets how much of a closed account's voided check, that the account keeps none of it as payable, and when such a void is accepted. That none of it ends up with a successor that took early payment is proved.
 - That money isn't dated too late, when it arrives or while it waits, and that a new bill, a remittance and a spouse's part take the oldest first.
 - That a remittance lowers what is payable to its own member, and to nobody else.
@@ -180,7 +181,7 @@ The proofs stop there, and these are only tested:
 - Apart from a repeated divorce, which allocations, terms, dormancies, divorces, deaths, transfers, bills and bill payments are accepted.
 - The two `held_by` functions, which look up an account's credits. The claims use them too.
 - That an early payment's row is accepted when its `amount` is right, and that checks and unclaimed money are listed from the day of the last check, reissue, bill or remittance on.
-- Reading the files, when remitted.csv may be missing, the order of a day's rows, the messages and the printed reports.
+- Reading the files, including blank rows and thousands commas, when remitted.csv may be missing, the order of a day's rows, the messages and the printed reports.
 
 The library is tested by examples, and against a plain model over generated histories. The command is tested by examples, and on a large generated cooperative. An overflow or a lookup of a missing account would stop the program, and the proofs don't rule those out.
 
