@@ -18,7 +18,7 @@ pub type Balance {
   pub readonly offset: Usd = 0,                 // Kept to meet unpaid bills.
   pub readonly remitted: Usd = 0,               // Sent to the state.
   pub readonly owed: Amount = 0,                // Unpaid bills that are still open.
-  pub readonly billed: BillTotal = 0,           // Unpaid bills, even those that have been met.
+  pub readonly billed: BillTotal = 0,           // Every bill so far, whether or not it was met.
   pub readonly funds: Funds = Funds.new(),      // What is payable, by the day that it became so.
   pub readonly checks: List<IssuedCheck> = [],  // Those that still stand, as they were recorded.
 }
