@@ -1,8 +1,5 @@
 # Notes
 
-## Open questions
-- **If two divorces come before a year is allocated, which credits should meet a bill from before the first?** The ticket takes only what is "still owed" out of the year, but also wants the order of the year and a divorce not to matter (rule 15). The two clash if the second divorce itself meets some of that bill, out of older credits that the member has gained since the first, or out of payable money that it gives them. Say that Cy owes 100.00, gives Di 50%, inherits 120.00 and divorces again. Of Cy's 300.00 for the year, Di gets 100.00 if it's allocated before the second divorce, and 150.00 if after, since the inheritance has then met the bill. The program takes what is still owed, so the bill is met just once. Making the two agree would mean undoing an offset.
-
 ## Rules that must always hold
 1. A year's credits add up to that year's surplus, to the cent, whoever holds them and however much has been paid.
 2. An estate that took early payment gets nothing more from those years.
@@ -18,7 +15,7 @@
 12. A reissue changes nobody's totals in the accounts report.
 13. Of a check and its replacements, at most one stands at any time.
 14. A new number never costs a member their address.
-15. With nothing else in between, allocating the newest year just after a divorce leaves everyone the same credits and bills as allocating it just before. The open question has the one exception.
+15. With nothing else in between, allocating the newest year just after a divorce leaves everyone the same credits and bills as allocating it just before. The one exception is that a bill is met once, and an offset is never undone. So if this divorce meets a bill from before an earlier divorce, out of credits or money gained since, the year doesn't meet it again. Say that Cy owes 100.00, gives Di 50%, inherits 120.00 and divorces again. Of Cy's 300.00 for the year, Di gets 100.00 if it's allocated before the second divorce, and 150.00 if after.
 16. A blank row changes no report.
 
 ## Other rules

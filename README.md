@@ -172,7 +172,7 @@ These are proved of the command, for any rows that it has read, however late the
 The proofs stop there, and these are only tested:
 
 - Who gets how much of a surplus, including its spare cents, and of a divorce or a transfer. That includes giving only to the named spouse or successors, taking bills out of credits before they pass on, and applying a divorce or a transfer to a later allocation.
-- Which bills a later allocation meets for a divorce, and that allocating the newest year just before a divorce or just after it comes to the same. NOTES.md's open question has the one exception.
+- Which bills a later allocation meets for a divorce, and that allocating the newest year just before a divorce or just after it comes to the same. Rule 15 in NOTES.md gives the one exception.
 - Who gets how much of a closed account's voided check, that the account keeps none of it as payable, and when such a void is accepted. That none of it ends up with a successor that took early payment is proved.
 - That money isn't dated too late, when it arrives or while it waits, and that a new bill, a remittance and a spouse's part take the oldest first.
 - That a remittance lowers what is payable to its own member, and to nobody else.

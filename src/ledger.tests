@@ -238,7 +238,7 @@ test "on December 31 bills still come out first, and payable money is divided wh
   expect ledger.balance("di").payable == payable and ledger.held("di") == [0, 0, held]
 }
 
-// This is NOTES.md's open question.
+// This is the exception to rule 15 in NOTES.md.
 test "a bill that a second divorce has met isn't taken again for the first" {
   var ledger = cooperative()
   ledger.on("2003-01-10", :unpaid_bill("cy", 100))

@@ -616,8 +616,8 @@ test "the newest year is shared alike, whether it's allocated just before or jus
   var divorced_first = copy start, allocated_first = copy start
   divorced_first.step(0, divorce)
 
-  // NOTES.md's open question: this divorce met bills that the year would have met for an earlier
-  // one.
+  // The exception to rule 15 in NOTES.md: this divorce met bills that the year would have met for
+  // an earlier one.
   count = start.model.past.size
   if divorced_first.model.owed_at_divorces(year, count)
       != start.model.owed_at_divorces(year, count) {
