@@ -1022,3 +1022,127 @@ test "blank rows count toward the line of a row that is refused" (rows: [BlankRo
       == refused("{file}, line {index + 1}: {message}")
   })
 }
+
+test "a replacement can be reissued on its own day, by a later row" with scenarios {
+  history = [
+    "2020-01-10,1,reissue,240.00,,,,,2019-11-15", "2020-01-10,1,reissue,240.00,,,,,2020-01-10",
+  ]
+  with_four_members(history, ["2019-11-15,1,240.00"], () => {
+    expect run_command("accounts . --as-of 2020-01-10") == printed(accounts_header, [
+      "1,Ann Alder,active,360.00,0.00,240.00,0.00,0.00,0.00",
+      "2,Bo Birch,active,180.00,120.00,0.00,0.00,0.00,0.00",
+      "3,Cy Cole,active,60.00,40.00,0.00,0.00,0.00,0.00",
+      "4,Di Dunn,active,0.00,0.00,0.00,0.00,0.00,0.00",
+    ])
+  })
+}
+
+test "a bill is met once, and a later allocation doesn't undo its offset" with scenarios {
+  history = [
+    "2024-01-10,3,unpaid_bill,100.00,,,,,",
+    "2024-02-01,3,divorce,,4,,50,,",
+    "2024-03-01,2,transfer,,3,,,,",
+    "2024-03-15,3,divorce,,1,,50,,",
+  ]
+  board = ["2023-04-01,allocate,2022,120.00,,", "2024-04-01,allocate,2023,300.00,,"]
+  with_records(["2022,2,500.00", "2023,3,800.00"], board, history, () => {
+    expect run_command("accounts . --as-of 2024-05-01") == printed(accounts_header, [
+      "1,Ann Alder,active,85.00,0.00,0.00,0.00,0.00,0.00",
+      "2,Bo Birch,closed,0.00,0.00,0.00,0.00,0.00,0.00",
+      "3,Cy Cole,active,85.00,0.00,0.00,100.00,0.00,0.00",
+      "4,Di Dunn,active,150.00,0.00,0.00,0.00,0.00,0.00",
+    ])
+  })
+}
+
+test "the years report accounts for a repayment, bills, an early payment and its discount"
+    with scenarios {
+  history = [
+    "2020-01-06,2,unpaid_bill,150.00,,,,,",
+    "2020-02-01,2,transfer,,1,,,,",
+    "2020-02-10,3,death,,,,,,",
+    "2020-03-01,3,early_payment,54.42,,,,,",
+  ]
+  with_four_members(history, [], () => {
+    write_rows("board.csv", "date,decision,year,surplus,percent,rate,cycle", [
+      "2011-04-01,allocate,2010,1000.00,,,",
+      "2019-11-01,repay,2010,,40,,",
+      "2021-11-01,repay,2010,,100,,",
+      "2015-01-01,early_terms,,,,5,12",
+    ])
+    expect run_command("years . --as-of 2020-04-01")
+      == printed("year,surplus,held,repaid,taken_for_bills,paid_early,discounts", [
+        "2010,1000.00,510.00,400.00,30.00,54.42,5.58",
+      ])
+  })
+}
+
+test "an heir who is listed under an old and a new number gets two shares" with scenarios {
+  history = ["2012-01-10,2,move,,22,,,9 Pond Ln,", "2012-02-01,3,transfer,,2;4;22,,,,"]
+  with_four_members(history, [], () => {
+    expect run_command("holdings . --as-of 2012-03-01") == printed("member,name,year,held", [
+      "1,Ann Alder,2010,600.00",
+      "22,Bo Birch,2010,366.67",
+      "4,Di Dunn,2010,33.33",
+    ])
+  })
+}
+
+test "a later check is reported before a refused row, and a later bill after it" with scenarios {
+  history = ["2020-01-06,9,death,,,,,,", "2022-06-01,1,unpaid_bill,5.00,,,,,"]
+  with_four_members(history, ["2021-11-15,2,300.00"], () => {
+    expect run_command("checks . --as-of 2021-11-10")
+      == refused("checks were issued on 2021-11-15, so none can be listed for an earlier day")
+    expect run_command("checks . --as-of 2022-01-10")
+      == refused("history.csv, line 2: there is no member 9")
+  })
+}
+
+test "a later bill is reported before a later remittance" with scenarios {
+  with_four_members(["2022-06-01,1,unpaid_bill,5.00,,,,,", "2020-01-06,3,move,,,,,,"], [], () => {
+    set_dormancy(["2022-11-01,3,40.00"])
+    expect run_command("unclaimed . --as-of 2022-01-10") == refused(
+      "an unpaid bill is dated 2022-06-01, so no unclaimed money can be listed for an earlier day"
+    )
+  })
+}
+
+test "a dormancy below a row that can't be read doesn't make remitted.csv needed" with scenarios {
+  with_four_members([], [], () => {
+    append("board.csv", "2015-01-01,dormancy,,,,3\n")
+    correct("board.csv", "2011-04-01", "2011-04-31")
+    expect run_command("accounts . --as-of 2020-01-10")
+      == refused("board.csv, line 2: date: must be a date, such as 2026-01-02")
+  })
+}
+
+// Each of these stops a list for 2020-01-10, and the first that is on file gives the message.
+table Obstacle     | file: Str      | row: Str                                | message: Str {
+  later_reissue    | "history.csv"  | "2020-02-01,1,reissue,1,,,,,2019-11-15" | "a check was reissued on 2020-02-01"
+  bad_check        | "checks.csv"   | "2019-12-01,,1"                         | "checks.csv, line 2: member: can't be blank"
+  later_check      | "checks.csv"   | "2020-03-01,1,1"                        | "checks were issued on 2020-03-01"
+  bad_member       | "members.csv"  | "1,Ann Again,"                          | "members.csv, line 6: member number 1 is already in use"
+  bad_billing      | "billing.csv"  | "2010,,1"                               | "billing.csv, line 5: member: can't be blank"
+  bad_decision     | "board.csv"    | "2030-01-01,forgive,,,,"                | "board.csv, line 6: decision: must be one of"
+  bad_history      | "history.csv"  | "2030-01-01,1,wedding,,,,,,"            | ": event: must be one of"
+  bad_remittance   | "remitted.csv" | "2019-12-01,,1"                         | "remitted.csv, line 2: member: can't be blank"
+  refused_row      | "history.csv"  | "2019-12-01,9,death,,,,,,"              | "history.csv, line 2: there is no member 9"
+  later_bill       | "history.csv"  | "2020-04-01,1,unpaid_bill,5,,,,,"       | "an unpaid bill is dated 2020-04-01"
+  later_remittance | "remitted.csv" | "2020-05-01,1,0"                        | "money was remitted on 2020-05-01"
+}
+
+test "of any two things that stop a list, the same one is always reported" with scenarios {
+  first = each(Obstacle.all)
+  second = each(Obstacle.all[Int(first)..])
+  with_four_members([], [], () => {
+    set_dormancy([])
+    append(first.file, "{first.row}\n")
+    if second != first { append(second.file, "{second.row}\n") }
+
+    // No reissue is found in a history that can't be read.
+    reported = if (first, second) == (:later_reissue, :bad_history) { second } else { first }
+    result = run_command("{each("checks", "unclaimed")} . --as-of 2020-01-10")
+    expect result.exit_code == 1 and result.stdout == ""
+    expect result.stderr.contains(reported.message)
+  })
+}
