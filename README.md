@@ -166,8 +166,8 @@ These are proved of the library, for every history. They cover only what is reco
 
 These are proved of the command, for any rows that it has read, however late they were entered:
 
-- **An early payment is what its row says.** An `early_payment` row is applied only if it has an amount, and the estate then gets exactly that much, counting what goes to its bills. The claims are on `load` and `record_entry` in src/office.stet.
-- **Later payments and bills stop a list.** Neither checks nor unclaimed money are ever listed for a day before a check, a reissue, an unpaid bill or a remittance that's on file. Other later rows, such as a move or a transfer, don't stop a list. The claims are on `run`, `checks_report` and `unclaimed_report` in src/main.stet.
+- **An early payment is what its row says.** An `early_payment` row is applied only if it has an amount, and the estate then gets exactly that much, counting what goes to its bills. The claims are on `record_entry` in src/office.stet and `run` in src/main.stet.
+- **Later payments and bills stop a list.** Neither checks nor unclaimed money are ever listed for a day before a check, a reissue, an unpaid bill or a remittance that's on file. Other later rows, such as a move or a transfer, don't stop a list. The claims are on `load_to_pay` in src/later_rows.stet and `run` in src/main.stet.
 
 The proofs stop there, and these are only tested:
 

@@ -5,6 +5,7 @@ import system
 import time { Date }
 import zone
 import ./events
+import ./later_rows { TooEarly, load_to_pay }
 import ./ledger { Ledger }
 import ./office
 import ./reports
@@ -26,23 +27,14 @@ type Report =
 
 Options is cli.Cli { as_of as "--as-of DATE", report as "COMMAND" }
 
-table LaterRow | news: Str {
-  check        | "checks were issued on"
-  reissue      | "a check was reissued on"
-  bill         | "an unpaid bill is dated"
-  remittance   | "money was remitted on"
-}
-
-data TooEarly { row: LaterRow, date: Date }
-
-fn TooEarly.message(self, report: Report) -> Text {
-  subject = match (report, @row) {
+fn too_early_message(early: TooEarly, report: Report) -> Text {
+  subject = match (report, early.row) {
     (:unclaimed(_), _) => "no unclaimed money"
     (_, :check) => "none"
     else => "no checks"
   }
 
-  "{@row.news} {@date}, so {subject} can be listed for an earlier day"
+  "{early.row.news} {early.date}, so {subject} can be listed for an earlier day"
 }
 
 fn read_files(folder: cli.File) -> office.Files {
@@ -67,8 +59,12 @@ fn read_files(folder: cli.File) -> office.Files {
 fn today() -> Date { zone.local(system.time_zone()).to_local(Clock.now()).date }
 
 fn run(options: Options) -> Text {
-  claim never uses reports.checks except [checks_report]
-  claim never uses reports.unclaimed except [unclaimed_report]
+  // No row is recorded without the check on an early payment's amount.
+  claim never uses Ledger.record except [office.record_entry]
+
+  // Money is listed only from files that have no later row to stop the list.
+  claim before reports.checks(ledger, day) { load_to_pay(_, day) returned ledger }
+  claim before reports.unclaimed(ledger, day) { load_to_pay(_, day) returned ledger }
 
   date = options.as_of else today()
   match options.report {
@@ -76,46 +72,9 @@ fn run(options: Options) -> Text {
     :accounts(folder) => reports.accounts(office.load(read_files(folder), date))
     :years(folder) => reports.years(office.load(read_files(folder), date))
     :offers(folder) => reports.offers(office.load(read_files(folder), date), date)
-    :checks(folder) => checks_report(read_files(folder), date)
-    :unclaimed(folder) => unclaimed_report(read_files(folder), date)
+    :checks(folder) => reports.checks(load_to_pay(read_files(folder), date), date)
+    :unclaimed(folder) => reports.unclaimed(load_to_pay(read_files(folder), date), date)
   }
-}
-
-// A list for an earlier day could repeat money that has since been sent, or send the money of a
-// member who has since been billed.
-fn load_to_pay(files: office.Files, date: Date) -> Ledger {
-  claim if succeeds { office.has_no_bill_after(files, date) }
-  claim if succeeds { office.has_no_reissue_after(files, date) }
-  claim if succeeds { office.has_nothing_sent_after(files, date) }
-
-  // A history that can't be read is left for `load` to refuse.
-  last = office.last_history_dates(files) catch _ { office.HistoryDates {} }
-  refuse_before(:reissue, last.reissue, date)
-  refuse_before(:check, office.last_check_date(files), date)
-  ledger = office.load(files, date)
-  refuse_before(:bill, last.bill, date)
-  refuse_before(:remittance, office.last_remittance_date(files), date)
-  ledger
-}
-
-fn refuse_before(row: LaterRow, last_date: Date?, date: Date) {
-  if last_date is some(last) and last > date { fail TooEarly { row, date: last } }
-}
-
-fn checks_report(files: office.Files, date: Date) -> Text {
-  claim if succeeds { office.has_no_bill_after(files, date) }
-  claim if succeeds { office.has_no_reissue_after(files, date) }
-  claim if succeeds { office.has_nothing_sent_after(files, date) }
-
-  reports.checks(load_to_pay(files, date), date)
-}
-
-fn unclaimed_report(files: office.Files, date: Date) -> Text {
-  claim if succeeds { office.has_no_bill_after(files, date) }
-  claim if succeeds { office.has_no_reissue_after(files, date) }
-  claim if succeeds { office.has_nothing_sent_after(files, date) }
-
-  reports.unclaimed(load_to_pay(files, date), date)
 }
 
 fn complain(exit_code: u8, message: Str) -> u8 {
@@ -128,7 +87,7 @@ fn main() -> u8 {
     return match failure {
       office.Problem(problem) => complain(1, "{problem}")
       events.Refusal(refusal) => complain(1, "{refusal}")
-      TooEarly(early) => complain(1, early.message(options.report))
+      TooEarly(early) => complain(1, too_early_message(early, options.report))
       io.Error(e) => complain(2, "{e}")
       zone.UnknownZone(_) => complain(2, "the local time zone is unknown, so give --as-of")
     }

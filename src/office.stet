@@ -31,7 +31,7 @@ type NewNumber = MemberNumber
 
 data MemberRow is csv.Csv { member: NewNumber, name: Name, address: Text }
 data BillingRow is csv.Csv { year: Year, member: MemberNumber, billed: Amount }
-data PaymentRow is csv.Csv { date: Date, member: MemberNumber, amount: Amount }
+data SentRow is csv.Csv { date: Date, member: MemberNumber, amount: Amount }
 
 // A row of board.csv or history.csv says what kind it is, and the kind says which other cells it
 // has.
@@ -64,7 +64,7 @@ data Bill is csv.Csv { amount: Amount }
 data OldCheck is csv.Csv { amount: Amount, check_date: Date }
 
 // An event, and the row that it came from.
-data Entry {
+pub data Entry {
   date: Date,
   event: Event,
   file: Str,
@@ -72,29 +72,45 @@ data Entry {
   taken: Amount? = none,  // For an early payment, what the row says that the estate took.
 }
 
+// All that the files say.
+pub data Records {
+  members: Ledger,  // With no events yet.
+  board: List<Entry>,
+  history: List<Entry>,
+  checks: List<Entry>,
+  remittances: List<Entry>,
+}
+
 data BadCell { column: Text, message: Text }
 
 const cell_options = csv.RecordOptions { trim_cells: true, unescape_formulas: true }
 
-// Returns the ledger as it stood at the end of the day `as_of`. Within a day, the board's decisions
-// come first, then the history, the checks and the remittances, each in the order of its file.
+// Returns the ledger as it stood at the end of the day `as_of`.
 pub fn load(files: Files, as_of: Date) -> Ledger fails Problem {
-  claim never uses Ledger.record except [record_entry]
   claim if succeeds { read_history(files.history) returns _ }
 
-  var ledger = Ledger.new()
-  each_row<MemberRow>("members.csv", files.members, [], (row, _) => {
-    ledger.add_member(row.member, row.name, row.address)
-  })
+  records = Records {
+    members: read_members(files.members),
+    board: read_board(files),
+    history: read_history(files.history),
+    checks: read_sent(:checks, files),
+    remittances: read_sent(:remitted, files),
+  }
 
-  var entries = read_board(files.board, read_billing(files.billing))
-  entries.append(read_history(files.history))
-  entries.append(read_checks(files.checks))
-  entries.append(read_remittances(files.remitted))
+  replay(records, files.billing, as_of)
+}
+
+// Records the entries up to the end of the day `as_of`. Within a day, the board's decisions come
+// first, then the history, the checks and the remittances, each in the order of its file.
+pub fn replay(take records: Records, billing: Str, as_of: Date) -> Ledger fails Problem {
+  var ledger = take records.members, entries = take records.board
+  entries.append(take records.history)
+  entries.append(take records.checks)
+  entries.append(take records.remittances)
   entries.sort_by_int(entry => entry.date.day_number())
   for entry in entries {
     if entry.date > as_of { break }
-    record_entry(edit ledger, entry, files.billing)
+    record_entry(edit ledger, entry, billing)
   }
 
   ledger
@@ -143,61 +159,6 @@ fn blame_billing(text: Str, year: Year, refusal: Refusal) fails Problem {
   }
 }
 
-// Returns the date of the latest check that the office has issued.
-pub fn last_check_date(files: Files) -> Date? fails Problem {
-  claim if succeeds and read_checks(files.checks) returns checks {
-    match result {
-      some(last) =>
-        checks.any(check => check.date == last) and checks.all(check => check.date <= last)
-      none => checks.is_empty()
-    }
-  }
-
-  read_checks(files.checks).map(entry => entry.date).max()
-}
-
-// The dates of the latest unpaid bill, even if it has since been paid, and of the latest reissue.
-pub data HistoryDates { bill: Date? = none, reissue: Date? = none }
-
-pub fn last_history_dates(files: Files) -> HistoryDates fails Problem {
-  claim if succeeds and read_history(files.history) returns entries {
-    match result.bill {
-      some(last) => entries.any(entry => entry.event is :unpaid_bill(_, _) and entry.date == last)
-        and has_no_bill_after(files, last)
-      none => entries.all(entry => entry.event is not :unpaid_bill(_, _))
-    }
-  }
-
-  claim succeeds == (read_history(files.history) returns _)
-  claim if succeeds and read_history(files.history) returns entries {
-    match result.reissue {
-      some(last) => entries.any(entry => entry.event is :reissue(_, _, _) and entry.date == last)
-        and has_no_reissue_after(files, last)
-      none => entries.all(entry => entry.event is not :reissue(_, _, _))
-    }
-  }
-
-  history = read_history(files.history)
-  bills = history.filter(entry => entry.event is :unpaid_bill(_, _))
-  reissues = history.filter(entry => entry.event is :reissue(_, _, _))
-  HistoryDates {
-    bill: bills.map(bill => bill.date).max(),
-    reissue: reissues.map(reissue => reissue.date).max(),
-  }
-}
-
-pub fn last_remittance_date(files: Files) -> Date? fails Problem {
-  claim if succeeds and read_remittances(files.remitted) returns entries {
-    match result {
-      some(last) =>
-        entries.any(entry => entry.date == last) and entries.all(entry => entry.date <= last)
-      none => entries.is_empty()
-    }
-  }
-
-  read_remittances(files.remitted).map(entry => entry.date).max()
-}
-
 // Says whether board.csv has a dormancy, of any date. It stops at a row that can't be read, and
 // leaves that for `load` to refuse.
 pub fn has_dormancy(board: Str) -> Bool {
@@ -209,24 +170,13 @@ pub fn has_dormancy(board: Str) -> Bool {
   found
 }
 
-// Says that history.csv can be read, and has no unpaid bill for a later day.
-pub spec fn has_no_bill_after(files: Files, date: Date) -> Bool {
-  read_history(files.history) returns entries
-    and entries.all(entry => entry.event is not :unpaid_bill(_, _) or entry.date <= date)
-}
+pub fn read_members(text: Str) -> Ledger {
+  var ledger = Ledger.new()
+  each_row<MemberRow>("members.csv", text, [], (row, _) => {
+    ledger.add_member(row.member, row.name, row.address)
+  })
 
-// Says that history.csv can be read, and has no reissue for a later day.
-pub spec fn has_no_reissue_after(files: Files, date: Date) -> Bool {
-  read_history(files.history) returns entries
-    and entries.all(entry => entry.event is not :reissue(_, _, _) or entry.date <= date)
-}
-
-// Says that checks.csv and any remitted.csv can be read, and have no row for a later day.
-pub spec fn has_nothing_sent_after(files: Files, date: Date) -> Bool {
-  read_checks(files.checks) returns checks
-    and checks.all(entry => entry.date <= date)
-    and read_remittances(files.remitted) returns remittances
-    and remittances.all(entry => entry.date <= date)
+  ledger
 }
 
 fn read_billing(text: Str) -> Map<Year, List<Billing>> {
@@ -238,9 +188,11 @@ fn read_billing(text: Str) -> Map<Year, List<Billing>> {
   by_year
 }
 
-fn read_board(text: Str, take billing: Map<Year, List<Billing>>) -> List<Entry> {
+// Each allocation comes with its year's rows from billing.csv.
+pub fn read_board(files: Files) -> List<Entry> {
+  billing = read_billing(files.billing)
   var entries = List<Entry>()
-  each_row<BoardRow>("board.csv", text, board_details, (row, cells) => {
+  each_row<BoardRow>("board.csv", files.board, board_details, (row, cells) => {
     event: Event = match row.decision {
       :allocate => {
         Allocation { year, surplus } = details<Allocation>(cells, board_details)
@@ -263,7 +215,7 @@ fn read_board(text: Str, take billing: Map<Year, List<Billing>>) -> List<Entry> 
   entries
 }
 
-fn read_history(text: Str) -> List<Entry> {
+pub fn read_history(text: Str) -> List<Entry> {
   var entries = List<Entry>()
   each_row<HistoryRow>("history.csv", text, history_details, (row, cells) => {
     member = row.member
@@ -329,22 +281,28 @@ fn successors(transfer: Transfer) -> Successors {
   found
 }
 
-fn read_checks(text: Str) -> List<Entry> {
-  var entries = List<Entry>()
-  each_row<PaymentRow>("checks.csv", text, [], (row, cells) => {
-    event = Event.check(row.member, row.amount)
-    entries.push(Entry { date: row.date, event, file: "checks.csv", line: cells.line })
-  })
-
-  entries
+// The files that list money which has been sent, to members or to the state.
+pub table SentFile | file_name: Str {
+  checks           | "checks.csv"
+  remitted         | "remitted.csv"
 }
 
-fn read_remittances(file: Text?) -> List<Entry> {
-  text = file else return []
+pub fn read_sent(file: SentFile, files: Files) -> List<Entry> {
+  claim if succeeds {
+    every entry in result {
+      if file is :checks { entry.event is :check(_, _) } else { entry.event is :remittance(_, _) }
+    }
+  }
+
+  text: Str = if file is :checks { files.checks } else { files.remitted else return [] }
   var entries = List<Entry>()
-  each_row<PaymentRow>("remitted.csv", text, [], (row, cells) => {
-    event = Event.remittance(row.member, row.amount)
-    entries.push(Entry { date: row.date, event, file: "remitted.csv", line: cells.line })
+  each_row<SentRow>(file.file_name, text, [], (row, cells) => {
+    event: Event = match file {
+      :checks => :check(row.member, row.amount)
+      :remitted => :remittance(row.member, row.amount)
+    }
+
+    entries.push(Entry { date: row.date, event, file: file.file_name, line: cells.line })
   })
 
   entries

@@ -181,14 +181,6 @@ test "a check that ignored an unpaid bill is caught" {
     == "checks.csv, line 2: only 50.00 is payable to the member"
 }
 
-test "the last check is the latest one, wherever its row is" {
-  var dates: List<Text> = ["2020-12-31", "2020-02-01"]
-  dates.insert(each(0..=2), "2021-01-01")
-  checks = "date,member,amount\n" + dates.map(date => "{date},007,1\n").join("")
-  expect last_check_date(Files { ..sample, checks }) == Date { year: 2021, month: 1, day: 1 }
-  expect last_check_date(Files { ..sample, checks: "date,member,amount\n" }) is none
-}
-
 test "a move gives an address, and may give a new number" {
   history = "date,member,event,to,address\n2010-01-01,007,move,,\n2010-01-01,8,move,9,2 Elm St\n"
   ledger = load_on("2010-01-01", Files { ..sample, history })
