@@ -4,7 +4,8 @@
 import time { Date }
 import ./events { Event }
 import ./ledger { Ledger }
-import ./office { Entry, Files, Problem, Records, read_history, read_sent }
+import ./office { Entry, Files, Records, read_history, read_sent }
+import ./strict_csv { Problem }
 
 // The kinds of row that stop a list for an earlier day.
 pub table LaterRow | news: Str {

@@ -9,6 +9,7 @@ import ./later_rows { TooEarly, load_to_pay }
 import ./ledger { Ledger }
 import ./office
 import ./reports
+import ./strict_csv
 
 // Reports on an electric cooperative's capital credits, as CSV. FOLDER has members.csv,
 // billing.csv, board.csv, history.csv and checks.csv, and remitted.csv if there is a dormancy.
@@ -85,7 +86,7 @@ fn main() -> u8 {
   options = cli.read<Options>("credits") catch e { return cli.report(e) }
   report = run(options) catch failure {
     return match failure {
-      office.Problem(problem) => complain(1, "{problem}")
+      strict_csv.Problem(problem) => complain(1, "{problem}")
       events.Refusal(refusal) => complain(1, "{refusal}")
       TooEarly(early) => complain(1, too_early_message(early, options.report))
       io.Error(e) => complain(2, "{e}")

@@ -1,12 +1,12 @@
-// Reads the office's CSV files, and records what they say in a ledger.
+// Turns the rows of the office's files into events, and records them in a ledger.
 import csv
 import time { Date, Year }
-import ./blank_rows { empty_blank_rows }
 import ./discount { Cycle, Terms }
 import ./dormancy { Wait }
 import ./events { Billing, Event, MemberNumber, Name, Refusal, Successor, Successors, Weight }
 import ./ledger { Ledger }
 import ./money { Amount, Percent }
+import ./strict_csv { BadCell, BadRow, Layout, Problem, each_row }
 
 // The text of each file.
 pub data Files {
@@ -18,10 +18,21 @@ pub data Files {
   remitted: Text? = none,  // A folder with no dormancy needn't have this one.
 }
 
-pub data Problem { file: Text, line: Int, message: Text }
+const members_layout = Layout { file: "members.csv" }
+const billing_layout = Layout { file: "billing.csv", money_column: "billed" }
+const checks_layout = Layout { file: "checks.csv", money_column: "amount" }
+const remitted_layout = Layout { file: "remitted.csv", money_column: "amount" }
 
-Problem is Shown {
-  fn text(self) -> Text { "{@file}, line {@line}: {@message}" }
+const board_layout = Layout {
+  file: "board.csv",
+  money_column: "surplus",
+  detail_columns: ["year", "surplus", "percent", "rate", "cycle", "wait"],
+}
+
+const history_layout = Layout {
+  file: "history.csv",
+  money_column: "amount",
+  detail_columns: ["amount", "to", "shares", "percent", "address", "check_date"],
 }
 
 // A number that is given to a member has to stay the same when it's read in a list of successors.
@@ -37,7 +48,6 @@ data SentRow is csv.Csv { date: Date, member: MemberNumber, amount: Amount }
 // has.
 type Decision = allocate | repay | early_terms | dormancy
 data BoardRow is csv.Csv { date: Date, decision: Decision }
-const board_details: List<Text> = ["year", "surplus", "percent", "rate", "cycle", "wait"]
 data Allocation is csv.Csv { year: Year, surplus: Amount }
 data Repayment is csv.Csv { year: Year, percent: Percent }
 data EarlyTerms is csv.Csv { rate: Percent, cycle: Cycle }
@@ -55,7 +65,6 @@ type Change =
   | reissue
 
 data HistoryRow is csv.Csv { date: Date, member: MemberNumber, event: Change }
-const history_details: List<Text> = ["amount", "to", "shares", "percent", "address", "check_date"]
 data Move is csv.Csv { address: Text, to: NewNumber? }
 data Divorce is csv.Csv { to: MemberNumber, percent: Percent }
 data EarlyPayment is csv.Csv { amount: Amount? }  // A blank is refused only once its day has come.
@@ -80,10 +89,6 @@ pub data Records {
   checks: List<Entry>,
   remittances: List<Entry>,
 }
-
-data BadCell { column: Text, message: Text }
-
-const cell_options = csv.RecordOptions { trim_cells: true, unescape_formulas: true }
 
 // Returns the ledger as it stood at the end of the day `as_of`.
 pub fn load(files: Files, as_of: Date) -> Ledger fails Problem {
@@ -153,8 +158,8 @@ fn check_early_payment(ledger: Ledger, entry: Entry) fails Problem {
 // row for the year. The file is read again, which saves keeping a line for millions of good rows.
 fn blame_billing(text: Str, year: Year, refusal: Refusal) fails Problem {
   if refusal is :unknown_member(member) | :billed_too_much(member) {
-    each_row<BillingRow>("billing.csv", text, [], (row, _) => {
-      if row.year == year and row.member == member { fail refusal }
+    each_row<BillingRow>(billing_layout, text, (row, _) => {
+      if row.year == year and row.member == member { fail BadRow { message: "{refusal}" } }
     })
   }
 }
@@ -163,7 +168,7 @@ fn blame_billing(text: Str, year: Year, refusal: Refusal) fails Problem {
 // leaves that for `load` to refuse.
 pub fn has_dormancy(board: Str) -> Bool {
   var found = false
-  each_row<BoardRow>("board.csv", board, board_details, (row, _) => {
+  each_row<BoardRow>(board_layout, board, (row, _) => {
     if row.decision is :dormancy { found = true }
   }) catch Problem(_) {}
 
@@ -172,8 +177,10 @@ pub fn has_dormancy(board: Str) -> Bool {
 
 pub fn read_members(text: Str) -> Ledger {
   var ledger = Ledger.new()
-  each_row<MemberRow>("members.csv", text, [], (row, _) => {
-    ledger.add_member(row.member, row.name, row.address)
+  each_row<MemberRow>(members_layout, text, (row, _) => {
+    ledger.add_member(row.member, row.name, row.address) catch refusal {
+      fail BadRow { message: "{refusal}" }
+    }
   })
 
   ledger
@@ -181,7 +188,7 @@ pub fn read_members(text: Str) -> Ledger {
 
 fn read_billing(text: Str) -> Map<Year, List<Billing>> {
   var by_year = Map<Year, List<Billing>>()
-  each_row<BillingRow>("billing.csv", text, [], (row, _) => {
+  each_row<BillingRow>(billing_layout, text, (row, _) => {
     by_year.get_or_insert(row.year, []).push(Billing { member: row.member, billed: row.billed })
   })
 
@@ -192,24 +199,24 @@ fn read_billing(text: Str) -> Map<Year, List<Billing>> {
 pub fn read_board(files: Files) -> List<Entry> {
   billing = read_billing(files.billing)
   var entries = List<Entry>()
-  each_row<BoardRow>("board.csv", files.board, board_details, (row, cells) => {
+  each_row<BoardRow>(board_layout, files.board, (row, cells) => {
     event: Event = match row.decision {
       :allocate => {
-        Allocation { year, surplus } = details<Allocation>(cells, board_details)
+        Allocation { year, surplus } = cells.details<Allocation>()
         :allocate(year, surplus, billing.get(year) else [])
       }
       :repay => {
-        Repayment { year, percent } = details<Repayment>(cells, board_details)
+        Repayment { year, percent } = cells.details<Repayment>()
         :repay(year, percent)
       }
       :early_terms => {
-        EarlyTerms { rate, cycle } = details<EarlyTerms>(cells, board_details)
+        EarlyTerms { rate, cycle } = cells.details<EarlyTerms>()
         :early_terms(Terms { rate, cycle })
       }
-      :dormancy => :dormancy(details<Dormancy>(cells, board_details).wait)
+      :dormancy => :dormancy(cells.details<Dormancy>().wait)
     }
 
-    entries.push(Entry { date: row.date, event, file: "board.csv", line: cells.line })
+    entries.push(Entry { date: row.date, event, file: board_layout.file, line: cells.line() })
   })
 
   entries
@@ -217,40 +224,46 @@ pub fn read_board(files: Files) -> List<Entry> {
 
 pub fn read_history(text: Str) -> List<Entry> {
   var entries = List<Entry>()
-  each_row<HistoryRow>("history.csv", text, history_details, (row, cells) => {
+  each_row<HistoryRow>(history_layout, text, (row, cells) => {
     member = row.member
     var taken: Amount? = none
     event: Event = match row.event {
       :move => {
-        Move { address, to } = details<Move>(cells, history_details)
+        Move { address, to } = cells.details<Move>()
         :move(member, address, to)
       }
       :divorce => {
-        Divorce { to, percent } = details<Divorce>(cells, history_details)
+        Divorce { to, percent } = cells.details<Divorce>()
         :divorce(member, to, percent)
       }
       :death => {
-        require_blank(cells, history_details)
+        cells.require_no_details()
         :death(member)
       }
       :early_payment => {
-        taken = details<EarlyPayment>(cells, history_details).amount
+        taken = cells.details<EarlyPayment>().amount
         :early_payment(member)
       }
-      :transfer => :transfer(member, successors(details<Transfer>(cells, history_details)))
-      :unpaid_bill => :unpaid_bill(member, details<Bill>(cells, history_details).amount)
-      :bill_payment => :bill_payment(member, details<Bill>(cells, history_details).amount)
+      :transfer => :transfer(member, successors(cells.details<Transfer>()))
+      :unpaid_bill => :unpaid_bill(member, cells.details<Bill>().amount)
+      :bill_payment => :bill_payment(member, cells.details<Bill>().amount)
       :void => {
-        OldCheck { amount, check_date } = details<OldCheck>(cells, history_details)
+        OldCheck { amount, check_date } = cells.details<OldCheck>()
         :void(member, amount, check_date)
       }
       :reissue => {
-        OldCheck { amount, check_date } = details<OldCheck>(cells, history_details)
+        OldCheck { amount, check_date } = cells.details<OldCheck>()
         :reissue(member, amount, check_date)
       }
     }
 
-    entries.push(Entry { date: row.date, event, file: "history.csv", line: cells.line, taken })
+    entries.push(Entry {
+      date: row.date,
+      event,
+      file: history_layout.file,
+      line: cells.line(),
+      taken,
+    })
   })
 
   entries
@@ -282,10 +295,7 @@ fn successors(transfer: Transfer) -> Successors {
 }
 
 // The files that list money which has been sent, to members or to the state.
-pub table SentFile | file_name: Str {
-  checks           | "checks.csv"
-  remitted         | "remitted.csv"
-}
+pub type SentFile = checks | remitted
 
 pub fn read_sent(file: SentFile, files: Files) -> List<Entry> {
   claim if succeeds {
@@ -295,107 +305,16 @@ pub fn read_sent(file: SentFile, files: Files) -> List<Entry> {
   }
 
   text: Str = if file is :checks { files.checks } else { files.remitted else return [] }
+  layout = if file is :checks { checks_layout } else { remitted_layout }
   var entries = List<Entry>()
-  each_row<SentRow>(file.file_name, text, [], (row, cells) => {
+  each_row<SentRow>(layout, text, (row, cells) => {
     event: Event = match file {
       :checks => :check(row.member, row.amount)
       :remitted => :remittance(row.member, row.amount)
     }
 
-    entries.push(Entry { date: row.date, event, file: file.file_name, line: cells.line })
+    entries.push(Entry { date: row.date, event, file: layout.file, line: cells.line() })
   })
 
   entries
-}
-
-// Reads the cells that belong to one kind of row. The rest of `columns` have to be blank.
-fn details<T: csv.Csv + Owned>(cells: csv.Reader, columns: [Text]) -> T {
-  used = csv.column_names<T>()
-  require_blank(cells, columns.filter(column => not used.has(column)))
-
-  // Even a cell that may be blank needs its column, or a misspelled "shares" would mean equal ones.
-  for column in used {
-    if not cells.names.has(column) {
-      fail BadCell { column, message: "this kind of row needs that column in the header" }
-    }
-  }
-
-  cells.decode<T>(cell_options)
-}
-
-// A value in a cell that the row doesn't use means that the office expects something that wouldn't
-// happen.
-fn require_blank(cells: csv.Reader, columns: [Text]) {
-  for column in columns {
-    if cells.get(column) is some(cell) and not cell.is_blank() {
-      fail BadCell { column, message: "must be blank in this kind of row" }
-    }
-  }
-}
-
-const money_columns: List<Text> = ["amount", "billed", "surplus"]
-
-// Returns the position of the file's money column, if the column after it is ignored. A row whose
-// amount is split by a comma would then look well formed.
-fn splittable_column(header: [Text], used: [Text]) -> Size? {
-  at = try header.find_where(name => money_columns.has(name) and used.has(name))
-  if used.has(try header.get(at + 1)) { none } else { at }
-}
-
-// Refuses 1,200.00, which would be read as 1.00. Without cents, it can't be told from an amount
-// that is followed by a check's number.
-fn require_unsplit(cells: csv.Reader, at: Size) {
-  thousands = cells.row[at].trim()
-  rest = cells.row[at + 1].trim()
-  (dollars, some(cents)) = rest.cut('.') else return
-  if is_digits(thousands, 1, 3) and is_digits(dollars, 3, 3) and is_digits(cents, 2, 2) {
-    fail BadCell {
-      column: cells.names[at],
-      message: "leave out the comma in {thousands},{rest}, or write the amount with its cents if these are two numbers",
-    }
-  }
-}
-
-fn is_digits(text: Str, fewest: Size, most: Size) -> Bool {
-  fewest <= text.size <= most and text.bytes.all(byte => byte.is_digit())
-}
-
-// `detail_columns` are those that only some kinds of row use.
-fn each_row<Row: csv.Csv + Owned>(
-  file: Str,
-  text: Str,
-  detail_columns: [Text],
-  read_row: fn(Row, csv.Reader) fails csv.RecordError | BadCell | Refusal,
-) fails Problem {
-  cleaned = empty_blank_rows(text)
-  var rows = csv.named_reader(cleaned, ',') catch e { fail malformed(file, e) }
-  rows.rename_columns(name => name.trim()) catch e { fail malformed(file, e) }
-
-  // Otherwise an emptied checks.csv would have no rows, and everyone would be paid again.
-  for column in csv.column_names<Row>() {
-    if not rows.names.has(column) {
-      fail Problem { file, line: rows.line, message: "the header has no column called {column}" }
-    }
-  }
-
-  splittable = splittable_column(rows.names, csv.column_names<Row>() + detail_columns)
-  while (rows.next() catch e { fail malformed(file, e) }) {
-    {
-      if splittable is some(at) { require_unsplit(rows, at) }
-      read_row(rows.decode<Row>(cell_options), rows)
-    } catch failure {
-      message = match failure {
-        csv.RecordError(e) if e.hint.is_empty() => "{e.column}: {e.message}"
-        csv.RecordError(e) => "{e.column}: {e.message} ({e.hint})"
-        BadCell(bad) => "{bad.column}: {bad.message}"
-        Refusal(refusal) => "{refusal}"
-      }
-
-      fail Problem { file, line: rows.line, message }
-    }
-  }
-}
-
-fn malformed(file: Str, error: csv.ParseError) -> Problem {
-  Problem { file, line: error.line, message: "{error.kind.message()}" }
 }
