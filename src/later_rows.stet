@@ -2,9 +2,8 @@
 // list could repeat money that has since been sent, or send that of a member who has since been
 // billed.
 import time { Date }
-import ./events { Event }
 import ./ledger { Ledger }
-import ./office { Entry, Files, Records, read_history, read_sent }
+import ./office { Action, Entry, Files, Records, read_history, read_sent }
 import ./strict_csv { Problem }
 
 // The kinds of row that stop a list for an earlier day.
@@ -22,7 +21,7 @@ pub data TooEarly { row: LaterRow, date: Date }
 spec fn has_no_later_row(files: Files, date: Date) -> Bool {
   read_history(files.history) returns history
     and history.all(entry => {
-      entry.event is not :reissue(_, _, _) | :unpaid_bill(_, _) or entry.date <= date
+      entry.action is not :record(:reissue(_, _, _) | :unpaid_bill(_, _)) or entry.date <= date
     })
     and read_sent(:checks, files) returns checks
     and checks.all(entry => entry.date <= date)
@@ -65,20 +64,20 @@ fn refuse_before(row: LaterRow, last_date: Date?, date: Date) {
 
 fn last_date(row: LaterRow, entries: [Entry]) -> Date? {
   claim match result {
-    some(last) => entries.any(entry => kind_of(entry.event) == row and entry.date == last)
-      and entries.all(entry => kind_of(entry.event) != row or entry.date <= last)
-    none => entries.all(entry => kind_of(entry.event) != row)
+    some(last) => entries.any(entry => kind_of(entry.action) == row and entry.date == last)
+      and entries.all(entry => kind_of(entry.action) != row or entry.date <= last)
+    none => entries.all(entry => kind_of(entry.action) != row)
   }
 
-  entries.filter_map(entry => if kind_of(entry.event) == row { entry.date } else { none }).max()
+  entries.filter_map(entry => if kind_of(entry.action) == row { entry.date } else { none }).max()
 }
 
-table kind_of(event: Event) -> LaterRow? {
-  :check(_, _)       => :check
-  :reissue(_, _, _)  => :reissue
-  :unpaid_bill(_, _) => :bill
-  :remittance(_, _)  => :remittance
-  else               => none
+table kind_of(action: Action) -> LaterRow? {
+  :record(:check(_, _))       => :check
+  :record(:reissue(_, _, _))  => :reissue
+  :record(:unpaid_bill(_, _)) => :bill
+  :record(:remittance(_, _))  => :remittance
+  else                        => none
 }
 
 // history.csv is read early, for its reissues. If it can't be, its problem is kept until the file's

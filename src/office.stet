@@ -5,8 +5,8 @@ import ./discount { Cycle, Terms }
 import ./dormancy { Wait }
 import ./events { Billing, Event, MemberNumber, Name, Refusal, Successor, Successors, Weight }
 import ./ledger { Ledger }
-import ./money { Amount, Percent }
-import ./strict_csv { BadCell, BadRow, Layout, Problem, each_row }
+import ./money { Amount, Percent, Usd }
+import ./strict_csv { BadCell, BadRow, Cells, Layout, Problem, each_row }
 
 // The text of each file.
 pub data Files {
@@ -72,14 +72,15 @@ data Transfer is csv.Csv { to: Text, shares: Text? }
 data Bill is csv.Csv { amount: Amount }
 data OldCheck is csv.Csv { amount: Amount, check_date: Date }
 
-// An event, and the row that it came from.
-pub data Entry {
-  date: Date,
-  event: Event,
-  file: Str,
-  line: Int,
-  taken: Amount? = none,  // For an early payment, what the row says that the estate took.
-}
+// What a row asks of the ledger. The ledger works out an early payment for itself, so the amount in
+// that row is there to be checked, and isn't part of the event.
+pub type Action = record(PlainEvent) | pay_early(estate: MemberNumber, taken: Amount?)
+pub type PlainEvent = Event where it is not :early_payment(_)
+
+// An action, and the row that it came from.
+pub data Entry { date: Date, action: Action, file: Str, line: Int }
+
+fn Entry.problem(self, message: Str) -> Problem { Problem { file: @file, line: @line, message } }
 
 // All that the files say.
 pub data Records {
@@ -123,35 +124,35 @@ pub fn replay(take records: Records, billing: Str, as_of: Date) -> Ledger fails 
 
 fn record_entry(edit ledger: Ledger, entry: Entry, billing: Str) fails Problem {
   // Whatever came before it, an estate is paid early just what its own row says that it took.
-  claim if succeeds and entry.event is :early_payment(member) {
-    entry.taken is some(taken)
+  claim if succeeds and entry.action is :pay_early(member, amount) {
+    amount is some(taken)
       and ledger.id(member) returns estate
       and ledger.accounts[estate].balance.received()
         == (old ledger).accounts[estate].balance.received() + taken
   }
 
-  check_early_payment(ledger, entry)
-  ledger.record(entry.date, entry.event) catch refusal {
-    if entry.event is :allocate(year, _, _) { blame_billing(billing, year, refusal) }
-    fail Problem { file: entry.file, line: entry.line, message: "{refusal}" }
+  match entry.action {
+    :record(event) => ledger.record(entry.date, event) catch refusal {
+      if event is :allocate(year, _, _) { blame_billing(billing, year, refusal) }
+      fail entry.problem("{refusal}")
+    }
+    :pay_early(estate, taken) => {
+      check_amount_taken(entry, taken, ledger.offer(estate, entry.date).payment)
+      ledger.record(entry.date, :early_payment(estate))
+    } catch Refusal(refusal) {
+      fail entry.problem("{refusal}")
+    }
   }
 }
 
 // An early payment is worked out afresh on each run, so a row that was entered late could change it
 // after it was sent.
-fn check_early_payment(ledger: Ledger, entry: Entry) fails Problem {
-  :early_payment(member) = entry.event else return
-
-  // If the estate has no offer, the ledger refuses the event and says why.
-  offer = ledger.offer(member, entry.date) catch _ { return }
-  if entry.taken == offer.payment { return }
-  message = match entry.taken {
-    some(taken) => "the estate took {taken}, but the records make its early payment {offer.payment}"
-    none =>
-      "amount: must be what the estate took. The records make its early payment {offer.payment}"
-  }
-
-  fail Problem { file: entry.file, line: entry.line, message }
+fn check_amount_taken(entry: Entry, taken: Amount?, payment: Usd) fails Problem {
+  if taken == payment { return }
+  fail entry.problem(match taken {
+    some(amount) => "the estate took {amount}, but the records make its early payment {payment}"
+    none => "amount: must be what the estate took. The records make its early payment {payment}"
+  })
 }
 
 // If the year's allocation was refused because of a member's billing, fails at that member's first
@@ -216,7 +217,8 @@ pub fn read_board(files: Files) -> List<Entry> {
       :dormancy => :dormancy(cells.details<Dormancy>().wait)
     }
 
-    entries.push(Entry { date: row.date, event, file: board_layout.file, line: cells.line() })
+    action = Action.record(event)
+    entries.push(Entry { date: row.date, action, file: board_layout.file, line: cells.line() })
   })
 
   entries
@@ -225,48 +227,41 @@ pub fn read_board(files: Files) -> List<Entry> {
 pub fn read_history(text: Str) -> List<Entry> {
   var entries = List<Entry>()
   each_row<HistoryRow>(history_layout, text, (row, cells) => {
-    member = row.member
-    var taken: Amount? = none
-    event: Event = match row.event {
-      :move => {
-        Move { address, to } = cells.details<Move>()
-        :move(member, address, to)
-      }
-      :divorce => {
-        Divorce { to, percent } = cells.details<Divorce>()
-        :divorce(member, to, percent)
-      }
-      :death => {
-        cells.require_no_details()
-        :death(member)
-      }
-      :early_payment => {
-        taken = cells.details<EarlyPayment>().amount
-        :early_payment(member)
-      }
-      :transfer => :transfer(member, successors(cells.details<Transfer>()))
-      :unpaid_bill => :unpaid_bill(member, cells.details<Bill>().amount)
-      :bill_payment => :bill_payment(member, cells.details<Bill>().amount)
-      :void => {
-        OldCheck { amount, check_date } = cells.details<OldCheck>()
-        :void(member, amount, check_date)
-      }
-      :reissue => {
-        OldCheck { amount, check_date } = cells.details<OldCheck>()
-        :reissue(member, amount, check_date)
-      }
-    }
-
-    entries.push(Entry {
-      date: row.date,
-      event,
-      file: history_layout.file,
-      line: cells.line(),
-      taken,
-    })
+    action = history_action(row, cells)
+    entries.push(Entry { date: row.date, action, file: history_layout.file, line: cells.line() })
   })
 
   entries
+}
+
+fn history_action(row: HistoryRow, cells: Cells) -> Action {
+  member = row.member
+  match row.event {
+    :move => {
+      Move { address, to } = cells.details<Move>()
+      :record(:move(member, address, to))
+    }
+    :divorce => {
+      Divorce { to, percent } = cells.details<Divorce>()
+      :record(:divorce(member, to, percent))
+    }
+    :death => {
+      cells.require_no_details()
+      :record(:death(member))
+    }
+    :early_payment => :pay_early(member, cells.details<EarlyPayment>().amount)
+    :transfer => :record(:transfer(member, successors(cells.details<Transfer>())))
+    :unpaid_bill => :record(:unpaid_bill(member, cells.details<Bill>().amount))
+    :bill_payment => :record(:bill_payment(member, cells.details<Bill>().amount))
+    :void => {
+      OldCheck { amount, check_date } = cells.details<OldCheck>()
+      :record(:void(member, amount, check_date))
+    }
+    :reissue => {
+      OldCheck { amount, check_date } = cells.details<OldCheck>()
+      :record(:reissue(member, amount, check_date))
+    }
+  }
 }
 
 // Reads a list such as "201;202", with shares such as "2;1". Without shares, they are equal.
@@ -300,7 +295,10 @@ pub type SentFile = checks | remitted
 pub fn read_sent(file: SentFile, files: Files) -> List<Entry> {
   claim if succeeds {
     every entry in result {
-      if file is :checks { entry.event is :check(_, _) } else { entry.event is :remittance(_, _) }
+      match file {
+        :checks => entry.action is :record(:check(_, _))
+        :remitted => entry.action is :record(:remittance(_, _))
+      }
     }
   }
 
@@ -308,12 +306,12 @@ pub fn read_sent(file: SentFile, files: Files) -> List<Entry> {
   layout = if file is :checks { checks_layout } else { remitted_layout }
   var entries = List<Entry>()
   each_row<SentRow>(layout, text, (row, cells) => {
-    event: Event = match file {
-      :checks => :check(row.member, row.amount)
-      :remitted => :remittance(row.member, row.amount)
+    action: Action = match file {
+      :checks => :record(:check(row.member, row.amount))
+      :remitted => :record(:remittance(row.member, row.amount))
     }
 
-    entries.push(Entry { date: row.date, event, file: layout.file, line: cells.line() })
+    entries.push(Entry { date: row.date, action, file: layout.file, line: cells.line() })
   })
 
   entries
