@@ -67,10 +67,8 @@ pub type Ledger {
   // in a check that isn't void, or remitted.
   claim paid_out(@years) == received(@accounts)
 
-  // No year is allocated twice.
-  claim every year: Int { @years.count(credits => credits.year == year) <= 1 }
-
-  // The years are kept oldest first, which is the order in which they meet unpaid bills.
+  // No year is allocated twice. They are kept oldest first, which is the order in which they meet
+  // unpaid bills.
   claim is_oldest_first(@years)
 
   // Each account's number names that account, so no two accounts have the same one.
@@ -146,25 +144,18 @@ pub fn Ledger.record(edit self, date: Date, event: Event) fails Refusal {
   claim if fails { identical(self, old self) }
   claim if succeeds { (old self).is_in_order(date) and @latest == date }
 
-  // Money goes out only by a check, and only to a member who has no unpaid bills.
   claim @accounts.size == old @accounts.size
-  claim every id in 0..@accounts.size {
-    @accounts[id].balance.issued == (old @accounts)[id].balance.issued
-      or (event is :check(_, _) and (old @accounts)[id].balance.owed == 0)
-      or (event is :void(member, amount, _)
-        and @names(member, id)
-        and @accounts[id].balance.issued == (old @accounts)[id].balance.issued - amount)
+
+  // Only a member's own check adds to what they were issued, and only their own void lowers it.
+  claim every id, before in old @accounts {
+    @accounts[id].balance.issued - before.balance.issued == match event {
+      :check(member, amount) if succeeds and @names(member, id) => Usd(amount)
+      :void(member, amount, _) if succeeds and @names(member, id) => -amount
+      else => 0
+    }
   }
 
-  // A check uses up the money that it's for, so nobody is paid twice.
-  claim if succeeds and event is :check(member, amount) {
-    @ids.get(member) is some(id)
-      and (old @accounts)[id].balance.owed == 0
-      and @accounts[id].balance.payable == (old @accounts)[id].balance.payable - amount
-  }
-
-  // A member's check is accepted if they owe nothing and that much is payable. It changes nothing
-  // else.
+  // A member's check is accepted if they owe nothing and that much is payable.
   claim if event is :check(member, amount) {
     succeeds
       == ((old self).is_in_order(date)
@@ -173,10 +164,11 @@ pub fn Ledger.record(edit self, date: Date, event: Event) fails Refusal {
         and amount <= (old @accounts)[id].balance.payable)
   }
 
+  // A check uses up the money that it's for, so nobody is paid twice. It changes no other account.
   claim if succeeds and event is :check(member, amount) {
     identical(@years, old @years) and every id, before in old @accounts {
       if @names(member, id) {
-        @accounts[id].balance.issued == before.balance.issued + amount
+        @accounts[id].balance.payable == before.balance.payable - amount
       } else {
         @accounts[id] == before
       }
