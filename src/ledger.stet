@@ -1,6 +1,6 @@
 // A cooperative's capital credits. Add its members, record its events in order of date, and then
 // read what is held and what is payable.
-part ledger_spec
+part ledger_rules, ledger_spec
 
 import sorted { SortedMap }
 import time { Date, Year }
@@ -140,150 +140,24 @@ pub fn Ledger.add_member(edit self, number: MemberNumber, name: Name, address: S
   @accounts.push(Account { number, name, address })
 }
 
+// Applies one event, or refuses it. The rules that its claims name are in ledger_rules.stet, in the
+// same order.
 pub fn Ledger.record(edit self, date: Date, event: Event) fails Refusal {
+  // Any event
   claim if fails { identical(self, old self) }
   claim if succeeds { (old self).is_in_order(date) and @latest == date }
-
   claim @accounts.size == old @accounts.size
 
-  // Only a member's own check adds to what they were issued, and only their own void lowers it.
-  claim every id, before in old @accounts {
-    @accounts[id].balance.issued - before.balance.issued == match event {
-      :check(member, amount) if succeeds and @names(member, id) => Usd(amount)
-      :void(member, amount, _) if succeeds and @names(member, id) => -amount
-      else => 0
-    }
-  }
+  // Allocation and repayment
+  claim allocation_adds_one_year(old self, self, event, succeeds)
+  claim any_allocated_year_can_be_repaid(old self, date, event, succeeds)
+  claim repayment_pays_each_holder(old self, self, event, succeeds)
 
-  // A member's check is accepted if they owe nothing and that much is payable.
-  claim if event is :check(member, amount) {
-    succeeds
-      == ((old self).is_in_order(date)
-        and @ids.get(member) is some(id)
-        and (old @accounts)[id].balance.owed == 0
-        and amount <= (old @accounts)[id].balance.payable)
-  }
-
-  // A check uses up the money that it's for, so nobody is paid twice. It changes no other account.
-  claim if succeeds and event is :check(member, amount) {
-    identical(@years, old @years) and every id, before in old @accounts {
-      if @names(member, id) {
-        @accounts[id].balance.payable == before.balance.payable - amount
-      } else {
-        @accounts[id] == before
-      }
-    }
-  }
-
-  // What was offset and what is still owed add up to the member's own bills, less their payments.
-  // So no debt is forgiven, offset twice or passed to someone else.
-  claim every id, before in old @accounts {
-    @accounts[id].balance.net_bills() - before.balance.net_bills() == match event {
-      :unpaid_bill(member, amount) if succeeds and @names(member, id) => Usd(amount)
-      :bill_payment(member, amount) if succeeds and @names(member, id) => -amount
-      else => 0
-    }
-  }
-
-  // Only a member's own death or transfer changes their status.
-  claim every id, before in old @accounts {
-    @accounts[id].status == match event {
-      :death(member) if succeeds and @names(member, id) => Status.estate
-      :transfer(member, _) if succeeds and @names(member, id) => Status.closed
-      else => before.status
-    }
-  }
-
-  // A move is accepted unless it gives a number that is someone else's, or that would cost the
-  // member their address.
-  claim if event is :move(member, address, new_number) {
-    succeeds
-      == ((old self).is_in_order(date)
-        and @ids.get(member) is some(id)
-        and if new_number is some(number) {
-          ((old @ids).get(number) else id) == id
-            and ((old @accounts)[id].address.is_blank() or not address.is_blank())
-        })
-  }
-
-  // A move changes one account's address and number, and nothing that anyone holds or is owed.
-  claim if succeeds and event is :move(member, address, new_number) {
-    identical(@years, old @years) and every id, before in old @accounts {
-      @accounts[id]
-        == if (old self).names(member, id) {
-          Account {
-            ..before,
-            address,
-            former_address: if before.address.is_blank() {
-              before.former_address
-            } else {
-              before.address
-            },
-            number: new_number else before.number,
-          }
-        } else {
-          before
-        }
-    }
-  }
-
-  // Nothing else changes a name, an address or a number, so no other event can redirect a check.
-  claim event is :move(_, _, _) or every id, before in old @accounts {
-    @accounts[id].name == before.name
-      and @accounts[id].address == before.address
-      and @accounts[id].number == before.number
-  }
-
-  // A death, a bill, a bill payment, new terms or a dormancy move nobody's credits or money.
-  claim if event is :death(_)
-      | :unpaid_bill(_, _)
-      | :bill_payment(_, _)
-      | :early_terms(_)
-      | :dormancy(_) {
-    identical(@years, old @years)
-      and every id in 0..@accounts.size { gain(old self, self, id) == 0 }
-  }
-
-  // A divorce or a transfer costs nobody anything but the member whose account is divided.
-  claim if event is :divorce(member, _, _) | :transfer(member, _)
-      and @ids.get(member) is some(giver) {
-    cost_only_the_giver(old self, self, giver)
-  }
-
-  // Each divorce is counted, under whichever numbers it came, and none is ever forgotten.
-  claim every day: Date, giver: AccountId, taker: AccountId {
-    @times_divided(day, giver, taker) - (old self).times_divided(day, giver, taker) == match event {
-      :divorce(member, spouse, _)
-        if succeeds and day == date and @names(member, giver) and @names(spouse, taker) => 1
-      else => 0
-    }
-  }
-
-  // An allocation adds one year, with the board's surplus. It leaves the other years alone, and
-  // moves none of the money that came from them.
-  claim if succeeds and event is :allocate(year, surplus, _) {
-    was_allocated(old self, self, year, surplus)
-  }
-
-  // The board can repay more of any year that it has allocated, and each holder gets their part.
-  claim if event is :repay(year, percent) {
-    succeeds
-      == ((old self).is_in_order(date)
-        and any credits in old @years { credits.year == year and credits.repaid_percent < percent })
-  }
-
-  claim if succeeds and event is :repay(year, percent) { was_repaid(old self, self, year, percent) }
-
-  // An estate can take any offer that it's made, and is paid exactly that.
-  claim if event is :early_payment(member) {
-    succeeds == ((old self).is_in_order(date) and (old self).has_offer(member))
-  }
-
+  // Early payment
+  claim any_offer_can_be_taken(old self, date, event, succeeds)
+  claim settled_estates_get_nothing_more(old self, self, event)
   claim if succeeds and event is :early_payment(member) {
-    @ids.get(member) is some(estate)
-      and (old self).offer(member, date) returns offer
-      and was_paid(old self, self, estate, offer)
-      and was_settled(old @years, @years, estate)
+    (old self).offer(member, date) returns offer and offer_was_paid(old self, self, member, offer)
   }
 
   // No more is paid early than the credits' face value.
@@ -291,94 +165,38 @@ pub fn Ledger.record(edit self, date: Date, event: Event) fails Refusal {
     received(@accounts) - received(old @accounts) <= (old self).held_by(estate)
   }
 
-  // An estate that was paid early is handed nothing of anyone else's, not even uncollected money.
-  // Unless a new year is allocated, all the money that it gets comes out of the credits that it
-  // holds.
-  claim event is :allocate(_, _, _) or settled_estates_gained_nothing(old self, self)
+  // Bills
+  claim bills_add_up(old self, self, event, succeeds)
+  claim debtors_get_no_new_check(old self, self)
 
-  // A void or a reissue cancels one check of its member's, which is then gone. Nothing else drops a
-  // check, and only the member's own check or reissue adds one, so none can be cancelled twice.
-  claim every id, before in old @accounts {
-    match event {
-      :check(member, amount) if succeeds and @names(member, id) =>
-        was_issued(before.balance, @accounts[id].balance, amount, date)
-      :void(member, amount, check_date) if succeeds and @names(member, id) =>
-        was_voided(before.balance, @accounts[id].balance, amount, check_date)
-      :reissue(member, amount, check_date) if succeeds and @names(member, id) =>
-        was_reissued(before.balance, @accounts[id].balance, amount, check_date, date)
-      else => @accounts[id].balance.checks == before.balance.checks
-    }
-  }
+  // Checks, voids and reissues
+  claim check_needs_money_and_no_bills(old self, self, date, event, succeeds)
+  claim check_uses_up_its_money(old self, self, event, succeeds)
+  claim issued_follows_checks_and_voids(old self, self, event, succeeds)
+  claim each_check_is_cancelled_once(old self, self, date, event, succeeds)
+  claim open_account_can_void_any_check(old self, self, date, event, succeeds)
+  claim reissue_needs_open_account_and_no_bills(old self, self, date, event, succeeds)
+  claim reissue_changes_no_totals(old self, self, event)
+  claim replacement_never_stands_beside_its_check(old self, self, event)
 
-  // An open account that owes nothing can have any of its checks reissued, and no other can.
-  claim if event is :reissue(member, amount, check_date) {
-    succeeds
-      == ((old self).is_in_order(date)
-        and @ids.get(member) is some(id)
-        and can_reissue((old @accounts)[id], amount, check_date))
-  }
+  // Money's age and remittances
+  claim money_never_arrives_old(old self, self, date, event)
+  claim wait_is_the_latest_dormancy(old self, self, event, succeeds)
+  claim remittance_needs_unclaimed_money(old self, self, date, event, succeeds)
+  claim remitted_follows_remittances(old self, self, event, succeeds)
+  claim only_dormant_money_is_remitted(old self, self, date)
 
-  // A reissue changes nobody's totals, nor the dates of anyone's payable money.
-  claim if event is :reissue(_, _, _) {
-    identical(@years, old @years)
-      and every id, before in old @accounts { @accounts[id].balance.has_same_money(before.balance) }
-  }
+  // Moves and status
+  claim move_needs_own_number_and_address(old self, self, date, event, succeeds)
+  claim move_changes_one_account(old self, self, event, succeeds)
+  claim only_a_move_redirects_checks(old self, self, event)
+  claim status_follows_deaths_and_transfers(old self, self, event, succeeds)
 
-  // A replacement never stands beside the check that it replaces.
-  claim event is :check(_, _) or every id, before in old @accounts {
-    @accounts[id].balance.checks.size <= before.balance.checks.size
-  }
-
-  // Whatever the event, a member who has unpaid bills gets no check that they didn't have.
-  claim every id, before in old @accounts {
-    if before.balance.owed > 0 {
-      every check in @accounts[id].balance.checks { before.balance.checks.has(check) }
-    }
-  }
-
-  // An open account can void any of its checks, and keeps all of the money, whatever its divorces.
-  claim if event is :void(member, amount, check_date)
-      and (old self).is_in_order(date)
-      and @ids.get(member) is some(id)
-      and (old @accounts)[id].status is not :closed
-      and first_check((old @accounts)[id].balance, amount, check_date) is some(at) {
-    succeeds and was_returned(old @accounts, @accounts, id, at)
-  }
-
-  claim if event is :void(_, _, _) | :remittance(_, _) { identical(@years, old @years) }
-
-  // Money never arrives with an earlier date, unless it's from the account's own voided check.
-  claim every id, before in old @accounts {
-    (event is :void(member, _, _) and @names(member, id))
-      or got_no_old_money(before.balance, @accounts[id].balance, date)
-  }
-
-  // The wait is that of the board's latest dormancy.
-  claim @wait == if succeeds and event is :dormancy(wait) { some(wait) } else { old @wait }
-
-  // What was remitted never comes back, and only the member's own remittance adds to it.
-  claim every id, before in old @accounts {
-    @accounts[id].balance.remitted - before.balance.remitted == match event {
-      :remittance(member, amount) if succeeds and @names(member, id) => Usd(amount)
-      else => 0
-    }
-  }
-
-  // A remittance is accepted for as much as is unclaimed, and no more.
-  claim if event is :remittance(member, amount) {
-    succeeds
-      == ((old self).is_in_order(date)
-        and @ids.get(member) is some(id)
-        and amount <= due_to_state((old @accounts)[id], @wait, date))
-  }
-
-  // No cent is remitted before it has waited the full time, or from an account with an address or
-  // unpaid bills.
-  claim every id, before in old @accounts {
-    if @accounts[id].balance.remitted != before.balance.remitted {
-      could_remit(before, @accounts[id], @wait, date)
-    }
-  }
+  // Who can lose credits or money
+  claim some_events_move_nothing(old self, self, event)
+  claim voids_and_remittances_leave_credits_alone(old self, self, event)
+  claim only_the_divided_account_loses(old self, self, event)
+  claim each_divorce_is_counted(old self, self, date, event, succeeds)
 
   if @latest is some(latest) and date < latest { fail :out_of_order(latest) }
   match event {
