@@ -7,8 +7,8 @@ import ./money { Amount, Usd }
 // A check remembers how old its money was, in case it's voided.
 pub data IssuedCheck { date: Date, amount: Amount, funds: Funds }
 
-// All that an account has ever been billed, in cents. Only what is owed at one time has a limit, so
-// this may not fit in a Usd.
+// The sum of every unpaid bill that an account has had, in cents. Only what is owed at one time has
+// a limit, so this may not fit in a Usd.
 pub type BillTotal = i128
 
 // Bills are offset as soon as there is money to meet them, whichever of the two comes first.
@@ -18,7 +18,7 @@ pub type Balance {
   pub readonly offset: Usd = 0,                 // Kept to meet unpaid bills.
   pub readonly remitted: Usd = 0,               // Sent to the state.
   pub readonly owed: Amount = 0,                // Unpaid bills that are still open.
-  pub readonly billed: BillTotal = 0,           // Every bill so far, whether or not it was met.
+  pub readonly bill_total: BillTotal = 0,       // Every unpaid bill so far, even if since met.
   pub readonly funds: Funds = Funds.new(),      // What is payable, by the day that it became so.
   pub readonly checks: List<IssuedCheck> = [],  // Those that still stand, as they were recorded.
 }
@@ -92,18 +92,18 @@ pub fn Balance.add_bill(edit self, amount: Amount) {
 
   offset = min(Usd(amount), @payable)
   @owed = Amount.of(@owed + amount - offset) else fail Refusal.debt_too_large
-  @billed += amount.units
+  @bill_total += amount.units
   @offset += offset
   @payable -= offset
   _ = @funds.take_oldest(offset)
 }
 
-// Returns what is still owed of the bills that there were when `billed` was `billed_then`. Payments
-// and offsets count against the oldest bills first, so the later ones are the last to be met.
-pub fn Balance.still_owed(self, billed_then: BillTotal) -> Amount {
-  require billed_then <= @billed
+// Returns what is still owed of the bills that there were when `bill_total` was `earlier_total`.
+// Payments and offsets count against the oldest bills first, so later ones are the last to be met.
+pub fn Balance.still_owed(self, earlier_total: BillTotal) -> Amount {
+  require earlier_total <= @bill_total
 
-  later_bills = @billed - billed_then
+  later_bills = @bill_total - earlier_total
   if later_bills >= @owed.units { 0 } else { @owed - Usd.units(Int(later_bills)) }
 }
 

@@ -44,7 +44,7 @@ test "a debt that is out of range is refused" {
   expect balance.add_bill(0.01) fails :debt_too_large
 }
 
-test "payments and offsets count against the oldest bills, however much has been billed" {
+test "payments and offsets count against the oldest bills, however many there have been" {
   var balance = Balance.new()
   for _ in 0..each(0, 100_000) {
     balance.add_bill(1_000_000_000_000)
@@ -52,12 +52,12 @@ test "payments and offsets count against the oldest bills, however much has been
   }
 
   balance.add_bill(100)
-  billed_then = balance.billed
+  earlier_total = balance.bill_total
   balance.add_bill(40)
   balance.pay_bill(30)
   balance.receive(20, payday)
-  expect balance.still_owed(billed_then) == 50
+  expect balance.still_owed(earlier_total) == 50
 
   balance.pay_bill(50.01)
-  expect balance.still_owed(billed_then) == 0 and balance.owed == 39.99
+  expect balance.still_owed(earlier_total) == 0 and balance.owed == 39.99
 }

@@ -9,7 +9,7 @@ pub data Divorce {
   member: AccountId,
   spouse: AccountId,
   percent: Percent,
-  billed: BillTotal,  // The member's bills up to the divorce.
+  bill_total: BillTotal,  // The member's, at the time of the divorce.
 }
 
 // The shares of payable money, and of a year that ended before the divorce.

@@ -448,14 +448,14 @@ fn Ledger.divorce(
   claim settled_estates_gained_nothing(old self, self)
   claim cost_only_the_giver(old self, self, member)
   claim if succeeds {
-    billed = (old @accounts)[member].balance.billed
+    bill_total = (old @accounts)[member].balance.bill_total
     @ids.get(spouse) is some(id)
       and @successions
-        == old @successions + [:divorce(Divorce { date, member, spouse: id, percent, billed })]
+        == old @successions + [:divorce(Divorce { date, member, spouse: id, percent, bill_total })]
   }
 
-  billed = @accounts[member].balance.billed
-  divorce = Divorce { date, member, spouse: @successor_id(spouse, member), percent, billed }
+  bill_total = @accounts[member].balance.bill_total
+  divorce = Divorce { date, member, spouse: @successor_id(spouse, member), percent, bill_total }
   key = (date, member, divorce.spouse)
   if @divorces.has(key) { fail Refusal.already_divorced(spouse) }
 
@@ -551,7 +551,7 @@ fn follow(
   match succession {
     // The spouse's part doesn't meet bills from after the divorce.
     :divorce(divorce) => if divorce.shares_of_year(credits.year) is some(shares) {
-      bills = accounts[divorce.member].balance.still_owed(divorce.billed)
+      bills = accounts[divorce.member].balance.still_owed(divorce.bill_total)
       pass_on_year(date, edit credits, edit accounts, divorce.member, bills, shares)
     }
     :transfer(giver, shares) =>
