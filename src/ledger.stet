@@ -11,6 +11,7 @@ import ./divorce { Divorce }
 import ./dormancy { Wait }
 import ./events { Billing, Event, MemberNumber, Name, Refusal, Successors }
 import ./money { Amount, Percent, Usd }
+import ./succession { Succession, SuccessionLog }
 
 pub type Status = active | estate | closed
 
@@ -40,25 +41,11 @@ pub data Offer { face: Usd, payment: Usd, offset: Usd }
 // Returns what would be left for a check.
 pub fn Offer.net(self) -> Usd { @payment - @offset }
 
-// A surplus is allocated after its year has ended, when some of those who earned it have already
-// passed their credits on. So each succession is kept, and applied to later allocations too.
-type Succession = divorce(Divorce) | transfer(giver: AccountId, shares: Shares)
-
-// Returns whose account is divided, and the shares of their payable money.
-fn Succession.division(self) -> (AccountId, Shares) {
-  match self {
-    :divorce(divorce) => (divorce.member, divorce.shares())
-    :transfer(giver, shares) => (giver, shares)
-  }
-}
-
 pub type Ledger {
   pub readonly accounts: List<Account> = [],
   pub readonly years: List<CreditYear> = [],  // Oldest first.
   ids: Map<Text, AccountId> = Map(),
-  successions: List<Succession> = [],  // Oldest first.
-  divorces: Set<(Date, AccountId, AccountId)> = Set(),  // The day, member and spouse of each.
-  transfers: Map<AccountId, Size> = Map(),  // Each closed account's place in `successions`.
+  successions: SuccessionLog = SuccessionLog.new(),
   terms: Terms? = none,
   wait: Wait? = none,
   latest: Date? = none,
@@ -77,16 +64,14 @@ pub type Ledger {
 
   // One day's divorce divides an account only once for that spouse.
   claim every day: Date, member: AccountId, spouse: AccountId {
-    @times_divided(day, member, spouse) <= 1
-  }
-
-  claim every day: Date, member: AccountId, spouse: AccountId {
-    @divorces.has((day, member, spouse)) == (@times_divided(day, member, spouse) > 0)
+    @successions.times_divided(day, member, spouse) <= 1
   }
 
   // The closed accounts are those that have a transfer.
-  claim every id, account in @accounts { @transfers.has(id) == (account.status is :closed) }
-  claim every id, at in @transfers { id < @accounts.size and @transfer_giver(at) == id }
+  claim every id, account in @accounts {
+    @successions.transfers.has(id) == (account.status is :closed)
+  }
+  claim every id, _ in @successions.transfers { id < @accounts.size }
 
   // A number never comes to name a different account.
   claim every method {
@@ -130,7 +115,7 @@ pub fn Ledger.add_member(edit self, number: MemberNumber, name: Name, address: S
   claim if fails { identical(self, old self) }
   claim succeeds == not (old @ids).has(number)
   claim identical(@years, old @years) and @latest == old @latest
-  claim @successions == old @successions
+  claim identical(@successions, old @successions)
   claim if succeeds {
     @accounts == old @accounts + [Account { number, name, address }]
   }
@@ -373,7 +358,7 @@ fn Ledger.allocate(edit self, date: Date, year: Year, surplus: Amount, billing: 
   var credits = CreditYear.allocate(year, surplus, @billing_by_account(billing))
     else fail Refusal.nobody_billed(year)
 
-  for succession in @successions {
+  for succession in @successions.all {
     invariant only_met_bills(old @accounts, @accounts)
 
     follow(date, succession, edit credits, edit @accounts)
@@ -450,18 +435,19 @@ fn Ledger.divorce(
   claim if succeeds {
     bill_total = (old @accounts)[member].balance.bill_total
     @ids.get(spouse) is some(id)
-      and @successions
-        == old @successions + [:divorce(Divorce { date, member, spouse: id, percent, bill_total })]
+      and @successions.all
+        == (old @successions).all
+          + [:divorce(Divorce { date, member, spouse: id, percent, bill_total })]
   }
 
   bill_total = @accounts[member].balance.bill_total
   divorce = Divorce { date, member, spouse: @successor_id(spouse, member), percent, bill_total }
-  key = (date, member, divorce.spouse)
-  if @divorces.has(key) { fail Refusal.already_divorced(spouse) }
+  if @successions.has_divorce(date, member, divorce.spouse) {
+    fail Refusal.already_divorced(spouse)
+  }
 
   @pass_on(date, :divorce(divorce))
-  @successions.push(:divorce(divorce))
-  @divorces.add(key)
+  @successions.add(:divorce(divorce))
 }
 
 fn Ledger.transfer(edit self, date: Date, giver: AccountId, successors: Successors) {
@@ -481,8 +467,7 @@ fn Ledger.transfer(edit self, date: Date, giver: AccountId, successors: Successo
 
   @pass_on(date, :transfer(giver, shares))
   @accounts[giver].status = :closed
-  @transfers[giver] = @successions.size
-  @successions.push(:transfer(giver, shares))
+  @successions.add(:transfer(giver, shares))
 }
 
 // Divides the giver's credits, and any money that is waiting for a check.
@@ -491,9 +476,10 @@ fn Ledger.pass_on(edit self, date: Date, succession: Succession) {
   claim have_same_bills(old @accounts, @accounts)
   claim nobody_got_old_money(old @accounts, @accounts, date)
   claim settled_estates_gained_nothing(old self, self)
-  claim cost_only_the_giver(old self, self, succession.division().0)
+  claim cost_only_the_giver(old self, self, succession.giver())
 
-  (giver, shares) = succession.division()
+  giver = succession.giver()
+  shares = succession.shares()
 
   // Even money that is waiting for a check may be from a year that such an estate has settled.
   for at, share in shares {
@@ -530,21 +516,21 @@ fn follow(
   edit credits: CreditYear,
   edit accounts: List<Account>,
 ) {
-  proved require every share in succession.division().1 { not credits.settled.has(share.account) }
+  proved require every share in succession.shares() { not credits.settled.has(share.account) }
 
   claim received(accounts) - credits.paid_out() == received(old accounts) - (old credits).paid_out()
   claim have_same_bills(old accounts, accounts)
   claim nobody_got_old_money(old accounts, accounts, date)
   claim only_met_bills(old accounts, accounts)
   claim every id, before in old accounts {
-    if succession.division().1.all(share => share.account != id) {
+    if succession.shares().all(share => share.account != id) {
       accounts[id].balance.received() + credits.held_by(id)
         <= before.balance.received() + (old credits).held_by(id)
     }
   }
 
   claim every id, before in old accounts {
-    id == succession.division().0
+    id == succession.giver()
       or (accounts[id] == before and credits.held_by(id) >= (old credits).held_by(id))
   }
 
@@ -677,23 +663,24 @@ fn Ledger.follow_transfers(self, giver: AccountId, amount: Usd) -> List<Payout> 
     }
   }
 
-  claim if not @transfers.has(giver) { succeeds and result.is_empty() }
+  claim if not @successions.transfers.has(giver) { succeeds and result.is_empty() }
 
   var parts = List<Payout>()
 
   // The money that each transfer has yet to divide. Nothing is given to a closed account, so a
   // transfer only adds to later ones, and each has just one turn.
   var undivided = SortedMap<Size, Usd>()
-  if @transfers.get(giver) is some(first) { _ = undivided.put(first, amount) }
+  if @successions.transfers.get(giver) is some(first) { _ = undivided.put(first, amount) }
   while undivided.pop_first() is some(next) {
-    :transfer(closed, shares) = @successions[next.key] else panic("only transfers are listed")
+    :transfer(closed, shares) = @successions.all[next.key] else panic("only transfers are listed")
     offset = min(next.value, Usd(@accounts[closed].balance.owed))
     parts.push(Payout { account: closed, amount: offset })
     for part in divide(next.value - offset, shares) {
       invariant undivided.is_valid()
       invariant every at: Size {
         if undivided.has(at) {
-          @transfer_giver(at) is some(id) and (id == giver or not @took_early_payment(id))
+          @successions.transfer_giver(at) is some(id)
+            and (id == giver or not @took_early_payment(id))
         }
       }
 
@@ -702,7 +689,7 @@ fn Ledger.follow_transfers(self, giver: AccountId, amount: Usd) -> List<Payout> 
         fail Refusal.reaches_early_estate(@accounts[part.account].number)
       }
 
-      match @transfers.get(part.account) {
+      match @successions.transfers.get(part.account) {
         some(later) => undivided.get_or_insert(later, 0) += part.amount
         none => parts.push(part)
       }

@@ -384,7 +384,8 @@ spec fn each_divorce_is_counted(
   accepted: Bool,
 ) -> Bool {
   every day: Date, giver: AccountId, taker: AccountId {
-    after.times_divided(day, giver, taker) - before.times_divided(day, giver, taker)
+    after.successions.times_divided(day, giver, taker)
+        - before.successions.times_divided(day, giver, taker)
       == match event {
         :divorce(member, spouse, _)
           if accepted

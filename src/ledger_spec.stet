@@ -52,21 +52,6 @@ spec fn Ledger.names(self, member: MemberNumber, id: Int) -> Bool { @ids.get(mem
 
 spec fn Ledger.is_in_order(self, date: Date) -> Bool { (@latest else date) <= date }
 
-// The account that was closed by the succession at that position, if it's a transfer.
-spec fn Ledger.transfer_giver(self, at: Int) -> AccountId? {
-  if @successions.get(at) is some(:transfer(giver, _)) { giver } else { none }
-}
-
-// How many divorces on that day have divided the member's account for that spouse.
-spec fn Ledger.times_divided(self, day: Date, member: AccountId, spouse: AccountId) -> Int {
-  @successions.count(succession => {
-    succession is :divorce(divorce)
-      and divorce.date == day
-      and divorce.member == member
-      and divorce.spouse == spouse
-  })
-}
-
 // The money that an account got between two states of a ledger, whether or not it was offset.
 spec fn gain(before: Ledger, after: Ledger, id: Int) -> Usd {
   if 0 <= id < before.accounts.size and id < after.accounts.size {
