@@ -361,7 +361,7 @@ fn Ledger.allocate(edit self, date: Date, year: Year, surplus: Amount, billing: 
   for succession in @successions.all {
     invariant only_met_bills(old @accounts, @accounts)
 
-    follow(date, succession, edit credits, edit @accounts)
+    divide_year(date, succession, edit credits, edit @accounts)
   }
 
   proof older_years_come_first(@years, year)
@@ -446,7 +446,7 @@ fn Ledger.divorce(
     fail Refusal.already_divorced(spouse)
   }
 
-  @pass_on(date, :divorce(divorce))
+  @divide_account(date, :divorce(divorce))
   @successions.add(:divorce(divorce))
 }
 
@@ -465,13 +465,13 @@ fn Ledger.transfer(edit self, date: Date, giver: AccountId, successors: Successo
     Share { account: @successor_id(successor.member, giver), weight: successor.weight }
   })
 
-  @pass_on(date, :transfer(giver, shares))
+  @divide_account(date, :transfer(giver, shares))
   @accounts[giver].status = :closed
   @successions.add(:transfer(giver, shares))
 }
 
-// Divides the giver's credits, and any money that is waiting for a check.
-fn Ledger.pass_on(edit self, date: Date, succession: Succession) {
+// Divides the giver's credits of every year, and any money that is waiting for a check.
+fn Ledger.divide_account(edit self, date: Date, succession: Succession) {
   claim if fails { identical(self, old self) }
   claim have_same_bills(old @accounts, @accounts)
   claim nobody_got_old_money(old @accounts, @accounts, date)
@@ -502,15 +502,16 @@ fn Ledger.pass_on(edit self, date: Date, succession: Succession) {
       id == giver or worth(@accounts, @years, id) >= worth(old @accounts, old @years, id)
     }
 
-    follow(date, succession, edit credits, edit @accounts)
+    divide_year(date, succession, edit credits, edit @accounts)
   }
 
   parts = divide(@accounts[giver].balance.payable, shares)
   hand_over(date, edit @accounts, giver, parts)
 }
 
-// Applies a succession to one year, in the same way whichever of the two was recorded first.
-fn follow(
+// Applies a succession to one year, in the same way whichever of the two was recorded first. The
+// giver's unpaid bills come out first, or passing credits on would be a way to escape them.
+fn divide_year(
   date: Date,
   succession: Succession,
   edit credits: CreditYear,
@@ -534,42 +535,13 @@ fn follow(
       or (accounts[id] == before and credits.held_by(id) >= (old credits).held_by(id))
   }
 
-  match succession {
-    // The spouse's part doesn't meet bills from after the divorce.
-    :divorce(divorce) => if divorce.shares_of_year(credits.year) is some(shares) {
-      bills = accounts[divorce.member].balance.still_owed(divorce.bill_total)
-      pass_on_year(date, edit credits, edit accounts, divorce.member, bills, shares)
-    }
-    :transfer(giver, shares) =>
-      pass_on_year(date, edit credits, edit accounts, giver, accounts[giver].balance.owed, shares)
-  }
-}
-
-// The giver's unpaid `bills` come out first, or passing credits on would be a way to escape them.
-fn pass_on_year(
-  date: Date,
-  edit credits: CreditYear,
-  edit accounts: List<Account>,
-  giver: AccountId,
-  bills: Amount,
-  shares: Shares,
-) {
-  proved require every share in shares { not credits.settled.has(share.account) }
-
-  claim received(accounts) - credits.paid_out() == received(old accounts) - (old credits).paid_out()
-  claim have_same_bills(old accounts, accounts)
-  claim nobody_got_old_money(old accounts, accounts, date)
-  claim every id, before in old accounts {
-    if shares.all(share => share.account != id) {
-      accounts[id].balance.received() + credits.held_by(id)
-        <= before.balance.received() + (old credits).held_by(id)
-    }
+  giver = succession.giver()
+  shares = match succession {
+    :divorce(divorce) => divorce.shares_of_year(credits.year) else return
+    :transfer(_, successors) => successors
   }
 
-  claim every id, before in old accounts {
-    id == giver or (accounts[id] == before and credits.held_by(id) >= (old credits).held_by(id))
-  }
-
+  bills = succession.bills_to_meet(accounts[giver].balance)
   accounts[giver].balance.receive(credits.take_for_bills(giver, bills), date)
   credits.pass_on(giver, shares)
 }
@@ -649,14 +621,14 @@ fn Ledger.void(edit self, date: Date, id: AccountId, amount: Amount, check_date:
   }
 
   at = @accounts[id].balance.find_check(amount, check_date)
-  parts = @follow_transfers(id, amount)
+  parts = @route_voided_money(id, amount)
   @accounts[id].balance.void_check(at)
   hand_over(date, edit @accounts, id, parts)
 }
 
 // Returns who ends up with money that comes back to a closed account, and nobody for an open one.
 // Each closed account on the way keeps only what meets its bills.
-fn Ledger.follow_transfers(self, giver: AccountId, amount: Usd) -> List<Payout> {
+fn Ledger.route_voided_money(self, giver: AccountId, amount: Usd) -> List<Payout> {
   claim if succeeds {
     every part in result {
       part.account == giver or not @took_early_payment(part.account)

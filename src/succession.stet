@@ -1,7 +1,9 @@
 // The divorces and transfers by which accounts have passed credits on.
-import time { Date, Year }
+import time { Date }
+import ./balance { Balance }
 import ./credit_year { AccountId, Shares }
 import ./divorce { Divorce }
+import ./money { Amount }
 
 pub type Succession = divorce(Divorce) | transfer(giver: AccountId, shares: Shares)
 
@@ -18,6 +20,15 @@ pub fn Succession.shares(self) -> Shares {
   match self {
     :divorce(divorce) => divorce.shares()
     :transfer(_, shares) => shares
+  }
+}
+
+// Returns how much of the giver's unpaid bills has to come out of credits before they pass on. A
+// spouse's part doesn't meet bills from after the divorce.
+pub fn Succession.bills_to_meet(self, giver: Balance) -> Amount {
+  match self {
+    :divorce(divorce) => giver.still_owed(divorce.bill_total)
+    :transfer(_, _) => giver.owed
   }
 }
 
