@@ -1,6 +1,6 @@
 // A cooperative's capital credits. Add its members, record its events in order of date, and then
 // read what is held and what is payable.
-part ledger_rules, ledger_spec
+part ledger_account, ledger_lists, ledger_passing_on, ledger_rules, ledger_spec
 
 import sorted { SortedMap }
 import time { Date, Year }
@@ -12,28 +12,6 @@ import ./dormancy { Wait }
 import ./events { Billing, Event, MemberNumber, Name, Refusal, Successors }
 import ./money { Amount, Percent, Usd }
 import ./succession { Succession, SuccessionLog }
-
-pub type Status = active | estate | closed
-
-pub data Account {
-  number: MemberNumber,
-  name: Name,
-  address: Text,              // Blank if the office doesn't know where the member lives.
-  former_address: Text = "",  // The last of their earlier addresses that wasn't blank, if any.
-  status: Status = :active,
-  balance: Balance = Balance.new(),
-}
-
-pub data Check { member: MemberNumber, payee: Text, address: Text, amount: Usd }
-
-// An account's unclaimed money, the oldest of which is dated `since`.
-pub data Unclaimed {
-  member: MemberNumber,
-  owner: Text,
-  last_address: Text,
-  since: Date,
-  amount: Usd,
-}
 
 // What an estate would be paid for its credits, and how much of that would go to its unpaid bills.
 pub data Offer { face: Usd, payment: Usd, offset: Usd }
@@ -205,100 +183,6 @@ pub fn Ledger.record(edit self, date: Date, event: Event) fails Refusal {
   @latest = date
 }
 
-// Returns the check that the account is due, if any. Money waits while there is no address to send
-// it to.
-pub fn Account.check_due(self) -> Check? {
-  claim (result is not none) == (@balance.payable > 0 and not @address.is_blank())
-  claim if result is some(due) {
-    @balance.owed == 0 and due.amount == @balance.payable and due.member == @number
-  }
-
-  if @balance.payable == 0 or @address.is_blank() { return none }
-  Check { member: @number, payee: @payee(), address: @address, amount: @balance.payable }
-}
-
-fn Account.payee(self) -> Text {
-  if @status is :estate { "Estate of {@name}" } else { @name }
-}
-
-pub fn Ledger.checks_due(self) -> List<Check> {
-  claim every due in result {
-    any account in @accounts {
-      account.number == due.member
-        and account.balance.owed == 0
-        and account.balance.payable == due.amount
-        and account.address == due.address
-    }
-  }
-
-  // A check is made out to its member or their estate, and never leaves the name or number blank.
-  claim every due in result {
-    any account in @accounts {
-      account.number == due.member
-        and not account.number.is_blank()
-        and not account.name.is_blank()
-        and due.payee == (if account.status is :estate { "Estate of " } else { "" }) + account.name
-    }
-  }
-
-  // Everyone who has money payable and an address is listed once, and nobody else is listed.
-  claim every account in @accounts {
-    result.count(due => due.member == account.number)
-      == if account.balance.payable > 0 and not account.address.is_blank() { 1 } else { 0 }
-  }
-
-  @accounts.filter_map(account => account.check_due())
-}
-
-fn Account.unclaimed_amount(self, wait: Wait, date: Date) -> Usd {
-  if @address.is_blank() { @balance.funds.dormant(wait, date) } else { 0 }
-}
-
-fn Account.unclaimed(self, wait: Wait, date: Date) -> Unclaimed? {
-  claim (result is not none) == (due_to_state(self, wait, date) > 0)
-  claim if result is some(row) {
-    @balance.owed == 0 and row.amount == due_to_state(self, wait, date) and row.member == @number
-  }
-
-  amount = @unclaimed_amount(wait, date)
-  if amount == 0 { return none }
-  since = @balance.funds.lots[0].since
-  Unclaimed { member: @number, owner: @payee(), last_address: @former_address, since, amount }
-}
-
-// Returns the money that is unclaimed on that date, if nothing more happens before then.
-pub fn Ledger.unclaimed(self, date: Date) -> List<Unclaimed> fails Refusal {
-  claim succeeds == (@wait is not none)
-  claim if succeeds {
-    every row in result {
-      any account in @accounts {
-        account.number == row.member
-          and account.balance.owed == 0
-          and row.amount == due_to_state(account, @wait, date)
-          and row.amount > 0
-      }
-    }
-  }
-
-  // Everyone who has unclaimed money is listed once, and nobody else is listed.
-  claim if succeeds {
-    every account in @accounts {
-      result.count(row => row.member == account.number)
-        == if due_to_state(account, @wait, date) > 0 { 1 } else { 0 }
-    }
-  }
-
-  wait = @wait else fail :no_dormancy
-  rows = @accounts.filter_map(account => account.unclaimed(wait, date))
-  prove every account in @accounts {
-    rows.count(row => row.member == account.number) == @accounts.count(
-      other => other.number == account.number and due_to_state(other, wait, date) > 0
-    )
-  }
-
-  rows
-}
-
 // Returns what `early_payment` would pay the estate on that date.
 pub fn Ledger.offer(self, member: MemberNumber, date: Date) -> Offer fails Refusal {
   claim succeeds == @has_offer(member)
@@ -334,12 +218,6 @@ fn Ledger.open_id(self, member: MemberNumber) -> AccountId {
 fn Ledger.active_id(self, member: MemberNumber) -> AccountId {
   id = @open_id(member)
   if @accounts[id].status is :estate { fail Refusal.has_died(member) }
-  id
-}
-
-fn Ledger.successor_id(self, member: MemberNumber, giver: AccountId) -> AccountId {
-  id = @open_id(member)
-  if id == giver { fail Refusal.own_successor(member) }
   id
 }
 
@@ -418,132 +296,6 @@ fn Ledger.move(edit self, id: AccountId, address: Str, new_number: MemberNumber?
   edit account = @accounts[id]
   if not account.address.is_blank() { account.former_address = account.address }
   account.address = address
-}
-
-fn Ledger.divorce(
-  edit self,
-  date: Date,
-  member: AccountId,
-  spouse: MemberNumber,
-  percent: Percent,
-) {
-  claim if fails { identical(self, old self) }
-  claim have_same_bills(old @accounts, @accounts)
-  claim nobody_got_old_money(old @accounts, @accounts, date)
-  claim settled_estates_gained_nothing(old self, self)
-  claim cost_only_the_giver(old self, self, member)
-  claim if succeeds {
-    bill_total = (old @accounts)[member].balance.bill_total
-    @ids.get(spouse) is some(id)
-      and @successions.all
-        == (old @successions).all
-          + [:divorce(Divorce { date, member, spouse: id, percent, bill_total })]
-  }
-
-  bill_total = @accounts[member].balance.bill_total
-  divorce = Divorce { date, member, spouse: @successor_id(spouse, member), percent, bill_total }
-  if @successions.has_divorce(date, member, divorce.spouse) {
-    fail Refusal.already_divorced(spouse)
-  }
-
-  @divide_account(date, :divorce(divorce))
-  @successions.add(:divorce(divorce))
-}
-
-fn Ledger.transfer(edit self, date: Date, giver: AccountId, successors: Successors) {
-  claim if fails { identical(self, old self) }
-  claim have_same_bills(old @accounts, @accounts)
-  claim nobody_got_old_money(old @accounts, @accounts, date)
-  claim every id, before in old @accounts {
-    @accounts[id].status == if succeeds and id == giver { Status.closed } else { before.status }
-  }
-
-  claim settled_estates_gained_nothing(old self, self)
-  claim cost_only_the_giver(old self, self, giver)
-
-  shares: Shares = successors.map(successor => {
-    Share { account: @successor_id(successor.member, giver), weight: successor.weight }
-  })
-
-  @divide_account(date, :transfer(giver, shares))
-  @accounts[giver].status = :closed
-  @successions.add(:transfer(giver, shares))
-}
-
-// Divides the giver's credits of every year, and any money that is waiting for a check.
-fn Ledger.divide_account(edit self, date: Date, succession: Succession) {
-  claim if fails { identical(self, old self) }
-  claim have_same_bills(old @accounts, @accounts)
-  claim nobody_got_old_money(old @accounts, @accounts, date)
-  claim settled_estates_gained_nothing(old self, self)
-  claim cost_only_the_giver(old self, self, succession.giver())
-
-  giver = succession.giver()
-  shares = succession.shares()
-
-  // Even money that is waiting for a check may be from a year that such an estate has settled.
-  for at, share in shares {
-    invariant every earlier in shares[..at] { not @took_early_payment(earlier.account) }
-
-    if @took_early_payment(share.account) {
-      fail Refusal.took_early_payment(@accounts[share.account].number)
-    }
-  }
-
-  for edit credits in @years {
-    invariant every share in shares { not @years.any(other => other.settled.has(share.account)) }
-    invariant every id in 0..@accounts.size {
-      if shares.all(share => share.account != id) {
-        worth(@accounts, @years, id) <= worth(old @accounts, old @years, id)
-      }
-    }
-
-    invariant every id in 0..@accounts.size {
-      id == giver or worth(@accounts, @years, id) >= worth(old @accounts, old @years, id)
-    }
-
-    divide_year(date, succession, edit credits, edit @accounts)
-  }
-
-  parts = divide(@accounts[giver].balance.payable, shares)
-  hand_over(date, edit @accounts, giver, parts)
-}
-
-// Applies a succession to one year, in the same way whichever of the two was recorded first. The
-// giver's unpaid bills come out first, or passing credits on would be a way to escape them.
-fn divide_year(
-  date: Date,
-  succession: Succession,
-  edit credits: CreditYear,
-  edit accounts: List<Account>,
-) {
-  proved require every share in succession.shares() { not credits.settled.has(share.account) }
-
-  claim received(accounts) - credits.paid_out() == received(old accounts) - (old credits).paid_out()
-  claim have_same_bills(old accounts, accounts)
-  claim nobody_got_old_money(old accounts, accounts, date)
-  claim only_met_bills(old accounts, accounts)
-  claim every id, before in old accounts {
-    if succession.shares().all(share => share.account != id) {
-      accounts[id].balance.received() + credits.held_by(id)
-        <= before.balance.received() + (old credits).held_by(id)
-    }
-  }
-
-  claim every id, before in old accounts {
-    id == succession.giver()
-      or (accounts[id] == before and credits.held_by(id) >= (old credits).held_by(id))
-  }
-
-  giver = succession.giver()
-  shares = match succession {
-    :divorce(divorce) => divorce.shares_of_year(credits.year) else return
-    :transfer(_, successors) => successors
-  }
-
-  bills = succession.bills_to_meet(accounts[giver].balance)
-  accounts[giver].balance.receive(credits.take_for_bills(giver, bills), date)
-  credits.pass_on(giver, shares)
 }
 
 // Returns the estate and the terms that apply to it, if it can take early payment.
@@ -626,51 +378,6 @@ fn Ledger.void(edit self, date: Date, id: AccountId, amount: Amount, check_date:
   hand_over(date, edit @accounts, id, parts)
 }
 
-// Returns who ends up with money that comes back to a closed account, and nobody for an open one.
-// Each closed account on the way keeps only what meets its bills.
-fn Ledger.route_voided_money(self, giver: AccountId, amount: Usd) -> List<Payout> {
-  claim if succeeds {
-    every part in result {
-      part.account == giver or not @took_early_payment(part.account)
-    }
-  }
-
-  claim if not @successions.transfers.has(giver) { succeeds and result.is_empty() }
-
-  var parts = List<Payout>()
-
-  // The money that each transfer has yet to divide. Nothing is given to a closed account, so a
-  // transfer only adds to later ones, and each has just one turn.
-  var undivided = SortedMap<Size, Usd>()
-  if @successions.transfers.get(giver) is some(first) { _ = undivided.put(first, amount) }
-  while undivided.pop_first() is some(next) {
-    :transfer(closed, shares) = @successions.all[next.key] else panic("only transfers are listed")
-    offset = min(next.value, Usd(@accounts[closed].balance.owed))
-    parts.push(Payout { account: closed, amount: offset })
-    for part in divide(next.value - offset, shares) {
-      invariant undivided.is_valid()
-      invariant every at: Size {
-        if undivided.has(at) {
-          @successions.transfer_giver(at) is some(id)
-            and (id == giver or not @took_early_payment(id))
-        }
-      }
-
-      if part.amount == 0 { continue }
-      if @took_early_payment(part.account) {
-        fail Refusal.reaches_early_estate(@accounts[part.account].number)
-      }
-
-      match @successions.transfers.get(part.account) {
-        some(later) => undivided.get_or_insert(later, 0) += part.amount
-        none => parts.push(part)
-      }
-    }
-  }
-
-  parts
-}
-
 fn Ledger.reissue(edit self, date: Date, member: MemberNumber, amount: Amount, check_date: Date) {
   edit account = @accounts[@id(member)]
 
@@ -697,28 +404,6 @@ fn Ledger.remit(edit self, date: Date, id: AccountId, amount: Amount) {
   unclaimed: Usd = if @wait is some(wait) { account.unclaimed_amount(wait, date) } else { 0 }
   if amount > unclaimed { fail Refusal.more_than_unclaimed(unclaimed) }
   account.balance.remit(amount)
-}
-
-// Pays the parts out of the giver's payable money. The giver's own part stays where it is, and so
-// keeps its dates.
-fn hand_over(date: Date, edit accounts: List<Account>, giver: AccountId, parts: [Payout]) {
-  claim received(accounts) == received(old accounts)
-  claim if parts.is_empty() { accounts == old accounts }
-  claim have_same_bills(old accounts, accounts)
-  claim nobody_got_old_money(old accounts, accounts, date)
-  claim every id, before in old accounts {
-    id == giver or accounts[id].balance.received() >= before.balance.received()
-  }
-
-  claim every id, before in old accounts {
-    if id == giver or parts.all(part => part.account != id) {
-      accounts[id].balance.received() <= before.balance.received()
-    }
-  }
-
-  others = parts.filter(part => part.account != giver)
-  accounts[giver].balance.release(others.sum(part => part.amount))
-  pay(date, edit accounts, others)
 }
 
 fn pay(date: Date, edit accounts: List<Account>, payouts: [Payout]) {
