@@ -1,9 +1,95 @@
-// These tests run the real main on a simulated machine, with the files in example/.
+// These tests run the real main on a simulated machine.
 import server/scenarios { CommandResult, read_file, run_command, write_file }
+
+// ---- Folders to run in ----
 
 const example: [(Str, [u8])] = embed "../example/"
 
 fn with_example(scene: fn()) { scenarios.run(main, autostart: false, files: example, scene) }
+
+// The rows of each file. By default Ann, Bo and Cy hold 600.00, 300.00 and 100.00 of 2010, of which
+// 40% is repaid on 2019-11-01, and the rest two years later. Di holds nothing, and has no address.
+data Folder {
+  members: [Str] = [
+    "1,Ann Alder,4 Mill Rd",
+    "2,Bo Birch,9 Pond Ln",
+    "3,Cy Cole,2 Oak St",
+    "4,Di Dunn,",
+  ],
+  billing: [Str] = ["2010,1,600.00", "2010,2,300.00", "2010,3,100.00"],
+  board_header: Str = "date,decision,year,surplus,percent,rate,cycle,wait",
+  board: [Str] = [
+    "2011-04-01,allocate,2010,1000.00,,,,", "2019-11-01,repay,2010,,40,,,",
+    "2021-11-01,repay,2010,,100,,,",
+  ],
+  history_header: Str = "date,member,event,amount,to,shares,percent,address,check_date",
+  history: [Str] = [],
+  checks_header: Str = "date,member,amount",
+  checks: [Str] = [],
+  has_dormancy: Bool = false,  // A wait of three years, from 2015. It brings remitted.csv with it.
+  remitted: [Str] = [],
+}
+
+fn with_folder(folder: Folder, scene: fn()) {
+  scenarios.run(main, autostart: false, () => {
+    dormancy = if folder.has_dormancy { "2015-01-01,dormancy,,,,,,3\n" } else { "" }
+    write_file("members.csv", csv_text("member,name,address", folder.members))
+    write_file("billing.csv", csv_text("year,member,billed", folder.billing))
+    write_file("board.csv", csv_text(folder.board_header, folder.board) + dormancy)
+    write_file("history.csv", csv_text(folder.history_header, folder.history))
+    write_file("checks.csv", csv_text(folder.checks_header, folder.checks))
+    if folder.has_dormancy {
+      write_file("remitted.csv", csv_text("date,member,amount", folder.remitted))
+    }
+
+    scene()
+  })
+}
+
+fn csv_text(header: Str, rows: [Str]) -> Text { "{header}\n" + rows.map(row => "{row}\n").join("") }
+
+// A folder from before voids and dormancy had columns. Ann, Bo and Cy hold 600.00, 300.00 and
+// 100.00 of 2020, and there are terms for early payment.
+const old_folder = Folder {
+  members: ["1,Ann Alder,4 Mill Rd", "2,Bo Birch,9 Pond Ln", "3,Cy Cole,2 Oak St"],
+  billing: ["2020,1,600.00", "2020,2,300.00", "2020,3,100.00"],
+  board_header: "date,decision,year,surplus,percent,rate,cycle",
+  board: ["2021-04-01,allocate,2020,1000.00,,,", "2021-04-01,early_terms,,,,5,6"],
+  history_header: "date,member,event,amount,to,shares,percent,address",
+}
+
+// Ann and Cy's estate can't be found, and Ann's check has come back.
+const lost_members = Folder {
+  history: [
+    "2020-01-06,3,death,,,,,,",
+    "2022-01-10,3,move,,,,,,",
+    "2022-05-01,1,void,600.00,,,,,2021-11-15",
+    "2022-05-01,1,move,,,,,,",
+    "2022-06-01,1,unpaid_bill,50.00,,,,,",
+  ],
+  checks: ["2021-11-15,1,600.00", "2021-11-15,3,15.00"],
+  has_dormancy: true,
+}
+
+// ---- Changing the files ----
+
+fn text_of(file: Str) -> Text { read_file(file) else panic("the folder has that file") }
+
+fn append(file: Str, rows: Str) { write_file(file, "{text_of(file)}{rows}") }
+
+fn correct(file: Str, wrong: Str, right: Str) {
+  before = text_of(file)
+  expect before.contains(wrong)
+  write_file(file, before.replace(wrong, right))
+}
+
+// ---- What the command answers ----
+
+const accounts_header = "member,name,status,held,payable,issued,offset,owed,remitted"
+const checks_header = "date,member,payee,address,amount"
+const unclaimed_header = "date,member,owner,last_address,since,amount"
+
+fn any_report() -> Text { each("holdings", "accounts", "years", "offers", "checks") }
 
 fn report(name: Str) -> Text {
   result = run_command("{name} . --as-of 2026-01-15")
@@ -11,53 +97,19 @@ fn report(name: Str) -> Text {
   result.stdout
 }
 
-fn append(file: Str, rows: Str) {
-  before = read_file(file) else panic("the example has every file")
-  write_file(file, "{before}{rows}")
-}
-
-fn correct(file: Str, wrong: Str, right: Str) {
-  before = read_file(file) else panic("the example has every file")
-  expect before.contains(wrong)
-  write_file(file, before.replace(wrong, right))
-}
-
-// Ann, Bo and Cy hold 600.00, 300.00 and 100.00 of 2020, and then have this history. The folder
-// is an old one, with no remitted.csv and no columns for voids or dormancy.
-fn with_three_members(history: [Str], scene: fn()) {
-  scenarios.run(main, autostart: false, () => {
-    write_file(
-      "members.csv",
-      """
-        member,name,address
-        1,Ann Alder,4 Mill Rd
-        2,Bo Birch,9 Pond Ln
-        3,Cy Cole,2 Oak St
-
-        """,
-    )
-    write_file("billing.csv", "year,member,billed\n2020,1,600.00\n2020,2,300.00\n2020,3,100.00\n")
-    write_file(
-      "board.csv",
-      """
-        date,decision,year,surplus,percent,rate,cycle
-        2021-04-01,allocate,2020,1000.00,,,
-        2021-04-01,early_terms,,,,5,6
-
-        """,
-    )
-    write_file("history.csv", "date,member,event,amount,to,shares,percent,address\n")
-    for row in history { append("history.csv", "{row}\n") }
-    write_file("checks.csv", "date,member,amount\n")
-    scene()
-  })
+fn printed(header: Str, rows: [Str]) -> CommandResult {
+  CommandResult { exit_code: 0, stdout: csv_text(header, rows) }
 }
 
 fn refused(message: Str) -> CommandResult {
   CommandResult { exit_code: 1, stderr: "credits: {message}\n" }
 }
 
-fn any_report() -> Text { each("holdings", "accounts", "years", "offers", "checks") }
+fn needs_address(line: Int) -> CommandResult {
+  refused(
+    "history.csv, line {line}: give the address with the new number, or blank it in an earlier row"
+  )
+}
 
 test "the example's reports" with scenarios {
   with_example(() => {
@@ -136,26 +188,20 @@ test "checks that are added to checks.csv aren't due again, and can't be added t
     (header, some(rows)) = report("checks").cut('\n') else panic("there is a header")
     append("checks.csv", rows)
     expect report("checks") == "{header}\n"
-    expect run_command("checks . --as-of 2026-01-14") == CommandResult {
-      exit_code: 1,
-      stderr: "credits: checks were issued on 2026-01-15, so none can be listed for an earlier day\n",
-    }
+    expect run_command("checks . --as-of 2026-01-14")
+      == refused("checks were issued on 2026-01-15, so none can be listed for an earlier day")
 
     append("checks.csv", rows)
-    expect run_command("checks . --as-of 2026-01-15") == CommandResult {
-      exit_code: 1,
-      stderr: "credits: checks.csv, line 11: only 0.00 is payable to the member\n",
-    }
+    expect run_command("checks . --as-of 2026-01-15")
+      == refused("checks.csv, line 11: only 0.00 is payable to the member")
   })
 }
 
 test "an issued check isn't listed again when checks.csv is out of order" with scenarios {
   with_example(() => {
     append("checks.csv", "2026-01-15,111,,,37.50\n2025-12-01,201,,,37.50\n")
-    expect run_command("checks . --as-of 2026-01-14") == CommandResult {
-      exit_code: 1,
-      stderr: "credits: checks were issued on 2026-01-15, so none can be listed for an earlier day\n",
-    }
+    expect run_command("checks . --as-of 2026-01-14")
+      == refused("checks were issued on 2026-01-15, so none can be listed for an earlier day")
 
     expect report("checks") == """
       date,member,payee,address,amount
@@ -185,7 +231,7 @@ test "only the checks report waits for the last bill, and only until its day" wi
     "2024-11-20,1,unpaid_bill,500.00,,,,",
     "2025-02-01,3,move,,,,,7 Hill Rd",
   ]
-  with_three_members(history, () => {
+  with_folder(Folder { ..old_folder, history }, () => {
     append("board.csv", "2024-11-01,repay,2020,,50,,\n")
     expect run_command("checks . --as-of {each("2024-11-15", "2024-12-09")}")
       == billed_later("2024-12-10")
@@ -234,7 +280,7 @@ test "checks are listed on just the days that no bill comes after" (rows: Rows, 
     if row is :bill | :paid_bill | :empty_bill { last_bill = max(last_bill, day) }
   }
 
-  with_three_members(history.map(row => row[..]), () => {
+  with_folder(Folder { ..old_folder, history: history.map(row => row[..]) }, () => {
     for at in 0..rows.size { append("members.csv", "spouse-{at},Io Ives,1 Main St\n") }
     append("board.csv", "2025-01-05,repay,2020,,50,,\n")
     result = run_command("checks . --as-of 2025-01-0{as_of}")
@@ -282,7 +328,7 @@ test "a blank early payment is told what the records now make it, late rows incl
   history = [
     "2024-02-01,3,death,,,,,", "2024-03-01,3,early_payment,,,,,", "2024-02-15,2,transfer,,3,,,",
   ]
-  with_three_members(history, () => {
+  with_folder(Folder { ..old_folder, history }, () => {
     append("checks.csv", "2024-03-05,3,90.70\n")
     expect run_command("checks . --as-of 2024-06-01")
       == refused("history.csv, line 3: {needs_amount} 362.81")
@@ -295,7 +341,7 @@ test "a blank early payment stops every report from its day on, and none before"
     "2024-02-10,3,unpaid_bill,20.00,,,,",
     "2024-03-01,3,early_payment,,,,,",
   ]
-  with_three_members(history, () => {
+  with_folder(Folder { ..old_folder, history }, () => {
     name = any_report()
     expect run_command("{name} . --as-of {each("2024-03-01", "2030-01-01")}")
       == refused("history.csv, line 4: {needs_amount} 90.70")
@@ -327,7 +373,7 @@ test "a repeated divorce is refused under a new number, and with another percent
     "2022-03-01,1,move,,11,,,7 Hill Rd",
     "2022-03-01,11,divorce,,2,,40,",
   ]
-  with_three_members(history, () => {
+  with_folder(Folder { ..old_folder, history }, () => {
     expect run_command("holdings . --as-of 2023-01-01") == divided_twice(4, "2")
   })
 }
@@ -336,7 +382,7 @@ test "each spouse may divide their own account on one day, and again on another"
   history = [
     "2022-03-01,1,divorce,,2,,50,", "2022-03-01,2,divorce,,1,,25,", "2022-03-02,1,divorce,,2,,10,",
   ]
-  with_three_members(history, () => {
+  with_folder(Folder { ..old_folder, history }, () => {
     expect report("holdings") == """
       member,name,year,held
       1,Ann Alder,2020,405.00
@@ -387,10 +433,8 @@ test "an estate that owes more than its payment is offered a net of nothing" wit
 test "an estate can't be made an offer until the board has set terms" with scenarios {
   with_example(() => {
     write_file("board.csv", "date,decision,year,surplus\n2005-04-15,allocate,2004,400\n")
-    expect run_command("offers . --as-of 2024-05-02") == CommandResult {
-      exit_code: 1,
-      stderr: "credits: the board hasn't set terms for early payment\n",
-    }
+    expect run_command("offers . --as-of 2024-05-02")
+      == refused("the board hasn't set terms for early payment")
   })
 }
 
@@ -407,20 +451,16 @@ test "no check is listed with nobody's name on it" with scenarios {
   with_example(() => {
     append("members.csv", "900,{each("", " ", "\u{a0}")},1 Main St\n")
     append("billing.csv", "2005,900,600\n")
-    expect run_command("checks . --as-of 2026-01-15") == CommandResult {
-      exit_code: 1,
-      stderr: "credits: members.csv, line 10: name: can't be blank\n",
-    }
+    expect run_command("checks . --as-of 2026-01-15")
+      == refused("members.csv, line 10: name: can't be blank")
   })
 }
 
 test "a move can't give a member a number that looks blank" with scenarios {
   with_example(() => {
     append("history.csv", "2026-01-02,111,move,,\u{a0},,,1 Main St,\n")
-    expect run_command("checks . --as-of 2026-01-15") == CommandResult {
-      exit_code: 1,
-      stderr: "credits: history.csv, line 12: to: can't be blank\n",
-    }
+    expect run_command("checks . --as-of 2026-01-15")
+      == refused("history.csv, line 12: to: can't be blank")
   })
 }
 
@@ -442,37 +482,6 @@ test "a missing file or a bad option exits with 2" with scenarios {
   })
 }
 
-fn write_rows(file: Str, header: Str, rows: [Str]) {
-  write_file(file, "{header}\n")
-  for row in rows { append(file, "{row}\n") }
-}
-
-fn printed(header: Str, rows: [Str]) -> CommandResult {
-  CommandResult { exit_code: 0, stdout: "{header}\n" + rows.map(row => "{row}\n").join("") }
-}
-
-const accounts_header = "member,name,status,held,payable,issued,offset,owed,remitted"
-
-// Ann, Bo and Cy hold 600.00, 300.00 and 100.00, of which 40% is repaid on 2019-11-01, and the rest
-// two years later. Di holds nothing, and has no address.
-fn with_four_members(history: [Str], checks: [Str], scene: fn()) {
-  with_three_members([], () => {
-    append("members.csv", "4,Di Dunn,\n")
-    correct("billing.csv", "2020", "2010")
-    write_rows("board.csv", "date,decision,year,surplus,percent,wait", [
-      "2011-04-01,allocate,2010,1000.00,,", "2019-11-01,repay,2010,,40,",
-      "2021-11-01,repay,2010,,100,",
-    ])
-    write_rows(
-      "history.csv",
-      "date,member,event,amount,to,shares,percent,address,check_date",
-      history,
-    )
-    write_rows("checks.csv", "date,member,amount", checks)
-    scene()
-  })
-}
-
 test "a void leaves a bill that has since been paid alone, and meets one that hasn't"
     with scenarios {
   history = [
@@ -482,7 +491,7 @@ test "a void leaves a bill that has since been paid alone, and meets one that ha
     "2020-05-15,2,move,,22,,,7 Hill Rd,",
     "2020-06-01,22,void,120.00,,,,,2019-11-15",
   ]
-  with_four_members(history, ["2019-11-15,1,240.00", "2019-11-15,2,120.00"], () => {
+  with_folder(Folder { history, checks: ["2019-11-15,1,240.00", "2019-11-15,2,120.00"] }, () => {
     expect run_command("accounts . --as-of 2020-06-01") == printed(accounts_header, [
       "1,Ann Alder,active,360.00,0.00,240.00,0.00,0.00,0.00",
       "22,Bo Birch,active,180.00,95.00,0.00,25.00,0.00,0.00",
@@ -494,39 +503,16 @@ test "a void leaves a bill that has since been paid alone, and meets one that ha
 
 test "a void that is entered twice doesn't cancel another day's check" with scenarios {
   history = ["2020-06-01,1,void,120.00,,,,,2019-11-15", "2020-06-02,1,void,120.00,,,,,2019-11-15"]
-  with_four_members(history, ["2019-11-15,1,120.00", "2019-11-16,1,120.00"], () => {
+  with_folder(Folder { history, checks: ["2019-11-15,1,120.00", "2019-11-16,1,120.00"] }, () => {
     expect run_command("accounts . --as-of 2020-07-01") == refused(
       "history.csv, line 3: so far the member has no check of 120.00 dated 2019-11-15 that isn't void"
     )
   })
 }
 
-const unclaimed_header = "date,member,owner,last_address,since,amount"
-
-// Sets a wait of three years, from 2015.
-fn set_dormancy(remitted: [Str]) {
-  append("board.csv", "2015-01-01,dormancy,,,,3\n")
-  write_rows("remitted.csv", "date,member,amount", remitted)
-}
-
-// Ann and Cy's estate can't be found, and Ann's check has come back.
-fn with_lost_members(remitted: [Str], scene: fn()) {
-  history = [
-    "2020-01-06,3,death,,,,,,",
-    "2022-01-10,3,move,,,,,,",
-    "2022-05-01,1,void,600.00,,,,,2021-11-15",
-    "2022-05-01,1,move,,,,,,",
-    "2022-06-01,1,unpaid_bill,50.00,,,,,",
-  ]
-  with_four_members(history, ["2021-11-15,1,600.00", "2021-11-15,3,15.00"], () => {
-    set_dormancy(remitted)
-    scene()
-  })
-}
-
 test "what checks and bills left of the oldest money is unclaimed on its anniversary"
     with scenarios {
-  with_lost_members([], () => {
+  with_folder(lost_members, () => {
     expect run_command("unclaimed . --as-of 2022-10-31") == printed(unclaimed_header, [])
     expect run_command("unclaimed . --as-of 2022-11-01") == printed(unclaimed_header, [
       "2022-11-01,1,Ann Alder,4 Mill Rd,2019-11-01,190.00",
@@ -541,8 +527,7 @@ test "money from February 29 is unclaimed on March 1, and a spouse's waits afres
     "2022-02-01,1,move,,11,,,7 Hill Rd,",
     "2022-08-01,11,move,,,,,,",
   ]
-  with_four_members(history, [], () => {
-    set_dormancy([])
+  with_folder(Folder { history, has_dormancy: true }, () => {
     correct("board.csv", "2019-11-01", "2020-02-29")
     expect run_command("unclaimed . --as-of 2023-02-28") == printed(unclaimed_header, [])
     expect run_command("unclaimed . --as-of 2023-03-01")
@@ -555,18 +540,19 @@ test "money from February 29 is unclaimed on March 1, and a spouse's waits afres
 }
 
 test "the unclaimed report is refused until the board has set a dormancy" with scenarios {
-  with_four_members([], [], () => {
-    no_dormancy = refused("the board hasn't set a dormancy by that day")
+  no_dormancy = refused("the board hasn't set a dormancy by that day")
+  with_folder(Folder {}, () => {
     expect run_command("unclaimed . --as-of 2030-01-01") == no_dormancy
+  })
 
-    set_dormancy([])
+  with_folder(Folder { has_dormancy: true }, () => {
     expect run_command("unclaimed . --as-of 2014-12-31") == no_dormancy
     expect run_command("unclaimed . --as-of 2015-01-01") == printed(unclaimed_header, [])
   })
 }
 
 test "no money is listed for a day before a check, even a void one, or a bill" with scenarios {
-  with_lost_members([], () => {
+  with_folder(lost_members, () => {
     ending = "can be listed for an earlier day"
     expect run_command("checks . --as-of 2021-11-14")
       == refused("checks were issued on 2021-11-15, so none {ending}")
@@ -579,14 +565,14 @@ test "no money is listed for a day before a check, even a void one, or a bill" w
 }
 
 test "a remittance of more than is unclaimed is refused" with scenarios {
-  with_lost_members(["2024-10-31,1,550.00"], () => {
+  with_folder(Folder { ..lost_members, remitted: ["2024-10-31,1,550.00"] }, () => {
     expect run_command("accounts . --as-of 2024-10-31")
       == refused("remitted.csv, line 2: only 190.00 of the member's money is unclaimed")
   })
 }
 
 test "a day's remittances come after its checks" with scenarios {
-  with_lost_members(["2022-11-01,1,190.00"], () => {
+  with_folder(Folder { ..lost_members, remitted: ["2022-11-01,1,190.00"] }, () => {
     append("checks.csv", "2022-11-01,1,0.01\n")
     expect run_command("accounts . --as-of 2022-11-01")
       == refused("remitted.csv, line 2: only 189.99 of the member's money is unclaimed")
@@ -594,18 +580,17 @@ test "a day's remittances come after its checks" with scenarios {
 }
 
 test "a member who turns up isn't paid what was remitted" with scenarios {
-  with_lost_members(["2022-11-01,1,190.00"], () => {
+  with_folder(Folder { ..lost_members, remitted: ["2022-11-01,1,190.00"] }, () => {
     append("history.csv", "2023-02-01,1,move,,,,,7 Hill Rd,\n")
-    expect run_command("checks . --as-of 2023-02-01")
-      == printed("date,member,payee,address,amount", [
-        "2023-02-01,1,Ann Alder,7 Hill Rd,360.00",
-        "2023-02-01,2,Bo Birch,9 Pond Ln,300.00",
-      ])
+    expect run_command("checks . --as-of 2023-02-01") == printed(checks_header, [
+      "2023-02-01,1,Ann Alder,7 Hill Rd,360.00",
+      "2023-02-01,2,Bo Birch,9 Pond Ln,300.00",
+    ])
   })
 }
 
 test "a later move stops neither the unclaimed report nor a remittance" with scenarios {
-  with_lost_members(["2022-11-01,1,190.00"], () => {
+  with_folder(Folder { ..lost_members, remitted: ["2022-11-01,1,190.00"] }, () => {
     append("history.csv", "2023-02-01,1,move,,,,,7 Hill Rd,\n2023-02-01,3,move,,,,,8 Ash Ct,\n")
     expect run_command("unclaimed . --as-of 2022-11-01")
       == printed(unclaimed_header, ["2022-11-01,3,Estate of Cy Cole,2 Oak St,2019-11-01,25.00"])
@@ -613,7 +598,7 @@ test "a later move stops neither the unclaimed report nor a remittance" with sce
 }
 
 test "no money is listed for a day before the last remittance" with scenarios {
-  with_lost_members(["2022-11-01,1,190.00"], () => {
+  with_folder(Folder { ..lost_members, remitted: ["2022-11-01,1,190.00"] }, () => {
     append("remitted.csv", each("", "2022-09-01,2,0.00\n"))
     for (name, subject) in [("checks", "no checks"), ("unclaimed", "no unclaimed money")] {
       expect run_command("{name} . --as-of 2022-10-01") == refused(
@@ -635,8 +620,14 @@ test "a voided check goes down a chain of heirs, whose money waits from its arri
     "2020-04-01,3,transfer,,4,,,,",
     "2020-06-01,1,void,240.00,,,,,2019-11-15",
   ]
-  with_four_members(history, ["2019-11-15,1,240.00"], () => {
-    set_dormancy(["2023-04-01,4,40.00"])
+  folder = Folder {
+    history,
+    checks: ["2019-11-15,1,240.00"],
+    has_dormancy: true,
+    remitted: ["2023-04-01,4,40.00"],
+  }
+
+  with_folder(folder, () => {
     expect run_command("accounts . --as-of 2023-04-01") == printed(accounts_header, [
       "1,Ann Alder,closed,0.00,0.00,0.00,40.00,0.00,0.00",
       "2,Bo Birch,active,0.00,673.33,0.00,0.00,0.00,0.00",
@@ -650,8 +641,8 @@ test "a voided check goes down a chain of heirs, whose money waits from its arri
 }
 
 test "remitted.csv is needed once board.csv has a dormancy, of any date" with scenarios {
-  with_four_members([], ["2021-11-15,1,600.00"], () => {
-    append("board.csv", "{each(2015, 2090)}-01-01,dormancy,,,,3\n")
+  with_folder(Folder { checks: ["2021-11-15,1,600.00"] }, () => {
+    append("board.csv", "{each(2015, 2090)}-01-01,dormancy,,,,,,3\n")
     expect run_command("{each(any_report(), "unclaimed")} . --as-of 2020-01-01") == CommandResult {
       exit_code: 2,
       stderr: "credits: \"./remitted.csv\": no such file or folder\n",
@@ -660,8 +651,8 @@ test "remitted.csv is needed once board.csv has a dormancy, of any date" with sc
 }
 
 test "remitted.csv is needed even when the dormancy isn't the board's last row" with scenarios {
-  with_four_members([], ["2019-11-15,1,240.00"], () => {
-    correct("board.csv", "2019-11-01", "2015-01-01,dormancy,,,,3\n2019-11-01")
+  with_folder(Folder { checks: ["2019-11-15,1,240.00"] }, () => {
+    correct("board.csv", "2019-11-01", "2015-01-01,dormancy,,,,,,3\n2019-11-01")
     expect run_command("checks . --as-of 2020-01-10") == CommandResult {
       exit_code: 2,
       stderr: "credits: \"./remitted.csv\": no such file or folder\n",
@@ -670,7 +661,7 @@ test "remitted.csv is needed even when the dormancy isn't the board's last row" 
 }
 
 test "a remitted.csv that is empty or unreadable isn't taken for a missing one" with scenarios {
-  with_four_members([], [], () => {
+  with_folder(Folder {}, () => {
     write_file("remitted.csv", "")
     expect run_command("checks . --as-of 2020-01-01")
       == refused("remitted.csv, line 1: the header has no column called date")
@@ -701,12 +692,9 @@ test "README.md's returned check is remitted, and only once" with scenarios {
   })
 }
 
-const checks_header = "date,member,payee,address,amount"
-
 test "a replacement isn't listed as a check, and other money stays due" with scenarios {
   history = ["2020-01-10,1,reissue,240.00,,,,,2019-11-15"]
-  with_four_members(history, ["2019-11-15,1,240.00", "2019-11-15,2,100.00"], () => {
-    set_dormancy([])
+  with_folder(Folder { history, checks: ["2019-11-15,1,240.00", "2019-11-15,2,100.00"] }, () => {
     expect run_command("checks . --as-of 2020-01-10") == printed(checks_header, [
       "2020-01-10,2,Bo Birch,9 Pond Ln,20.00",
       "2020-01-10,3,Cy Cole,2 Oak St,40.00",
@@ -725,8 +713,7 @@ test "a reissue changes no totals, after a divorce, a move or a death" with scen
     "2020-06-01,3,reissue,40.00,,,,,2019-11-15",
     "2020-07-02,2,move,,22,,,,",  // This would be refused, but comes after both reports.
   ]
-  with_four_members(history, ["2019-11-15,1,200.00", "2019-11-15,3,40.00"], () => {
-    set_dormancy([])
+  with_folder(Folder { history, checks: ["2019-11-15,1,200.00", "2019-11-15,3,40.00"] }, () => {
     for date in ["2020-05-31", "2020-07-01"] {
       expect run_command("accounts . --as-of {date}") == printed(accounts_header, [
         "11,Ann Alder,active,180.00,20.00,200.00,0.00,0.00,0.00",
@@ -743,8 +730,7 @@ test "a reissue changes no totals, after a divorce, a move or a death" with scen
 
 test "a check that was replaced can't be voided or reissued" with scenarios {
   history = ["2020-01-10,1,reissue,240.00,,,,,2019-11-15"]
-  with_four_members(history, ["2019-11-15,1,240.00"], () => {
-    set_dormancy([])
+  with_folder(Folder { history, checks: ["2019-11-15,1,240.00"] }, () => {
     append("history.csv", "2020-06-01,1,{each("void", "reissue")},240.00,,,,,2019-11-15\n")
     expect run_command("accounts . --as-of 2020-07-01") == refused(
       "history.csv, line 3: so far the member has no check of 240.00 dated 2019-11-15 that isn't void"
@@ -759,8 +745,7 @@ test "a replacement can be voided on its own day, and its money is as old as eve
     "2022-03-01,1,void,240.00,,,,,2022-03-01",
     "2022-03-01,1,move,,,,,,",
   ]
-  with_four_members(history, ["2019-11-15,1,240.00"], () => {
-    set_dormancy([])
+  with_folder(Folder { history, checks: ["2019-11-15,1,240.00"], has_dormancy: true }, () => {
     expect run_command("unclaimed . --as-of 2022-11-01")
       == printed(unclaimed_header, ["2022-11-01,1,Ann Alder,4 Mill Rd,2019-11-01,240.00"])
   })
@@ -772,8 +757,13 @@ test "a reissue leaves older payable money to become unclaimed" with scenarios {
     "2022-02-01,2,reissue,180.00,,,,,2021-11-15",
     "2022-06-01,2,move,,,,,,",
   ]
-  with_four_members(history, ["2019-11-15,2,120.00", "2021-11-15,2,180.00"], () => {
-    set_dormancy([])
+  folder = Folder {
+    history,
+    checks: ["2019-11-15,2,120.00", "2021-11-15,2,180.00"],
+    has_dormancy: true,
+  }
+
+  with_folder(folder, () => {
     expect run_command("unclaimed . --as-of 2022-11-01")
       == printed(unclaimed_header, ["2022-11-01,2,Bo Birch,9 Pond Ln,2019-11-01,120.00"])
   })
@@ -781,8 +771,7 @@ test "a reissue leaves older payable money to become unclaimed" with scenarios {
 
 test "a reissue on a closed account is told to void the check" with scenarios {
   history = ["2020-01-06,3,transfer,,1;2,,,,", "2020-06-01,3,reissue,40.00,,,,,2019-11-15"]
-  with_four_members(history, ["2019-11-15,3,40.00"], () => {
-    set_dormancy([])
+  with_folder(Folder { history, checks: ["2019-11-15,3,40.00"] }, () => {
     expect run_command("accounts . --as-of 2020-07-01") == refused(
       "history.csv, line 3: member 3's account has been transferred and closed, so void the check instead"
     )
@@ -791,7 +780,7 @@ test "a reissue on a closed account is told to void the check" with scenarios {
 
 test "a member with unpaid bills gets no replacement, and a void meets the bills" with scenarios {
   history = ["2020-01-06,3,unpaid_bill,15.00,,,,,", "2020-06-01,3,reissue,40.00,,,,,2019-11-15"]
-  with_four_members(history, ["2019-11-15,3,40.00"], () => {
+  with_folder(Folder { history, checks: ["2019-11-15,3,40.00"] }, () => {
     command = "checks . --as-of 2020-07-01"
     expect run_command(command)
       == refused("history.csv, line 3: no check can be issued while the member owes 15.00")
@@ -807,8 +796,13 @@ test "a replacement comes before a check of its day that looks the same" with sc
     "2022-01-10,2,void,120.00,,,,,2021-11-15",
     "2022-01-10,2,move,,,,,,",
   ]
-  with_four_members(history, ["2019-11-15,2,120.00", "2021-11-15,2,120.00"], () => {
-    set_dormancy([])
+  folder = Folder {
+    history,
+    checks: ["2019-11-15,2,120.00", "2021-11-15,2,120.00"],
+    has_dormancy: true,
+  }
+
+  with_folder(folder, () => {
     expect run_command("unclaimed . --as-of 2022-11-01")
       == printed(unclaimed_header, ["2022-11-01,2,Bo Birch,9 Pond Ln,2019-11-01,120.00"])
   })
@@ -822,9 +816,13 @@ test "no money is listed for a day before the last reissue, and the message give
     "2019-12-01,2,reissue,120.00,,,,,2019-11-15",
     "2020-06-01,1,void,240.00,,,,,2020-01-10",
   ]
-  with_four_members(history, ["2019-11-15,1,240.00", "2019-11-15,2,120.00"], () => {
-    set_dormancy([])
+  folder = Folder {
+    history,
+    checks: ["2019-11-15,1,240.00", "2019-11-15,2,120.00"],
+    has_dormancy: true,
+  }
 
+  with_folder(folder, () => {
     // These are before the checks, before the bill, and before nothing but the last reissue.
     date = each("2019-11-14", "2019-12-19", "2020-01-09")
     for (name, subject) in [("checks", "no checks"), ("unclaimed", "no unclaimed money")] {
@@ -841,8 +839,13 @@ test "no money is listed for a day before the last reissue, and the message give
 }
 
 test "no money is listed if a later reissue can't be read" with scenarios {
-  with_four_members(["2020-01-10,1,reissue,240.00,,,,,"], ["2019-11-15,1,240.00"], () => {
-    set_dormancy([])
+  folder = Folder {
+    history: ["2020-01-10,1,reissue,240.00,,,,,"],
+    checks: ["2019-11-15,1,240.00"],
+    has_dormancy: true,
+  }
+
+  with_folder(folder, () => {
     result = run_command("{each("checks", "unclaimed")} . --as-of 2020-01-09")
     expect result.exit_code == 1 and result.stdout == ""
     expect result.stderr.starts_with("credits: history.csv, line 2: check_date: ")
@@ -861,46 +864,35 @@ test "README.md's lost check is replaced, and isn't listed again" with scenarios
   })
 }
 
-fn needs_address(line: Int) -> CommandResult {
-  refused(
-    "history.csv, line {line}: give the address with the new number, or blank it in an earlier row"
-  )
-}
-
 test "a new number with no address is refused, and earlier reports still work" with scenarios {
-  with_four_members(["2023-01-01,1,move,,{each("11", "7 Hill Rd")},,,,"], [], () => {
-    set_dormancy([])
+  folder = Folder {
+    history: ["2023-01-01,1,move,,{each("11", "7 Hill Rd")},,,,"],
+    has_dormancy: true,
+  }
+
+  with_folder(folder, () => {
     expect run_command("unclaimed . --as-of 2023-01-01") == needs_address(2)
     expect run_command("unclaimed . --as-of 2022-12-31") == printed(unclaimed_header, [])
   })
 }
 
 test "a check that a thousands comma has split isn't counted as 1.00" with scenarios {
-  with_four_members([], [], () => {
-    set_dormancy([])
+  checks = ["2019-11-15,3,400.00,mailed", "2019-11-15,2,1,200.00"]
+  with_folder(Folder { checks_header: "date,member,amount,note", checks }, () => {
     correct("board.csv", "1000.00", "10000.00")
-    write_rows("checks.csv", "date,member,amount,note", [
-      "2019-11-15,3,400.00,mailed", "2019-11-15,2,1,200.00",
-    ])
     expect run_command("checks . --as-of 2020-01-10") == refused(
       "checks.csv, line 3: amount: leave out the comma in 1,200.00, or write the amount with its cents if these are two numbers"
     )
   })
 }
 
-// The four members have this history, and only this billing and these decisions.
-fn with_records(billing: [Str], board: [Str], history: [Str], scene: fn()) {
-  with_four_members(history, [], () => {
-    write_rows("billing.csv", "year,member,billed", billing)
-    write_rows("board.csv", "date,decision,year,surplus,percent,wait", board)
-    scene()
-  })
-}
-
 test "a bill doesn't escape through a divorce, whenever the year is allocated" with scenarios {
-  board = ["2025-{each("01", "04")}-15,allocate,2024,732.00,,"[..], "2025-11-01,repay,2024,,100,"]
+  board = [
+    "2025-{each("01", "04")}-15,allocate,2024,732.00,,,,"[..],
+    "2025-11-01,repay,2024,,100,,,",
+  ]
   history = ["2025-01-10,1,unpaid_bill,100.00,,,,,", "2025-02-01,1,divorce,,2,,100,,"]
-  with_records(["2024,1,1000.00"], board, history, () => {
+  with_folder(Folder { billing: ["2024,1,1000.00"], board, history }, () => {
     expect run_command("checks . --as-of 2025-11-15")
       == printed(checks_header, ["2025-11-15,2,Bo Birch,9 Pond Ln,632.00"])
   })
@@ -917,7 +909,8 @@ test "the year of a divorce meets what is left of the earlier bills, and a later
     "2024-10-01,1,bill_payment,30.00,,,,,",
   ]
   billing = ["2024,1,1000.00", "2024,3,500.00"]
-  with_records(billing, ["2025-04-15,allocate,2024,1098.00,,"], history, () => {
+  board = ["2025-04-15,allocate,2024,1098.00,,,,"]
+  with_folder(Folder { billing, board, history }, () => {
     expect run_command("accounts . --as-of 2025-05-01") == printed(accounts_header, [
       "1,Ann Alder,active,496.50,0.00,0.00,70.00,40.00,0.00",
       "2,Bo Birch,active,165.50,0.00,0.00,0.00,0.00,0.00",
@@ -930,34 +923,34 @@ test "the year of a divorce meets what is left of the earlier bills, and a later
 test "a divorce on December 31 divides 365 of 366 days, whenever the year is allocated"
     with scenarios {
   board = [
-    "2024-04-15,allocate,2023,100.00,,"[..],
-    "{each("2024-12-31", "2025-01-01")},allocate,2024,732.00,,",
+    "2024-04-15,allocate,2023,100.00,,,,"[..],
+    "{each("2024-12-31", "2025-01-01")},allocate,2024,732.00,,,,",
   ]
-  with_records(
-    ["2023,1,900.00", "2024,1,1000.00"],
-    board,
-    ["2024-12-31,1,divorce,,2,,50,,"],
-    () => {
-      expect run_command("holdings . --as-of 2025-01-15") == printed("member,name,year,held", [
-        "1,Ann Alder,2023,50.00",
-        "1,Ann Alder,2024,367.00",
-        "2,Bo Birch,2023,50.00",
-        "2,Bo Birch,2024,365.00",
-      ])
-    },
-  )
+  billing = ["2023,1,900.00", "2024,1,1000.00"]
+  history = ["2024-12-31,1,divorce,,2,,50,,"]
+  with_folder(Folder { billing, board, history }, () => {
+    expect run_command("holdings . --as-of 2025-01-15") == printed("member,name,year,held", [
+      "1,Ann Alder,2023,50.00",
+      "1,Ann Alder,2024,367.00",
+      "2,Bo Birch,2023,50.00",
+      "2,Bo Birch,2024,365.00",
+    ])
+  })
 }
 
 test "lines that only look blank don't stop a report" with scenarios {
-  with_four_members([",,", ",,,,,,,,,,,,"], [], () => {
-    set_dormancy([])
+  folder = Folder {
+    history: [",,", ",,,,,,,,,,,,"],
+    checks_header: "date,member,amount,note",
+    checks: ["2019-11-15,1,240.00,105.50", " , ", "2019-11-15,2,100,105"],
+    has_dormancy: true,
+  }
+
+  with_folder(folder, () => {
     correct("members.csv", "member,name", ",,\nmember,name")
     append("billing.csv", " \n")
     append("board.csv", "\t\n")
     append("remitted.csv", " ")
-    write_rows("checks.csv", "date,member,amount,note", [
-      "2019-11-15,1,240.00,105.50", " , ", "2019-11-15,2,100,105",
-    ])
     expect run_command("checks . --as-of 2020-01-10") == printed(checks_header, [
       "2020-01-10,2,Bo Birch,9 Pond Ln,20.00",
       "2020-01-10,3,Cy Cole,2 Oak St,40.00",
@@ -966,8 +959,7 @@ test "lines that only look blank don't stop a report" with scenarios {
 }
 
 test "a short row is refused at its own line, after blank ones" with scenarios {
-  with_four_members([], [" ", "2019-11-15,1,240.00", ",", "2019-11-15,2"], () => {
-    set_dormancy([])
+  with_folder(Folder { checks: [" ", "2019-11-15,1,240.00", ",", "2019-11-15,2"] }, () => {
     expect run_command("checks . --as-of 2020-01-10")
       == refused("checks.csv, line 5: a row has a different number of cells than the header")
   })
@@ -985,7 +977,7 @@ fn BlankRow.text(self) -> Text {
 // Puts each row into one of the example's files, anywhere from above the header to the very end.
 fn add_blank_rows(rows: [BlankRow]) {
   for at, (file, _) in example {
-    text = read_file(file) else panic("the example has every file")
+    text = text_of(file)
     var lines: List<Text> = text.lines().map(line => "{line}\n")
     for row in rows {
       if row.file % example.size == at { lines.insert(row.line % (lines.size + 1), row.text()) }
@@ -1016,7 +1008,7 @@ test "blank rows count toward the line of a row that is refused" (rows: [BlankRo
   with_example(() => {
     append(file, "{bad_row}\n")
     add_blank_rows(rows)
-    text = read_file(file) else panic("the example has every file")
+    text = text_of(file)
     index = text.lines().find(bad_row) else panic("the row was added")
     expect run_command("years . --as-of 2028-01-01")
       == refused("{file}, line {index + 1}: {message}")
@@ -1027,7 +1019,7 @@ test "a replacement can be reissued on its own day, by a later row" with scenari
   history = [
     "2020-01-10,1,reissue,240.00,,,,,2019-11-15", "2020-01-10,1,reissue,240.00,,,,,2020-01-10",
   ]
-  with_four_members(history, ["2019-11-15,1,240.00"], () => {
+  with_folder(Folder { history, checks: ["2019-11-15,1,240.00"] }, () => {
     expect run_command("accounts . --as-of 2020-01-10") == printed(accounts_header, [
       "1,Ann Alder,active,360.00,0.00,240.00,0.00,0.00,0.00",
       "2,Bo Birch,active,180.00,120.00,0.00,0.00,0.00,0.00",
@@ -1044,8 +1036,9 @@ test "a bill is met once, and a later allocation doesn't undo its offset" with s
     "2024-03-01,2,transfer,,3,,,,",
     "2024-03-15,3,divorce,,1,,50,,",
   ]
-  board = ["2023-04-01,allocate,2022,120.00,,", "2024-04-01,allocate,2023,300.00,,"]
-  with_records(["2022,2,500.00", "2023,3,800.00"], board, history, () => {
+  board = ["2023-04-01,allocate,2022,120.00,,,,", "2024-04-01,allocate,2023,300.00,,,,"]
+  billing = ["2022,2,500.00", "2023,3,800.00"]
+  with_folder(Folder { billing, board, history }, () => {
     expect run_command("accounts . --as-of 2024-05-01") == printed(accounts_header, [
       "1,Ann Alder,active,85.00,0.00,0.00,0.00,0.00,0.00",
       "2,Bo Birch,closed,0.00,0.00,0.00,0.00,0.00,0.00",
@@ -1063,13 +1056,8 @@ test "the years report accounts for a repayment, bills, an early payment and its
     "2020-02-10,3,death,,,,,,",
     "2020-03-01,3,early_payment,54.42,,,,,",
   ]
-  with_four_members(history, [], () => {
-    write_rows("board.csv", "date,decision,year,surplus,percent,rate,cycle", [
-      "2011-04-01,allocate,2010,1000.00,,,",
-      "2019-11-01,repay,2010,,40,,",
-      "2021-11-01,repay,2010,,100,,",
-      "2015-01-01,early_terms,,,,5,12",
-    ])
+  with_folder(Folder { history }, () => {
+    append("board.csv", "2015-01-01,early_terms,,,,5,12,\n")
     expect run_command("years . --as-of 2020-04-01")
       == printed("year,surplus,held,repaid,taken_for_bills,paid_early,discounts", [
         "2010,1000.00,510.00,400.00,30.00,54.42,5.58",
@@ -1079,7 +1067,7 @@ test "the years report accounts for a repayment, bills, an early payment and its
 
 test "an heir who is listed under an old and a new number gets two shares" with scenarios {
   history = ["2012-01-10,2,move,,22,,,9 Pond Ln,", "2012-02-01,3,transfer,,2;4;22,,,,"]
-  with_four_members(history, [], () => {
+  with_folder(Folder { history }, () => {
     expect run_command("holdings . --as-of 2012-03-01") == printed("member,name,year,held", [
       "1,Ann Alder,2010,600.00",
       "22,Bo Birch,2010,366.67",
@@ -1090,7 +1078,7 @@ test "an heir who is listed under an old and a new number gets two shares" with 
 
 test "a later check is reported before a refused row, and a later bill after it" with scenarios {
   history = ["2020-01-06,9,death,,,,,,", "2022-06-01,1,unpaid_bill,5.00,,,,,"]
-  with_four_members(history, ["2021-11-15,2,300.00"], () => {
+  with_folder(Folder { history, checks: ["2021-11-15,2,300.00"] }, () => {
     expect run_command("checks . --as-of 2021-11-10")
       == refused("checks were issued on 2021-11-15, so none can be listed for an earlier day")
     expect run_command("checks . --as-of 2022-01-10")
@@ -1099,8 +1087,13 @@ test "a later check is reported before a refused row, and a later bill after it"
 }
 
 test "a later bill is reported before a later remittance" with scenarios {
-  with_four_members(["2022-06-01,1,unpaid_bill,5.00,,,,,", "2020-01-06,3,move,,,,,,"], [], () => {
-    set_dormancy(["2022-11-01,3,40.00"])
+  folder = Folder {
+    history: ["2022-06-01,1,unpaid_bill,5.00,,,,,", "2020-01-06,3,move,,,,,,"],
+    has_dormancy: true,
+    remitted: ["2022-11-01,3,40.00"],
+  }
+
+  with_folder(folder, () => {
     expect run_command("unclaimed . --as-of 2022-01-10") == refused(
       "an unpaid bill is dated 2022-06-01, so no unclaimed money can be listed for an earlier day"
     )
@@ -1108,8 +1101,8 @@ test "a later bill is reported before a later remittance" with scenarios {
 }
 
 test "a dormancy below a row that can't be read doesn't make remitted.csv needed" with scenarios {
-  with_four_members([], [], () => {
-    append("board.csv", "2015-01-01,dormancy,,,,3\n")
+  with_folder(Folder {}, () => {
+    append("board.csv", "2015-01-01,dormancy,,,,,,3\n")
     correct("board.csv", "2011-04-01", "2011-04-31")
     expect run_command("accounts . --as-of 2020-01-10")
       == refused("board.csv, line 2: date: must be a date, such as 2026-01-02")
@@ -1123,7 +1116,7 @@ table Obstacle     | file: Str      | row: Str                                | 
   later_check      | "checks.csv"   | "2020-03-01,1,1"                        | "checks were issued on 2020-03-01"
   bad_member       | "members.csv"  | "1,Ann Again,"                          | "members.csv, line 6: member number 1 is already in use"
   bad_billing      | "billing.csv"  | "2010,,1"                               | "billing.csv, line 5: member: can't be blank"
-  bad_decision     | "board.csv"    | "2030-01-01,forgive,,,,"                | "board.csv, line 6: decision: must be one of"
+  bad_decision     | "board.csv"    | "2030-01-01,forgive,,,,,,"              | "board.csv, line 6: decision: must be one of"
   bad_history      | "history.csv"  | "2030-01-01,1,wedding,,,,,,"            | ": event: must be one of"
   bad_remittance   | "remitted.csv" | "2019-12-01,,1"                         | "remitted.csv, line 2: member: can't be blank"
   refused_row      | "history.csv"  | "2019-12-01,9,death,,,,,,"              | "history.csv, line 2: there is no member 9"
@@ -1134,8 +1127,7 @@ table Obstacle     | file: Str      | row: Str                                | 
 test "of any two things that stop a list, the same one is always reported" with scenarios {
   first = each(Obstacle.all)
   second = each(Obstacle.all[Int(first)..])
-  with_four_members([], [], () => {
-    set_dormancy([])
+  with_folder(Folder { has_dormancy: true }, () => {
     append(first.file, "{first.row}\n")
     if second != first { append(second.file, "{second.row}\n") }
 
