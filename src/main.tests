@@ -89,7 +89,9 @@ const accounts_header = "member,name,status,held,payable,issued,offset,owed,remi
 const checks_header = "date,member,payee,address,amount"
 const unclaimed_header = "date,member,owner,last_address,since,amount"
 
-fn any_report() -> Text { each("holdings", "accounts", "years", "offers", "checks") }
+const report_names: List<Text> = ["holdings", "accounts", "years", "offers", "checks", "unclaimed"]
+
+fn any_report() -> Text { each(report_names) }
 
 fn report(name: Str) -> Text {
   result = run_command("{name} . --as-of 2026-01-15")
@@ -225,7 +227,7 @@ test "no check is listed for a member whose later bill is on file" with scenario
   })
 }
 
-test "only the checks report waits for the last bill, and only until its day" with scenarios {
+test "a bill stops a list until its day, and stops no report that lists no money" with scenarios {
   history = [
     "2024-12-10,2,unpaid_bill,40.00,,,,",
     "2024-11-20,1,unpaid_bill,500.00,,,,",
@@ -337,11 +339,12 @@ test "a blank early payment is told what the records now make it, late rows incl
 
 test "a blank early payment stops every report from its day on, and none before" with scenarios {
   history = [
-    "2024-02-01,3,death,,,,,",
-    "2024-02-10,3,unpaid_bill,20.00,,,,",
-    "2024-03-01,3,early_payment,,,,,",
+    "2024-02-01,3,death,,,,,,",
+    "2024-02-10,3,unpaid_bill,20.00,,,,,",
+    "2024-03-01,3,early_payment,,,,,,",
   ]
-  with_folder(Folder { ..old_folder, history }, () => {
+  board = ["2021-04-01,allocate,2020,1000.00,,,,", "2021-04-01,early_terms,,,,5,6,"]
+  with_folder(Folder { billing: old_folder.billing, board, history, has_dormancy: true }, () => {
     name = any_report()
     expect run_command("{name} . --as-of {each("2024-03-01", "2030-01-01")}")
       == refused("history.csv, line 4: {needs_amount} 90.70")
@@ -643,7 +646,7 @@ test "a voided check goes down a chain of heirs, whose money waits from its arri
 test "remitted.csv is needed once board.csv has a dormancy, of any date" with scenarios {
   with_folder(Folder { checks: ["2021-11-15,1,600.00"] }, () => {
     append("board.csv", "{each(2015, 2090)}-01-01,dormancy,,,,,,3\n")
-    expect run_command("{each(any_report(), "unclaimed")} . --as-of 2020-01-01") == CommandResult {
+    expect run_command("{any_report()} . --as-of 2020-01-01") == CommandResult {
       exit_code: 2,
       stderr: "credits: \"./remitted.csv\": no such file or folder\n",
     }
@@ -970,32 +973,62 @@ const blank_cells: List<Text> = ["", " ", "\t", "\u{a0}", `""`, `" "`, "\" \n \"
 type BlankCell = Int where 0 <= it < 7
 data BlankRow { file: u8, line: u8, cells: List<BlankCell>, ends_in_cr_lf: Bool }
 
-fn BlankRow.text(self) -> Text {
-  @cells.map(at => blank_cells[at]).join(",") + if @ends_in_cr_lf { "\r\n" } else { "\n" }
+// A row's text, and the positions of its file and its line.
+data NewRow { file: Size, line: Size, text: Text }
+
+fn BlankRow.written(self) -> NewRow {
+  text = @cells.map(at => blank_cells[at]).join(",") + if @ends_in_cr_lf { "\r\n" } else { "\n" }
+  NewRow { file: @file, line: @line, text }
 }
 
 // Puts each row into one of the example's files, anywhere from above the header to the very end.
-fn add_blank_rows(rows: [BlankRow]) {
+fn add_rows(rows: [NewRow]) {
   for at, (file, _) in example {
-    text = text_of(file)
-    var lines: List<Text> = text.lines().map(line => "{line}\n")
+    var lines: List<Text> = text_of(file).lines().map(line => "{line}\n")
     for row in rows {
-      if row.file % example.size == at { lines.insert(row.line % (lines.size + 1), row.text()) }
+      if row.file % example.size == at { lines.insert(row.line % (lines.size + 1), row.text) }
     }
 
     write_file(file, lines.join(""))
   }
 }
 
-test "blank rows change no report" (rows: [BlankRow; 6]) with scenarios {
+// Chooses a place below the header of any file, and a row with a cell for each of its columns. The
+// last cell is `last`, and the others are `blank`.
+fn any_full_row(blank: Str, last: Str) -> NewRow {
+  file = each(0..example.size)
+  lines = (example[file].1.utf8() else panic("the example is text")).lines()
+  text = "{blank},".repeat(lines[0].count(",")) + "{last}\n"
+  NewRow { file, line: each(1..=lines.size), text }
+}
+
+fn expect_same_reports(rows: [NewRow]) {
   with_example(() => {
-    names = ["holdings", "accounts", "years", "offers", "checks", "unclaimed"]
-    commands = names.map(name => "{name} . --as-of 2028-01-01")
+    commands = report_names.map(name => "{name} . --as-of 2028-01-01")
     before = commands.map(command => run_command(command))
     expect before.all(result => result.exit_code == 0)
 
-    add_blank_rows(rows)
+    add_rows(rows)
     expect commands.map(command => run_command(command)) == before
+  })
+}
+
+test "blank rows change no report" (rows: [BlankRow; 6]) with scenarios {
+  expect_same_reports(rows.map(row => row.written()))
+}
+
+test "a row of blank cells changes nothing, anywhere in any file" with scenarios {
+  blank = each("", " ", `""`)
+  expect_same_reports([any_full_row(blank, blank)])
+}
+
+test "a row that has anything in it is never skipped" with scenarios {
+  row = any_full_row("", "5")
+  with_example(() => {
+    add_rows([row])
+    result = run_command("years . --as-of 2028-01-01")
+    expect result.exit_code == 1
+    expect result.stderr.starts_with("credits: {example[row.file].0}, line {row.line + 1}: ")
   })
 }
 
@@ -1007,7 +1040,7 @@ test "blank rows count toward the line of a row that is refused" (rows: [BlankRo
   )
   with_example(() => {
     append(file, "{bad_row}\n")
-    add_blank_rows(rows)
+    add_rows(rows.map(row => row.written()))
     text = text_of(file)
     index = text.lines().find(bad_row) else panic("the row was added")
     expect run_command("years . --as-of 2028-01-01")

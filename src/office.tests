@@ -57,35 +57,6 @@ test "a row that was cleared in a spreadsheet records no check" {
   expect ledger.accounts[0].balance.payable == 50
 }
 
-// Adds a row anywhere below the header, whose last cell is `last` and whose others are `blank`.
-fn with_row(text: Str, blank: Str, last: Str) -> Text {
-  var lines: List<Text> = text.lines().map(line => "{line}\n")
-  lines.insert(each(1..=lines.size), "{blank},".repeat(lines[0].count(",")) + "{last}\n")
-  lines.join("")
-}
-
-fn with_row_in_any_file(blank: Str, last: Str) -> Files {
-  match each(0..5) {
-    0 => Files { ..sample, members: with_row(sample.members, blank, last) }
-    1 => Files { ..sample, billing: with_row(sample.billing, blank, last) }
-    2 => Files { ..sample, board: with_row(sample.board, blank, last) }
-    3 => Files { ..sample, history: with_row(sample.history, blank, last) }
-    else => Files { ..sample, checks: with_row(sample.checks, blank, last) }
-  }
-}
-
-test "a row of blank cells changes nothing, anywhere in any file" {
-  blank = each("", " ", `""`)
-  ledger = load_on("2020-06-01", with_row_in_any_file(blank, blank))
-  expected = load_on("2020-06-01", sample)
-  expect ledger.accounts == expected.accounts
-  expect ledger.years.map(credits => credits.repaid) == [100]
-}
-
-test "a row that has anything in it is never skipped" {
-  expect problem(with_row_in_any_file("", "5")) != "no problem"
-}
-
 test "a line that looks blank is kept inside a quoted cell" {
   address = "PO Box 1\r\n{each("", " ", ",,", `""`)}\r\nElkton"
   members = ",\n{sample.members}9,Cy,\"{address}\"\n \n"
