@@ -1,13 +1,38 @@
 # Cooperative capital credits
 
-A library, with a small command, that follows each member's share of an electric cooperative's yearly surpluses through moves, divorces, deaths and repayments. It says what is held, what was offset against unpaid bills, which checks are due, and what is unclaimed and due to the state. NOTES.md has the policies that were chosen where SPEC.md is silent.
+An electric cooperative is owned by its customers, who are called members. When it takes in more in a year than it spends, it shares that surplus among them, in proportion to what each was billed. A member's share is a **capital credit**. It isn't paid right away: the cooperative keeps the money until its board decides to repay that year, often twenty years later. By then the member may have moved, divorced, died or left a bill unpaid.
 
-## The command
+This program keeps track of all that for the cooperative's office. It says what each member holds, what was kept to meet (or *offset*) their unpaid bills, which checks are due, and what has gone unclaimed and is due to the state. It's a library, with a small command that drives it. SPEC.md is the owner's brief, and NOTES.md has the rules that must always hold and the finer points.
+
+## Listing the checks that are due
+
+The office keeps its records as CSV files in one folder, and example/ has a small set. From the top of this project, build the command and ask it which checks are due:
 
     stet release -o out/credits
     out/credits checks example --as-of 2026-01-15
 
-It reads the office's CSV files from a folder, and prints a report as CSV. It changes no file. Without `--as-of`, it reports as of today.
+The second command prints this:
+
+    date,member,payee,address,amount
+    2026-01-15,111,Ann Alder,"7 Hill Rd, Elkton",37.50
+    2026-01-15,105,Estate of Ed Eads,"6 Elm St, Elkton",49.47
+    2026-01-15,201,Flo Alder,"1 Bay St, Dover",37.50
+    2026-01-15,202,Gus Cole,"8 Ash Ct, Salem",30.00
+    2026-01-15,203,Hal Cole,"5 Fir Way, Salem",15.00
+
+Ann's share of the surplus of 2005 was 150.00. Half of it went to Flo in their divorce, and the board has now repaid half of that year, so each is due 37.50. Ed's estate chose to be paid early, at a discount. Gus and Hal inherited their credits from Cy. Bo isn't listed because his money went to his unpaid bills, and Di isn't because the office has no address for her.
+
+The command changes no file. So once the checks are issued, record them in checks.csv, or they stay due:
+
+    cp -r example office
+    out/credits checks office > due.csv
+    (echo; tail -n +2 due.csv) >> office/checks.csv
+
+For that, checks.csv needs the same five columns as the report, as the example's has. The `echo` is in case its last line wasn't ended.
+
+## The reports
+
+Each report is run in the same way, and is printed as CSV. Without `--as-of`, it's as of today.
 
 | Report | What it lists |
 |-|-|
@@ -18,17 +43,9 @@ It reads the office's CSV files from a folder, and prints a report as CSV. It ch
 | `checks` | The checks now due |
 | `unclaimed` | The money now due to the state, with each owner's last address and the date of their oldest money. It's refused until there is a dormancy. |
 
-Once the checks are issued, record them, or they stay due:
-
-    cp -r example office
-    out/credits checks office > due.csv
-    (echo; tail -n +2 due.csv) >> office/checks.csv
-
-For that, checks.csv needs the same five columns as the report, as the example's has. The `echo` is in case its last line wasn't ended.
-
 The checks and unclaimed reports are refused for a day before the last check, `reissue`, `unpaid_bill` or remittance, whoever's it is, and even if that check is void or that bill has since been paid. The message gives that row's date. The other reports work for any day.
 
-It exits with 1 if the records are wrong or the report is refused, and names the file and line of a bad row. It exits with 2 for a bad option or a file that can't be read, and with 3 if the report couldn't be written.
+The command exits with 1 if the records are wrong or the report is refused, and names the file and line of a bad row. It exits with 2 for a bad option or a file that can't be read, and with 3 if the report couldn't be written.
 
 ### When a check is lost
 
@@ -70,7 +87,7 @@ For that, remitted.csv needs the same six columns as the report, as the example'
 
 ## The office's files
 
-example/ has a small set. Dates are written as 2026-01-15, and amounts as 1200.50. Columns are found by name, and others are ignored. Two columns with the same heading are refused, even unused ones, unless the heading is blank. A row whose cells are all blank is ignored, however many it has and even above the header, but counts in line numbers. Every file needs its header, and every other row needs a cell for each column.
+Dates are written as 2026-01-15, and amounts as 1200.50. Columns are found by name, and others are ignored. Two columns with the same heading are refused, even unused ones, unless the heading is blank. A row whose cells are all blank is ignored, however many it has and even above the header, but counts in line numbers. Every file needs its header, and every other row needs a cell for each column.
 
 Write amounts with no thousands comma. A row of any date is refused if its `amount`, `billed` or `surplus` is just one to three digits, and the next cell is like `200.00`, in a column that is ignored. If those really are two numbers, write the amount with its cents.
 
@@ -110,14 +127,23 @@ Rows are applied in order of date. Within a day, the board's come first, then th
 
 Each run works everything out afresh, so a row that is added late or corrected changes what came after it. If that would change an early payment from its `amount`, or if the amount is blank, every report for that day or later is refused. The message gives the payment that the records make. **Compare that with what the estate was really paid before you fill it in,** since a late row may already have changed it.
 
-Take care with these, which the command doesn't catch:
+### Take care
+
+The command doesn't catch these slips:
 
 - **Date a final bill before the transfer.** Bills come out of credits before they pass on, and never follow them afterward.
-- **A thousands comma with no cents.** If the next column is one that's ignored, `1,200` is read as 1.00. So is `1,200.5`, and with two such columns, `1,200,000.00`.
-- **A mistyped billing year.** Billing for a year that isn't allocated is ignored, and the other members get that share.
-- **A divorce that is repeated on another day.** It can't be told from a real one, so it divides the account again.
-- **An unclaimed report for a past day.** It lists a member whose new address is dated after that day. Run it for the day on which you remit.
+- **Leave out thousands commas.** If the next column is one that's ignored, `1,200` is read as 1.00. So is `1,200.5`, and with two such columns, `1,200,000.00`.
+- **Don't type ditto marks.** If two rows have a bare `"` in a notes column, the second row is read as part of the first one's note, and is lost, along with any between them.
+- **Enter everything once.** An heir who is listed twice gets two shares, even under an old and a new number. A repeated billing row or bill counts twice, and a divorce that is repeated on another day divides the account again.
+- **Write a rate as a percent.** A rate of `0.05` means 0.05%, and not 5%.
+- **Check each year.** A row whose date has a mistyped year is applied in that year. Billing for a year that isn't allocated is ignored, and the other members get that share.
+- **Run the unclaimed report for the day on which you remit.** For a past day, it lists a member whose new address is dated after that day.
 - **In a spreadsheet, open member numbers as text.** Otherwise 007 can be saved as 7.
+
+There are two things that the records have no way to put right:
+
+- **Correcting old billing after checks have gone out can stop every report.** A check that was sent may then be for more than was payable, and nothing records an overpayment.
+- **A closed account's lost check can be stuck.** Once an heir has taken early payment, it can be neither reissued nor voided.
 
 ## The library
 
@@ -143,9 +169,13 @@ fn main() {
 }
 ```
 
+`offer` uses the ledger as it stands, so an offer for a past day uses the board's latest terms. The command isn't affected, since it records nothing after the day of its report.
+
 ## What's proved and what's tested
 
-These are proved of the library, for every history. They cover only what is recorded, so a check that was sent but never recorded is listed again. They say nothing of what happens when the office changes past records, since that makes a different history. The claims are on `Ledger` and its public methods in src/ledger.stet, and on the types `CreditYear`, `Balance` and `Funds`.
+A rule that is *proved* is written in the code as a claim, and `stet prove --thorough` shows that it holds for every input. A rule that is *only tested* has been tried on examples or generated inputs, by `stet test --thorough --scripts`. A change has to pass both commands.
+
+These are proved of the library, for every history. They cover only what is recorded, so a check that was sent but never recorded is listed again. They say nothing of what happens when the office changes past records, since that makes a different history. The claims are on `Ledger` and its public methods, and on the types `CreditYear`, `Balance`, `Funds` and `SuccessionLog`. `Ledger.record` in src/ledger.stet lists its rules by name, and src/ledger_rules.stet states them.
 
 - **A year adds up.** An allocation adds one year, with the board's surplus. No year is allocated twice or dropped, and its surplus never changes. What is still held of it, and what was repaid, taken for bills, paid early or kept as a discount, add up to that surplus, to the cent. None of them is negative.
 - **Repayment.** The board can repay more of any allocated year. Each holder then gets exactly their part, rounded down, and holds that much less. No other year changes.
@@ -167,9 +197,9 @@ These are proved of the library, for every history. They cover only what is reco
 These are proved of the command, for any rows that it has read, however late they were entered:
 
 - **An early payment is what its row says.** An `early_payment` row is applied only if it has an amount, and the estate then gets exactly that much, counting what goes to its bills. The claims are on `record_entry` in src/office.stet and `run` in src/main.stet.
-- **Later payments and bills stop a list.** Neither checks nor unclaimed money are ever listed for a day before a check, a reissue, an unpaid bill or a remittance that's on file. Other later rows, such as a move or a transfer, don't stop a list. The claims are on `load_to_pay` in src/later_rows.stet and `run` in src/main.stet.
+- **Later payments and bills stop a list.** Neither checks nor unclaimed money are ever listed for a day before a check, a reissue, an unpaid bill or a remittance that's on file. The claims are on `load_to_pay` in src/later_rows.stet and `run` in src/main.stet.
 
-The proofs stop there, and these are only tested:
+The proofs stop there. These are only tested:
 
 - Who gets how much of a surplus, including its spare cents, and of a divorce or a transfer. That includes giving only to the named spouse or successors, taking bills out of credits before they pass on, and applying a divorce or a transfer to a later allocation.
 - Which bills a later allocation meets for a divorce, and that allocating the newest year just before a divorce or just after it comes to the same. Rule 15 in NOTES.md gives the one exception.
@@ -180,9 +210,25 @@ The proofs stop there, and these are only tested:
 - The size of a discount, and which of the board's terms apply. The offer and the payment are worked out by the same function, so the proof shows that they agree, and not that the amount is right.
 - Apart from a repeated divorce, which allocations, terms, dormancies, divorces, deaths, transfers, bills and bill payments are accepted.
 - The two `held_by` functions, which look up an account's credits. The claims use them too.
-- That an early payment's row is accepted when its `amount` is right, and that checks and unclaimed money are listed from the day of the last check, reissue, bill or remittance on.
-- Reading the files, including blank rows and thousands commas, when remitted.csv may be missing, the order of a day's rows, the messages and the printed reports.
+- That an early payment's row is accepted when its `amount` is right, and that checks and unclaimed money are listed from the day of the last check, reissue, bill or remittance on, whatever other rows come later.
+- Reading the files, including blank rows and thousands commas, when remitted.csv may be missing, the order of a day's rows, the messages, which of several problems is reported, and the printed reports.
 
 The library is tested by examples, and against a plain model over generated histories. The command is tested by examples, and on a large generated cooperative. An overflow or a lookup of a missing account would stop the program, and the proofs don't rule those out.
 
 The command works everything out afresh on each run. With 300,000 members, 40 years of billing, 130,000 reissues and 260,000 voided checks, a report took up to 14 seconds and 2.3 GB of memory.
+
+## Finding your way in the code
+
+| In src/ | What's there |
+|-|-|
+| main.stet, reports.stet | The command's options and exit codes, and the text of each report |
+| strict_csv.stet | Reading a CSV file, and refusing slips by file and line |
+| office.stet | Turning the office's rows into events, and recording them in order |
+| later_rows.stet | The rule that a later row stops a list of checks or unclaimed money |
+| ledger.stet, events.stet | The ledger, and the events that it records |
+| ledger_account.stet, ledger_lists.stet, ledger_passing_on.stet | Parts of the ledger: an account, the lists of money to send, and divorces and transfers |
+| ledger_rules.stet, ledger_spec.stet | The ledger's proved rules, and the terms that they use |
+| credit_year.stet, balance.stet, funds.stet, succession.stet | One year's credits, one account's money, that money's dates, and past divorces and transfers |
+| discount.stet, divorce.stet, dormancy.stet, money.stet | The arithmetic |
+| main.tests, command_tests/ | Tests of the whole command, by subject. A module's own tests are beside it, as in ledger.tests. |
+| model.tests | The plain model. Keep it and the spec functions apart from the code that they check. |
