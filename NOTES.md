@@ -36,7 +36,7 @@
 ### Moves, divorces and transfers
 - An estate or a closed account can have a move too.
 - An old member number goes on naming its account. Anything under a move's `to` counts as a new number, even one that the account has or had, so the row needs the address. If the number is someone else's, the message says that instead.
-- A closed account can't give or receive credits, and an estate can't be the member in a divorce. An estate that took early payment can't be given any, so the office has to name its own heirs instead.
+- A closed account can't give or receive credits, and an estate can't be the member in a divorce. An estate that took early payment can't be named as a spouse or a successor, so the office has to name its heirs instead.
 - Only the part of a divorce's year that came before it is divided, by days, even if all of its billing came before. The day of the divorce doesn't count, even on December 31 of a year that is already allocated.
 - Money that is waiting for a check is divided along with the credits, and in full, even if it was repaid from the year of the divorce.
 - Two spouses may each divide their own account on one day, in the order of their rows, so the second divides what the first gave too.
@@ -50,7 +50,7 @@
 
 ### Checks, voids and reissues
 - A check to an estate is made out to "Estate of" the member. There is no minimum check. A recorded check may be for less than is payable, and the rest stays due.
-- A void or a reissue cancels a whole check, and is dated after one in checks.csv. A replacement counts as recorded at its row, so a later row of that day can cancel it. Of the checks with its date and amount, it comes after earlier rows' replacements, and before those in checks.csv.
+- A void or a reissue cancels a whole check. If that's in checks.csv, the row has to be dated after it. A replacement counts as recorded at its row, so a later row of that day can cancel it. Of the checks with its date and amount, it comes after earlier rows' replacements, and before those in checks.csv.
 - The bills that stop a reissue are those that are open at its row. If there is no such check, the message says that, even on a closed account or one with bills.
 - A void's money meets the bills that are open that day, but restores no credits that were taken for bills in the meantime, and a divorce since the check doesn't divide it. From a closed account it follows the transfers in order, and what reaches a closed successor by several routes is added up before it meets their bills and is divided. Even a cent for a successor that took early payment stops the void, though it would only meet their bills or pass through, but a share of 0.00 doesn't. Such an estate can void its own checks.
 
