@@ -62,11 +62,21 @@ fn refuse_before(row: LaterRow, last_date: Date?, date: Date) {
   if last_date is some(last) and last > date { fail TooEarly { row, date: last } }
 }
 
+spec fn is_kind(entry: Entry, row: LaterRow) -> Bool {
+  match row {
+    :check => entry.action is :record(:check(_, _))
+    :reissue => entry.action is :record(:reissue(_, _, _))
+    :bill => entry.action is :record(:unpaid_bill(_, _))
+    :remittance => entry.action is :record(:remittance(_, _))
+  }
+}
+
+// Returns the date of the latest row of that kind, which is the one that the message gives.
 fn last_date(row: LaterRow, entries: [Entry]) -> Date? {
   claim match result {
-    some(last) => entries.any(entry => kind_of(entry.action) == row and entry.date == last)
-      and entries.all(entry => kind_of(entry.action) != row or entry.date <= last)
-    none => entries.all(entry => kind_of(entry.action) != row)
+    some(last) => entries.any(entry => is_kind(entry, row) and entry.date == last)
+      and entries.all(entry => not is_kind(entry, row) or entry.date <= last)
+    none => entries.all(entry => not is_kind(entry, row))
   }
 
   entries.filter_map(entry => if kind_of(entry.action) == row { entry.date } else { none }).max()

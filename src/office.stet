@@ -93,6 +93,7 @@ pub data Records {
 
 // Returns the ledger as it stood at the end of the day `as_of`.
 pub fn load(files: Files, as_of: Date) -> Ledger fails Problem {
+  // No report is made from a history that can't be read.
   claim if succeeds { read_history(files.history) returns _ }
 
   records = Records {
